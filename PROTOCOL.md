@@ -1,0 +1,22 @@
+# The protocol
+
+A controller sends one request at a time, and sends it again until a reply with the same id arrives. It drops every other datagram. Numbers are unsigned and big-endian, and the sizes below are in bytes.
+
+    request:  "HPP1"  kind:1  id:8  controller:8  fields  crc:4
+    reply:    "HPP1"  kind:1  id:8                fields  crc:4
+
+`controller` is the controller's serial number. Each new request needs an `id` that the controller hasn't used before, even before a power cut, so start from a random number. `crc` is the CRC-32 (as in zlib) of all that comes before it. The server doesn't answer a datagram that isn't exactly one request.
+
+| Kind | Request | Fields | Reply |
+|-|-|-|-|
+| 01 | HELLO | | WELCOME |
+
+| Kind | Reply | Fields |
+|-|-|-|
+| 81 | WELCOME | token:8 |
+| ff | REFUSED | reason:1 |
+
+## Refusals
+| Reason | Meaning | What the controller does |
+|-|-|-|
+| 1 | The server couldn't save a change | Waits, and sends the request again |

@@ -1,0 +1,42 @@
+// A UDP server that patches a heat pump's only copy of its firmware in place.
+import cli
+import net
+import serving
+import system
+import tasks
+import server/saved_state
+import ./state { database }
+import ./talk
+
+// Patches firmware in place, over UDP.
+data Options is cli.Cli {
+  listen: net.Address,  // where controllers send their requests
+  data: cli.File?,      // the folder that keeps their progress (data by default)
+}
+
+fn run_server(address: net.Address) {
+  socket = net.listen_udp(address.host, address.port)
+  Console.line("listening on {address}")
+  was_told_to_stop = tasks.cancel_when(
+    () => {
+      talk.serve(socket)
+      tasks.is_canceled()
+    },
+    () => { _ = Signal.wait_for_term() },
+  )
+  if not was_told_to_stop {
+    Log.line("the socket failed")
+    tasks.quit(1)
+  }
+}
+
+// The exit code is 2 for a bad option, 3 if the data is in use, 4 if it's damaged, and 1 for any
+// other failure.
+fn main() {
+  system.private_file_modes()
+  options = cli.read<Options>("patchd")
+  _serving = serving.begin()
+  with saved_state.Store = database.open_in(options.data?.path() else "data") {
+    database.upkeep().run(() => run_server(options.listen))
+  }
+}

@@ -1,0 +1,24 @@
+// The saved data, which is a row for each controller.
+import server/saved_state
+import server/store
+import ./controller { Controller, Session }
+import ./wire { ControllerId }
+
+pub type State { controllers: store.Table<ControllerId, Controller> = store.Table() }
+
+pub State is store.Tables
+
+pub State is saved_state.Stored {
+  // Every rule is about one row, and is a claim in controller.stet.
+  fn rules(_before: State, _after: State, edit _tx: saved_state.Tx) {}
+}
+
+pub const database = saved_state.Database<State>.new()
+
+// Returns the token of the controller's session.
+pub fn State.greet(edit self, id: ControllerId, offered: Session) -> u64 {
+  var known = @controllers.get(id) else Controller(offered)
+  known.greet(offered)
+  @controllers.put(id, known)
+  known.session.token
+}
