@@ -2,6 +2,7 @@
 //
 // Blocks are numbered from 0, with the image area first and the scratch blocks after it. This
 // module never sees their bytes. It only knows which contents are the same.
+must not panic
 
 // Names what a block holds, by the first block of the new image that has those bytes.
 pub type Content = Size
@@ -10,21 +11,72 @@ pub type Source = local(block: Size) | fresh
 
 pub data Step { target: Size, source: Source, content: Content }
 
+// What each block holds once the steps have been followed, if they're sound.
+pub spec fn held_after(held: [Content?], steps: [Step]) -> [Content?] {
+  claim result.size == held.size
+
+  last = steps.last() else return held
+  before = held_after(held, steps[..steps.size - 1])
+  if last.target < before.size { before.with_item_at(last.target, last.content) } else { before }
+}
+
+// A step stays within the flash, and reads another block that holds what it's meant to write.
+pub spec fn can_follow(held: [Content?], step: Step) -> Bool {
+  step.target < held.size and match step.source {
+    :local(from) => from < held.size and from != step.target and held[from] == step.content
+    :fresh => true
+  }
+}
+
+pub spec fn is_sound(held: [Content?], steps: [Step]) -> Bool {
+  last = steps.last() else return true
+  earlier = steps[..steps.size - 1]
+  is_sound(held, earlier) and can_follow(held_after(held, earlier), last)
+}
+
 // Follows the controller's flash as steps are added. A content's home is the one block that steps
 // read it from.
-type Planner { holds: List<Content?>, homes: List<Size?>, steps: List<Step> = [] }
+type Planner {
+  start: ProofOnly<List<Content?>>,
+  holds: List<Content?>,
+  homes: List<Size?>,
+  steps: List<Step> = [],
+}
+  claim is_sound(@start, @steps) and @holds == held_after(@start, @steps)
+  claim are_below(@holds, @homes.size) and are_homes(@homes, @holds)
+  claim every step in @steps { step.content < @homes.size }
+
+pub spec fn are_below(held: [Content?], limit: Int) -> Bool {
+  every block in held {
+    if block is some(content) { content < limit }
+  }
+}
+
+spec fn are_homes(homes: [Size?], held: [Content?]) -> Bool {
+  every content, home in homes {
+    if home is some(block) { block < held.size and held[block] == content }
+  }
+}
 
 // `held` says what each block holds at first, which is none if that's unknown or of no use.
 // `wanted` is the new image, and the blocks from `first_scratch` on are scratch.
 pub fn order(held: [Content?], wanted: [Content], first_scratch: Size) -> List<Step> {
   require wanted.size <= first_scratch <= held.size
-  require every content in wanted { content < wanted.size }
-  require every block in held {
-    if block is some(content) { content < wanted.size }
+  proved require wanted.all(content => content < wanted.size) and are_below(held, wanted.size)
+
+  claim is_sound(held, result)
+  claim every step in result { step.content < wanted.size }
+  claim every block, content in wanted { held_after(held, result)[block] == content }
+
+  var planner = Planner {
+    start: proof_only(held),
+    holds: copy held,
+    homes: first_homes(held, wanted),
   }
 
-  var planner = Planner { holds: copy held, homes: first_homes(held, wanted) }
   for block in 0..wanted.size {
+    invariant planner.start == held and planner.homes.size == wanted.size
+
     if not planner.is_home(block) { planner.fill_chain(block, wanted) }
   }
 
@@ -32,6 +84,10 @@ pub fn order(held: [Content?], wanted: [Content], first_scratch: Size) -> List<S
   // the circle's first write destroys a content, which is then sent as fresh bytes.
   var scratch = first_scratch
   for block, content in wanted {
+    invariant planner.start == held and planner.homes.size == wanted.size
+    invariant scratch >= first_scratch
+    invariant every done in 0..block { planner.holds[done] == wanted[done] }
+
     if planner.holds[block] == content { continue }
     if scratch < held.size and planner.holds[block] is some(displaced) {
       planner.write(scratch, displaced)
@@ -48,8 +104,13 @@ pub fn order(held: [Content?], wanted: [Content], first_scratch: Size) -> List<S
 
 // The best home is a block that the patch leaves alone, since no write has to wait for it.
 fn first_homes(held: [Content?], wanted: [Content]) -> List<Size?> {
+  proved require are_below(held, wanted.size)
+  claim result.size == wanted.size and are_homes(result, held)
+
   var homes: List<Size?> = List.filled(wanted.size, none)
   for block in 0..held.size {
+    invariant homes.size == wanted.size and are_homes(homes, held)
+
     content = held[block] else continue
     is_left_alone = block >= wanted.size or wanted[block] == content
     if is_left_alone or homes[content] is none { homes[content] = block }
@@ -59,14 +120,31 @@ fn first_homes(held: [Content?], wanted: [Content]) -> List<Size?> {
 }
 
 fn Planner.is_home(self, block: Size) -> Bool {
+  require block < @holds.size
+
   @holds[block] is some(content) and @homes[content] == block
 }
 
 // Gives `first` its new contents. That frees the block that they came from, so it's next, and so
 // on.
 fn Planner.fill_chain(edit self, first: Size, wanted: [Content]) {
+  require first < wanted.size <= @holds.size
+  proved require wanted.all(content => content < @homes.size)
+
+  claim @start == old @start and @homes.size == old @homes.size
+  claim @holds[first] == wanted[first]
+  claim every block, content in wanted {
+    if (old @holds)[block] == content { @holds[block] == content }
+  }
+
   var block = first
   while block < wanted.size and @holds[block] != wanted[block] {
+    invariant @start == old @start and @homes.size == old @homes.size
+    invariant block == first or @holds[first] == wanted[first]
+    invariant every other, content in wanted {
+      if (old @holds)[other] == content { @holds[other] == content }
+    }
+
     freed = @homes[wanted[block]]
     @write(block, wanted[block])
     block = freed else return
@@ -75,6 +153,11 @@ fn Planner.fill_chain(edit self, first: Size, wanted: [Content]) {
 
 // Adds a step that puts `content` in `target`, which becomes its home.
 fn Planner.write(edit self, target: Size, content: Content) {
+  require target < @holds.size and content < @homes.size
+
+  claim @start == old @start and @homes.size == old @homes.size
+  claim @holds == (old @holds).with_item_at(target, content)
+
   if @holds[target] == content { return }
   source: Source = if @homes[content] is some(home) { :local(home) } else { :fresh }
   @steps.push(Step { target, source, content })
