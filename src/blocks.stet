@@ -1,0 +1,51 @@
+// Cuts images into blocks, and finds the blocks that two images share.
+must not panic
+
+import ./schedule { Content }
+
+pub const max_image_size = 16 << 20
+pub const max_block_size = 1 << 20
+pub const max_image_blocks = 1 << 16
+
+pub const erased: u8 = 0xff
+
+pub type BlockSize = Int where 1 <= it <= max_block_size
+pub type ImageBlocks = Int where 1 <= it <= max_image_blocks
+
+// A controller's flash.
+pub data Layout { block_size: BlockSize, image_blocks: ImageBlocks, scratch_blocks: u16 }
+
+pub fn Layout.total_blocks(self) -> Size { @image_blocks + @scratch_blocks }
+
+pub fn Layout.has_room_for(self, image: [u8]) -> Bool { image.size <= @image_blocks * @block_size }
+
+// Returns one of an image's blocks. The last one is filled up as if it were erased.
+pub fn block_of(image: [u8], size: BlockSize, number: Size) -> List<u8> {
+  require number * size < image.size
+
+  var block = copy image[number * size..].first_items(size)
+  block.grow_to(size, erased)
+  block
+}
+
+// What each block of the flash holds, and what each block of the new image needs.
+pub data Contents { held: List<Content?>, wanted: List<Content> }
+
+// Blocks are compared by their bytes, so no checksum's collision can confuse two of them.
+pub fn compare(old_image: [u8], new_image: [u8], layout: Layout) -> Contents {
+  require layout.has_room_for(old_image) and layout.has_room_for(new_image)
+
+  size = layout.block_size
+  var names = Map<List<u8>, Content>(), wanted = List<Content>()
+  for number in 0..new_image.size.ceil_div(size) {
+    wanted.push(names.get_or_insert(block_of(new_image, size, number), number))
+  }
+
+  // Nobody knows what follows the old image's last byte, so only its whole blocks count.
+  var held: List<Content?> = List.filled(layout.total_blocks(), none)
+  for number in 0..old_image.size / size {
+    held[number] = names.get(block_of(old_image, size, number))
+  }
+
+  Contents { held, wanted }
+}

@@ -1,0 +1,66 @@
+import ./blocks { BlockSize }
+
+fn layout_for(old_image: [u8], new_image: [u8], size: BlockSize, scratch_blocks: u16) -> Layout {
+  image_blocks = max(max(old_image.size, new_image.size), 1).ceil_div(size)
+  Layout { block_size: size, image_blocks, scratch_blocks }
+}
+
+// Follows the plan on a flash that has junk after the old image. The power fails partway through
+// each step, and again just after it, so each is tried three times.
+fn check(old_image: [u8], new_image: [u8], size: BlockSize, scratch_blocks: u16) -> Plan {
+  layout = layout_for(old_image, new_image, size, scratch_blocks)
+  plan = Plan(old_image, new_image, layout)
+  var flash = copy old_image
+  flash.grow_to(layout.total_blocks() * size, '?')
+  for number, step in plan.steps {
+    start = step.target * size
+    for written in [size / 2, size, size] {
+      for at in 0..size { flash[start + at] = '!' }
+      for at in 0..written {
+        flash[start + at] = match step.source {
+          :local(from) => flash[from * size + at]
+          :fresh => new_image.get(step.content * size + at) else 0xff
+        }
+      }
+    }
+
+    expect crc.crc32(0, flash[start..start + size]) == plan.checksums[number]
+  }
+
+  expect flash.starts_with(new_image)
+  plan
+}
+
+fn fresh_steps(plan: Plan) -> Int { plan.steps.count(step => step.source is :fresh) }
+
+test "blocks that the controller has are copied, and only the others are sent" {
+  expect fresh_steps(check("bootpumpfans", "bootfanspump", 4, 1)) == 0
+  expect fresh_steps(check("bootpumpfans", "bootfanspump", 4, 0)) == 1
+  expect fresh_steps(check("bootpumpfans", "bootwifipumpfans", 4, 0)) == 1
+  expect fresh_steps(check("", "bootpump", 4, 0)) == 2
+}
+
+test "the old image's last block isn't trusted if it's short" {
+  expect fresh_steps(check("bootfa", concat(["fa", [0xff, 0xff], "boot"]), 4, 1)) == 1
+}
+
+test "the new image's last block is copied if the old image has it with its filling" {
+  expect fresh_steps(check(concat(["fa", [0xff, 0xff], "boot"]), "bootfa", 4, 1)) == 0
+}
+
+test "blocks with the same checksum aren't taken for each other" {
+  expect crc.crc32(0, "plumless") == crc.crc32(0, "buckeroo")
+  expect fresh_steps(check("plumless", "buckeroo", 8, 1)) == 1
+}
+
+type SmallBlock = Int where 1 <= it <= 3
+type Scratch = u16 where it <= 2
+
+// With so few different bytes, many blocks are the same, and some look erased.
+fn bytes_of(bits: [Bool]) -> List<u8> {
+  bits.map(bit => if bit { u8(0xff) } else { 0 })
+}
+
+test "any patch gives the new image" (a: [Bool], b: [Bool], size: SmallBlock, scratch: Scratch) {
+  _ = check(bytes_of(a), bytes_of(b), size, scratch)
+}
