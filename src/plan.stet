@@ -6,6 +6,9 @@ import ./blocks { Layout }
 import ./flash { after_step, after_steps, holds_image, reads_intact_blocks, stays_within }
 import ./schedule { Step }
 
+// A SHA-256.
+pub type Digest = [u8; 32]
+
 pub type Plan {
   pub readonly steps: List<Step>,
   pub readonly checksums: List<u32>,  // of each step's target, once it's written

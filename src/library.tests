@@ -1,0 +1,45 @@
+import system { FakeDisk }
+
+fn disk_with_images() -> FakeDisk {
+  var disk = FakeDisk.new()
+  disk.files["images/v1"] = copy "bootpumpfans".bytes
+  disk.files["images/v2"] = copy "bootfans".bytes
+  disk.files["images/.v3.part"] = []
+  disk.files["images/drafts/v4"] = copy "boot".bytes
+  disk
+}
+
+with Fs, Disk, FileInfo, FileControl = disk_with_images()
+
+const roomy = Layout { block_size: 4, image_blocks: 3, scratch_blocks: 1 }
+
+test "the folder's files are images, and hidden ones and subfolders aren't" {
+  library = load("images", "v2")
+  expect library.newest == sha256("bootfans")
+  expect library.images.keys() == [sha256("bootpumpfans"), sha256("bootfans")]
+}
+
+test "a route starts from nothing unless the controller's image is known and fits its flash" {
+  library = load("images", "v2")
+  v1 = sha256("bootpumpfans")
+  expect library.route_from(v1, roomy).from == v1
+  expect library.route_from(sha256("other"), roomy).from is none
+  expect library.route_from(v1, Layout { ..roomy, image_blocks: 2 }).from is none
+}
+
+test "each route has its own plan, whether or not that's cached" {
+  library = load("images", "v2")
+  for _ in 0..2 {
+    expect library.plan(library.route_from(sha256("bootpumpfans"), roomy))?.steps.size == 1
+    expect library.plan(library.route_from(none, roomy))?.steps.size == 2
+    expect library.plan(library.route_from(none, Layout { ..roomy, block_size: 3 }))?.steps.size
+      == 3
+  }
+}
+
+test "there's no plan for an image that's missing or too large" {
+  library = load("images", "v2")
+  expect library.plan(Route { from: sha256("gone"), to: library.newest, layout: roomy }) is none
+  expect library.plan(Route { from: none, to: sha256("gone"), layout: roomy }) is none
+  expect library.plan(library.route_from(none, Layout { ..roomy, image_blocks: 1 })) is none
+}
