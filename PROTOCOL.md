@@ -10,13 +10,19 @@ A controller sends one request at a time, and sends it again until a reply with 
 | Kind | Request | Fields | Reply |
 |-|-|-|-|
 | 01 | HELLO | | WELCOME |
+| 02 | BEGIN | token:8 block_size:4 image_blocks:4 scratch_blocks:2 sha256:32 | PROGRESS |
 
 | Kind | Reply | Fields |
 |-|-|-|
 | 81 | WELCOME | token:8 |
+| 82 | PROGRESS | next_step:4 step_count:4 image_size:4 |
 | ff | REFUSED | reason:1 |
 
 ## Refusals
 | Reason | Meaning | What the controller does |
 |-|-|-|
 | 1 | The server couldn't save a change | Waits, and sends the request again |
+| 2 | The session has ended, or is another address's | Starts again from HELLO |
+| 3 | The request is out of turn, or out of range | Starts again from HELLO |
+| 4 | `block_size` isn't from 1 to 1,048,576, or `image_blocks` isn't from 1 to 65,536 | Gives up |
+| 5 | The new image doesn't fit in the image area | Gives up |

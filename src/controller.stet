@@ -2,12 +2,27 @@
 must not panic
 
 import server/store
+import ./library { Patch }
+import ./wire { Refusal }
+
+// Whom a request is from. Only someone who can receive at the address has seen the token.
+pub data Caller { token: u64, address: Text }
 
 // A controller opens a session each time it starts, which ends the one before. `greeting` is the id
 // of the HELLO that opened it.
-pub data Session { token: u64, address: Text, greeting: u64, opened_at: Moment }
+pub data Session { caller: Caller, greeting: u64, opened_at: Moment }
 
-pub type Controller { pub readonly session: Session }
+// How far the session has got.
+pub type Stage = opened | patching
+
+// This outlasts the session.
+pub data Progress { patch: Patch, next_step: u32 = 0 } where next_step <= patch.step_count
+
+pub type Controller {
+  pub readonly session: Session,
+  pub readonly stage: Stage = :opened,
+  pub readonly progress: Progress? = none,
+}
 
 pub Controller is store.Row
 
@@ -15,6 +30,30 @@ pub fn Controller.new(session: Session) -> Controller { Controller { session } }
 
 // A second copy of the same HELLO keeps the session that the first one opened.
 pub fn Controller.greet(edit self, offered: Session) {
-  if offered.greeting == @session.greeting and offered.address == @session.address { return }
+  is_copy =
+    offered.greeting == @session.greeting and offered.caller.address == @session.caller.address
+  if is_copy { return }
   @session = offered
+  @stage = :opened
+}
+
+pub fn Controller.check_caller(self, caller: Caller) fails Refusal {
+  if caller != @session.caller { fail :no_session }
+}
+
+pub fn Controller.progress_for(self, caller: Caller) -> Progress fails Refusal {
+  @check_caller(caller)
+  if @stage is not :patching { fail :out_of_turn }
+  @progress else fail :out_of_turn
+}
+
+// Only a session's first BEGIN counts, since a late copy of it describes a flash that has changed.
+pub fn Controller.begin(edit self, caller: Caller, patch: Patch) -> Progress fails Refusal {
+  @check_caller(caller)
+  if @stage is :opened {
+    @progress = Progress { patch }
+    @stage = :patching
+  }
+
+  @progress_for(caller)
 }

@@ -15,6 +15,9 @@ const max_cached_steps = 2_000_000
 // Names images by their SHA-256. With no `from`, nothing in the flash is trusted.
 pub data Route { from: Digest?, to: Digest, layout: Layout }
 
+// Everything that has to be saved about a plan, to know it again.
+pub data Patch { route: Route, fingerprint: Digest, step_count: u32, image_size: u32 }
+
 pub type Library { images: Map<Digest, List<u8>>, pub readonly newest: Digest }
 
 type PlanCache { plans: Lru<Route, Frozen<Plan>> = Lru(max_cached_plans, max_cached_steps) }
@@ -70,4 +73,15 @@ pub fn Library.plan(self, route: Route) -> Frozen<Plan>? {
   made = Frozen.of(Plan(old_image, new_image, route.layout))
   Plans.put(route, made)
   made
+}
+
+// Returns none if there's no plan for the route.
+pub fn Library.patch(self, route: Route) -> Patch? {
+  found = try @plan(route)
+  Patch {
+    route,
+    fingerprint: found.fingerprint,
+    step_count: u32(found.steps.size),
+    image_size: u32((try @image(route.to)).size),
+  }
 }

@@ -5,21 +5,24 @@ import serving
 import system
 import tasks
 import server/saved_state
+import ./library { Library }
 import ./state { database }
 import ./talk
 
 // Patches firmware in place, over UDP.
 data Options is cli.Cli {
   listen: net.Address,  // where controllers send their requests
+  images: cli.File,     // the folder of firmware images, old and new
+  new: Text,            // the name of the image in it that controllers should have
   data: cli.File?,      // the folder that keeps their progress (data by default)
 }
 
-fn run_server(address: net.Address) {
+fn run_server(address: net.Address, images: Library) {
   socket = net.listen_udp(address.host, address.port)
   Console.line("listening on {address}")
   was_told_to_stop = tasks.cancel_when(
     () => {
-      talk.serve(socket)
+      talk.serve(socket, images)
       tasks.is_canceled()
     },
     () => { _ = Signal.wait_for_term() },
@@ -35,8 +38,9 @@ fn run_server(address: net.Address) {
 fn main() {
   system.private_file_modes()
   options = cli.read<Options>("patchd")
+  images = library.load(options.images.path(), options.new)
   _serving = serving.begin()
   with saved_state.Store = database.open_in(options.data?.path() else "data") {
-    database.upkeep().run(() => run_server(options.listen))
+    database.upkeep().run(() => run_server(options.listen, images))
   }
 }

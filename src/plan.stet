@@ -2,6 +2,7 @@
 must not panic
 
 import crc
+import sha256
 import ./blocks { Layout }
 import ./flash { after_step, after_steps, holds_image, reads_intact_blocks, stays_within }
 import ./schedule { Step }
@@ -12,6 +13,7 @@ pub type Digest = [u8; 32]
 pub type Plan {
   pub readonly steps: List<Step>,
   pub readonly checksums: List<u32>,  // of each step's target, once it's written
+  pub readonly fingerprint: Digest,
 } where checksums.size == steps.size
 
 pub fn Plan.new(old_image: [u8], new_image: [u8], layout: Layout) -> Plan {
@@ -53,6 +55,10 @@ pub fn Plan.new(old_image: [u8], new_image: [u8], layout: Layout) -> Plan {
         == crc.crc32_of(0, blocks.block_bytes(new_image, size, step.content))
   }
 
+  if old_image == new_image {
+    return Plan { steps: [], checksums: [], fingerprint: fingerprint_of([]) }
+  }
+
   contents = blocks.compare(old_image, new_image, layout)
   steps = schedule.order(contents.held, contents.wanted, layout.image_blocks)
   proof flash.every_step_can_follow(contents.held, steps)
@@ -67,5 +73,17 @@ pub fn Plan.new(old_image: [u8], new_image: [u8], layout: Layout) -> Plan {
 
   checksums =
     steps.map(step => crc.crc32(0, blocks.block_of(new_image, layout.block_size, step.content)))
-  Plan { steps, checksums }
+  Plan { steps, checksums, fingerprint: fingerprint_of(steps) }
+}
+
+// A later version of the server may order the same patch another way, and a step's number would
+// then mean something else. This tells the two plans apart.
+fn fingerprint_of(steps: [Step]) -> Digest {
+  var hash = sha256.Sha256.new()
+  for step in steps {
+    source = if step.source is :local(from) { from } else { step.target }
+    for number in [step.target, source, step.content] { hash.add(u64(number).be_bytes()) }
+  }
+
+  hash.digest()
 }

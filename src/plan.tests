@@ -40,6 +40,16 @@ test "blocks that the controller has are copied, and only the others are sent" {
   expect fresh_steps(check("", "bootpump", 4, 0)) == 2
 }
 
+test "an image that's already there needs no steps, even if its last block is short" {
+  expect check("bootfa", "bootfa", 4, 1).steps.is_empty()
+}
+
+test "plans with different steps have different fingerprints" {
+  expect check("ab", "ba", 1, 1).fingerprint == check("ab", "ba", 1, 1).fingerprint
+  expect check("ab", "ba", 1, 1).fingerprint != check("ab", "ba", 1, 0).fingerprint
+  expect check("ab", "b", 1, 0).fingerprint != check("aa", "b", 1, 0).fingerprint
+}
+
 test "the old image's last block isn't trusted if it's short" {
   expect fresh_steps(check("bootfa", concat(["fa", [0xff, 0xff], "boot"]), 4, 1)) == 1
 }

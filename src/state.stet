@@ -2,7 +2,7 @@
 import server/saved_state
 import server/store
 import ./controller { Controller, Session }
-import ./wire { ControllerId }
+import ./wire { ControllerId, Refusal }
 
 pub type State { controllers: store.Table<ControllerId, Controller> = store.Table() }
 
@@ -20,5 +20,20 @@ pub fn State.greet(edit self, id: ControllerId, offered: Session) -> u64 {
   var known = @controllers.get(id) else Controller(offered)
   known.greet(offered)
   @controllers.put(id, known)
-  known.session.token
+  known.session.caller.token
+}
+
+pub fn State.controller(self, id: ControllerId) -> Controller {
+  @controllers.get(id) else fail Refusal.no_session
+}
+
+pub fn State.change_controller<T: Owned>(
+  edit self,
+  id: ControllerId,
+  make_change: fn(edit Controller) -> T fails Refusal,
+) -> T {
+  var known = @controller(id)
+  outcome = make_change(edit known)
+  @controllers.put(id, known)
+  outcome
 }

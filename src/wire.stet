@@ -3,6 +3,8 @@ must not panic
 
 import crc
 import cursor { Cursor }
+import ./blocks { BlockSize, ImageBlocks, Layout }
+import ./plan { Digest }
 
 const magic = "HPP1"
 const checksum_size = 4
@@ -13,12 +15,21 @@ pub type ControllerId = u64
 // The reply repeats `id`, so that the controller can tell it from a late reply to another request.
 pub data Request { id: u64, controller: ControllerId, command: Command }
 
-pub type Command = | hello
+pub type Command =
+  | hello
+  | begin(token: u64, layout: Layout?, installed: Digest)  // no layout if it's out of range
 
-pub type Reply = welcome(token: u64) | refused(Refusal)
+pub type Reply =
+  | welcome(token: u64)
+  | progress(next_step: u32, step_count: u32, image_size: u32)
+  | refused(Refusal)
 
 pub table Refusal | code: u8 {
   try_later       | 1
+  no_session      | 2
+  out_of_turn     | 3
+  bad_layout      | 4
+  no_room         | 5
 }
 
 pub data Malformed {}
@@ -38,15 +49,31 @@ fn read_request(edit fields: Cursor) -> Request {
   controller = fields.be64()
   command: Command = match kind {
     1 => :hello
+    2 => :begin(fields.be64(), read_layout(edit fields), read_digest(edit fields))
     else => fail Malformed {}
   }
 
   Request { id, controller, command }
 }
 
+fn read_layout(edit fields: Cursor) -> Layout? {
+  block_size = BlockSize.of(fields.be32())
+  image_blocks = ImageBlocks.of(fields.be32())
+  scratch_blocks = fields.be16()
+  Layout { block_size: try block_size, image_blocks: try image_blocks, scratch_blocks }
+}
+
+fn read_digest(edit fields: Cursor) -> Digest {
+  var digest = [u8(0); 32]
+  for edit byte in digest { byte = fields.u8() }
+
+  digest
+}
+
 table kind_of(reply: Reply) -> u8 {
-  :welcome(_) => 0x81
-  :refused(_) => 0xff
+  :welcome(_)        => 0x81
+  :progress(_, _, _) => 0x82
+  :refused(_)        => 0xff
 }
 
 pub fn encode(request_id: u64, reply: Reply) -> List<u8> {
@@ -55,6 +82,9 @@ pub fn encode(request_id: u64, reply: Reply) -> List<u8> {
   datagram.put_be64(request_id)
   match reply {
     :welcome(token) => datagram.put_be64(token)
+    :progress(next_step, step_count, image_size) => {
+      for number in [next_step, step_count, image_size] { datagram.put_be32(number) }
+    }
     :refused(refusal) => datagram.push(refusal.code)
   }
 
