@@ -11,11 +11,15 @@ A controller sends one request at a time, and sends it again until a reply with 
 |-|-|-|-|
 | 01 | HELLO | | WELCOME |
 | 02 | BEGIN | token:8 block_size:4 image_blocks:4 scratch_blocks:2 sha256:32 | PROGRESS |
+| 03 | FETCH | token:8 step:4 offset:4 | MOVE or WRITE |
+| 04 | CONFIRM | token:8 step:4 block_crc:4 | PROGRESS |
 
 | Kind | Reply | Fields |
 |-|-|-|
 | 81 | WELCOME | token:8 |
 | 82 | PROGRESS | next_step:4 step_count:4 image_size:4 |
+| 83 | MOVE | target:4 source:4 |
+| 84 | WRITE | target:4, and up to 1,024 bytes of the block, from `offset` on |
 | ff | REFUSED | reason:1 |
 
 ## Refusals
@@ -26,3 +30,4 @@ A controller sends one request at a time, and sends it again until a reply with 
 | 3 | The request is out of turn, or out of range | Starts again from HELLO |
 | 4 | `block_size` isn't from 1 to 1,048,576, or `image_blocks` isn't from 1 to 65,536 | Gives up |
 | 5 | The new image doesn't fit in the image area | Gives up |
+| 6 | The checksum is wrong, which ends the session | Starts again from HELLO |

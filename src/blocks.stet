@@ -29,9 +29,18 @@ pub fn block_of(image: [u8], size: BlockSize, number: Size) -> List<u8> {
 
   claim result == block_bytes(image, size, number)
 
-  var block = copy image[number * size..].first_items(size)
-  block.grow_to(size, erased)
-  block
+  part_of_block(image, size, number, 0, size)
+}
+
+pub fn part_of_block(image: [u8], size: BlockSize, number: Size, from: Size, to: Size) -> List<u8> {
+  require number * size < image.size and from <= to <= size
+
+  claim result == block_bytes(image, size, number)[from..to]
+
+  rest = image[number * size..]
+  var bytes = copy rest[min(from, rest.size)..min(to, rest.size)]
+  bytes.grow_to(to - from, erased)
+  bytes
 }
 
 // What each block of the flash holds, and what each block of the new image needs.

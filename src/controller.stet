@@ -13,7 +13,7 @@ pub data Caller { token: u64, address: Text }
 pub data Session { caller: Caller, greeting: u64, opened_at: Moment }
 
 // How far the session has got.
-pub type Stage = opened | patching
+pub type Stage = opened | patching | closed
 
 // This outlasts the session.
 pub data Progress { patch: Patch, next_step: u32 = 0 } where next_step <= patch.step_count
@@ -29,6 +29,10 @@ pub Controller is store.Row
 pub fn Controller.new(session: Session) -> Controller { Controller { session } }
 
 // A second copy of the same HELLO keeps the session that the first one opened.
+//
+// Ending the earlier session is what makes a step safe to repeat. Its confirmation may still be on
+// its way, and if that counted while the block was being written again, a second power cut would
+// leave a torn block that the server took for a good one.
 pub fn Controller.greet(edit self, offered: Session) {
   is_copy =
     offered.greeting == @session.greeting and offered.caller.address == @session.caller.address
@@ -38,7 +42,7 @@ pub fn Controller.greet(edit self, offered: Session) {
 }
 
 pub fn Controller.check_caller(self, caller: Caller) fails Refusal {
-  if caller != @session.caller { fail :no_session }
+  if caller != @session.caller or @stage is :closed { fail :no_session }
 }
 
 pub fn Controller.progress_for(self, caller: Caller) -> Progress fails Refusal {
@@ -51,9 +55,31 @@ pub fn Controller.progress_for(self, caller: Caller) -> Progress fails Refusal {
 pub fn Controller.begin(edit self, caller: Caller, patch: Patch) -> Progress fails Refusal {
   @check_caller(caller)
   if @stage is :opened {
-    @progress = Progress { patch }
+    if @progress?.patch != patch { @progress = Progress { patch } }
     @stage = :patching
   }
 
   @progress_for(caller)
+}
+
+// `expected` is the plan's checksum for the step. Returns none if the controller's is different.
+pub fn Controller.confirm(
+  edit self,
+  caller: Caller,
+  step: u32,
+  checksum: u32,
+  expected: u32,
+) -> Progress? fails Refusal {
+  before = @progress_for(caller)
+  if step < before.next_step { return before }  // It's a copy, or our reply was lost.
+  if step > before.next_step or step == before.patch.step_count { fail :out_of_turn }
+  if checksum != expected {
+    // The step is going to be repeated, and that takes a new session.
+    @stage = :closed
+    return none
+  }
+
+  after = Progress { ..before, next_step: step + 1 }
+  @progress = after
+  after
 }

@@ -54,14 +54,14 @@ pub fn load(path: Path, newest_name: Str) -> Library {
 pub fn Library.image(self, digest: Digest) -> [u8]? { (try @images.get(digest))[..] }
 
 // The route to the newest image, for a controller that has `installed`.
-pub fn Library.route_from(self, installed: Digest?, layout: Layout) -> Route {
+fn Library.route_from(self, installed: Digest?, layout: Layout) -> Route {
   is_usable =
     installed is some(digest) and @image(digest) is some(image) and layout.has_room_for(image)
   Route { from: if is_usable { installed } else { none }, to: @newest, layout }
 }
 
 // Returns none if one of the route's images isn't here, or doesn't fit.
-pub fn Library.plan(self, route: Route) -> Frozen<Plan>? {
+fn Library.plan(self, route: Route) -> Frozen<Plan>? {
   old_image: [u8] = if route.from is some(digest) { try @image(digest) } else { [] }
   new_image = try @image(route.to)
   if not route.layout.has_room_for(old_image) or not route.layout.has_room_for(new_image) {
@@ -76,7 +76,7 @@ pub fn Library.plan(self, route: Route) -> Frozen<Plan>? {
 }
 
 // Returns none if there's no plan for the route.
-pub fn Library.patch(self, route: Route) -> Patch? {
+fn Library.patch(self, route: Route) -> Patch? {
   found = try @plan(route)
   Patch {
     route,
@@ -84,4 +84,25 @@ pub fn Library.patch(self, route: Route) -> Patch? {
     step_count: u32(found.steps.size),
     image_size: u32((try @image(route.to)).size),
   }
+}
+
+// Returns none if the patch's images are gone, or if they now give another plan.
+pub fn Library.plan_of(self, patch: Patch) -> Frozen<Plan>? {
+  found = try @plan(patch.route)
+  if found.fingerprint == patch.fingerprint { found } else { none }
+}
+
+// An unfinished patch is resumed if it can be, even if there's a newer image by now, because the
+// flash holds a mix that only its plan knows.
+pub fn Library.choose_patch(
+  self,
+  unfinished: Patch?,
+  installed: Digest?,
+  layout: Layout,
+) -> Patch? {
+  if unfinished is some(begun) and installed != @newest {
+    if begun.route.layout == layout and @plan_of(begun) is not none { return begun }
+  }
+
+  @patch(@route_from(installed, layout))
 }

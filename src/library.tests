@@ -43,3 +43,18 @@ test "there's no plan for an image that's missing or too large" {
   expect library.plan(Route { from: none, to: sha256("gone"), layout: roomy }) is none
   expect library.plan(library.route_from(none, Layout { ..roomy, image_blocks: 1 })) is none
 }
+
+test "a patch is only resumed if its plan and the flash's layout are still the same" {
+  library = load("images", "v2")
+  begun = library.choose_patch(none, sha256("bootpumpfans"), roomy) else panic("it fits")
+  torn = sha256("bootfa??fans")
+  expect library.choose_patch(begun, torn, roomy) == begun
+
+  whole = library.choose_patch(none, none, roomy)
+  expect whole != begun
+  expect library.choose_patch(Patch { ..begun, fingerprint: [0; 32] }, torn, roomy) == whole
+
+  no_scratch = Layout { ..roomy, scratch_blocks: 0 }
+  expect library.choose_patch(begun, torn, no_scratch)
+    == library.choose_patch(none, none, no_scratch)
+}

@@ -60,6 +60,22 @@ fn begin(
   request(2, 9, 7, concat([token.be_bytes(), layout, sha256(image)]))
 }
 
+fn fetch(token: u64, step: u32, offset: u32 = 0) -> List<u8> {
+  request(3, 9, 7, concat([token.be_bytes(), step.be_bytes(), offset.be_bytes()]))
+}
+
+fn confirm(token: u64, step: u32, block: [u8]) -> List<u8> {
+  request(4, 9, 7, concat([token.be_bytes(), step.be_bytes(), crc.crc32(0, block).be_bytes()]))
+}
+
+fn move(target: u32, source: u32) -> List<u8> {
+  reply_of(0x83, 9, concat([target.be_bytes(), source.be_bytes()]))
+}
+
+fn write(target: u32, piece: [u8]) -> List<u8> {
+  reply_of(0x84, 9, concat([target.be_bytes(), piece]))
+}
+
 fn token_for(socket: Str, id: u64) -> u64 {
   hello = request(1, id, 7)
   reply = send(socket, hello)
@@ -157,5 +173,98 @@ test "the server doesn't start without its new image, or with an empty one" {
     scenarios.write_file("images/v2", "")
     empty = scenarios.run_command(arguments("v2").join(" "))
     expect empty.exit_code == 2 and empty.stderr.contains("is empty")
+  })
+}
+
+// The steps from v1 to v2, each with what its target then holds.
+fn steps_to_v2() -> List<(List<u8>, List<u8>)> {
+  last_block = concat(["ok", [0xff, 0xff]])
+  [
+    (move(4, 3), concat(["heat"])),
+    (write(3, "wifi"), concat(["wifi"])),
+    (write(5, last_block), last_block),
+    (move(6, 1), concat(["pump"])),
+    (move(1, 2), concat(["fans"])),
+    (move(2, 6), concat(["pump"])),
+  ]
+}
+
+// Begins the patch from v1 to v2, and confirms its first steps. Returns the session's token.
+fn patch_up_to(steps: Size) -> u64 {
+  token = token_for("pump", 1)
+  expect send("pump", begin(token, v1)) == progress(0, 6)
+  for number, (step, block) in steps_to_v2()[..steps] {
+    expect send("pump", fetch(token, u32(number))) == step
+    expect send("pump", confirm(token, u32(number), block)) == progress(u32(number + 1), 6)
+  }
+
+  token
+}
+
+test "only the first unconfirmed step can be fetched" {
+  with_server(() => {
+    expect send("pump", fetch(token_for("pump", 2), 0)) == refusal(3)
+    token = patch_up_to(1)
+    for step in [u32(0), 2, 6, u32.max_value()] {
+      expect send("pump", fetch(token, step)) == refusal(3)
+    }
+
+    for _ in 0..2 { expect send("pump", fetch(token, 1)) == write(3, "wifi") }
+
+    expect send("pump", fetch(token, 1, offset: 3)) == write(3, "i")
+    expect send("pump", fetch(token, 1, offset: 4)) == refusal(3)
+    expect send("elsewhere", fetch(token, 1)) == refusal(2)
+  })
+}
+
+test "a copy of an earlier request changes nothing, and a step can't be skipped" {
+  with_server(() => {
+    token = patch_up_to(2)
+    expect send("pump", confirm(token, 1, "wifi")) == progress(2, 6)
+    expect send("pump", begin(token, v1)) == progress(2, 6)
+    expect send("pump", begin(token, v2)) == progress(2, 6)
+    expect send("pump", confirm(token, 3, "pump")) == refusal(3)
+  })
+}
+
+test "there's no step after the last" {
+  with_server(() => {
+    token = patch_up_to(6)
+    expect send("pump", fetch(token, 6)) == refusal(3)
+    expect send("pump", confirm(token, 6, "")) == refusal(3)
+  })
+}
+
+test "after a power cut at both ends, the patch resumes at the first unconfirmed step" {
+  with_server(() => {
+    _ = patch_up_to(4)
+    power_loss()
+    start([])
+    token = token_for("pump", 2)
+    expect send("pump", begin(token, "bootfa??fanswifi")) == progress(4, 6)
+    expect send("pump", fetch(token, 4)) == move(1, 2)
+  })
+}
+
+test "a confirmation that was sent before a power cut doesn't count after it" {
+  with_server(() => {
+    late = confirm(patch_up_to(4), 4, "fans")
+    expect send("pump", begin(token_for("pump", 2), "bootfansfanswifi")) == progress(4, 6)
+
+    // The controller is now writing step 4 again, and is about to lose power a second time. Not
+    // even a late copy of the first HELLO brings the first session back.
+    expect send("pump", late) == refusal(2)
+    _ = token_for("pump", 1)
+    expect send("pump", late) == refusal(2)
+    expect send("pump", begin(token_for("pump", 3), "bootfa??fanswifi")) == progress(4, 6)
+  })
+}
+
+test "a step with the wrong checksum is tried again, in a new session" {
+  with_server(() => {
+    token = patch_up_to(1)
+    expect send("pump", confirm(token, 1, "wife")) == refusal(6)
+    expect send("pump", confirm(token, 1, "wifi")) == refusal(2)
+    expect send("pump", begin(token_for("pump", 2), "bootpumpfanswife")) == progress(1, 6)
   })
 }

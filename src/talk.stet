@@ -5,8 +5,8 @@ import tasks
 import server/rules
 import ./blocks { Layout }
 import ./controller { Caller, Controller, Progress, Session }
-import ./library { Library }
-import ./plan { Digest }
+import ./library { Library, Patch }
+import ./plan { Digest, Plan }
 import ./state { database }
 import ./wire { ControllerId, Refusal, Reply, Request }
 
@@ -55,6 +55,9 @@ fn answer(library: Library, request: Request, address: Str) -> Reply {
     :begin(token, layout, installed) => {
       begin(library, id, Caller { token, address }, layout else fail Refusal.bad_layout, installed)
     }
+    :fetch(token, step, offset) => fetch(library, id, Caller { token, address }, step, offset)
+    :confirm(token, step, checksum) =>
+      confirm(library, id, Caller { token, address }, step, checksum)
   }
 }
 
@@ -74,9 +77,44 @@ fn begin(
   installed: Digest,
 ) -> Reply {
   // Planning is costly, so it isn't done for a stranger.
-  database.state().controller(id).check_caller(caller)
-  patch = library.patch(library.route_from(installed, layout)) else fail Refusal.no_room
+  saved = database.state().controller(id)
+  saved.check_caller(caller)
+  patch = library.choose_patch(saved.progress?.patch, installed, layout) else fail Refusal.no_room
   report(change(id, known => known.begin(caller, patch)))
+}
+
+// Only the first unconfirmed step is ever sent. An earlier one may read a block that has been
+// overwritten since, and a later one may overwrite a block that's still needed.
+fn fetch(library: Library, id: ControllerId, caller: Caller, number: u32, offset: u32) -> Reply {
+  Progress { patch, next_step } = database.state().controller(id).progress_for(caller)
+  size = patch.route.layout.block_size
+  if number != next_step or offset >= size { fail Refusal.out_of_turn }
+  step = plan_for(library, patch).steps.get(number) else fail Refusal.out_of_turn
+  match step.source {
+    :local(source) => :move(u32(step.target), u32(source))
+    :fresh => {
+      image = library.image(patch.route.to) else panic("a plan's images are in the library")
+      end = min(Int(offset) + wire.max_piece_size, size)
+      :write(u32(step.target), blocks.part_of_block(image, size, step.content, offset, end))
+    }
+  }
+}
+
+fn confirm(library: Library, id: ControllerId, caller: Caller, step: u32, checksum: u32) -> Reply {
+  // A session has only one patch, so this is still the right plan when the change runs.
+  patch = database.state().controller(id).progress_for(caller).patch
+  expected = plan_for(library, patch).checksums.get(step) else fail Refusal.out_of_turn
+  progress = change(id, known => known.confirm(caller, step, checksum, expected)) else {
+    Log.line("controller {id}: step {step} has the wrong checksum")
+    fail Refusal.mismatch
+  }
+
+  report(progress)
+}
+
+// If the server has restarted without this plan, the next session's BEGIN chooses another.
+fn plan_for(library: Library, patch: Patch) -> Frozen<Plan> {
+  library.plan_of(patch) else fail Refusal.no_session
 }
 
 fn report(progress: Progress) -> Reply {

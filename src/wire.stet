@@ -9,6 +9,7 @@ import ./plan { Digest }
 const magic = "HPP1"
 const checksum_size = 4
 pub const max_request_size = 128
+pub const max_piece_size = 1024  // This keeps a reply within the smallest packet of IPv6.
 
 pub type ControllerId = u64
 
@@ -18,10 +19,14 @@ pub data Request { id: u64, controller: ControllerId, command: Command }
 pub type Command =
   | hello
   | begin(token: u64, layout: Layout?, installed: Digest)  // no layout if it's out of range
+  | fetch(token: u64, step: u32, offset: u32)
+  | confirm(token: u64, step: u32, checksum: u32)
 
 pub type Reply =
   | welcome(token: u64)
   | progress(next_step: u32, step_count: u32, image_size: u32)
+  | move(target: u32, source: u32)
+  | write(target: u32, piece: List<u8>)
   | refused(Refusal)
 
 pub table Refusal | code: u8 {
@@ -30,6 +35,7 @@ pub table Refusal | code: u8 {
   out_of_turn     | 3
   bad_layout      | 4
   no_room         | 5
+  mismatch        | 6
 }
 
 pub data Malformed {}
@@ -50,6 +56,8 @@ fn read_request(edit fields: Cursor) -> Request {
   command: Command = match kind {
     1 => :hello
     2 => :begin(fields.be64(), read_layout(edit fields), read_digest(edit fields))
+    3 => :fetch(fields.be64(), fields.be32(), fields.be32())
+    4 => :confirm(fields.be64(), fields.be32(), fields.be32())
     else => fail Malformed {}
   }
 
@@ -73,6 +81,8 @@ fn read_digest(edit fields: Cursor) -> Digest {
 table kind_of(reply: Reply) -> u8 {
   :welcome(_)        => 0x81
   :progress(_, _, _) => 0x82
+  :move(_, _)        => 0x83
+  :write(_, _)       => 0x84
   :refused(_)        => 0xff
 }
 
@@ -84,6 +94,13 @@ pub fn encode(request_id: u64, reply: Reply) -> List<u8> {
     :welcome(token) => datagram.put_be64(token)
     :progress(next_step, step_count, image_size) => {
       for number in [next_step, step_count, image_size] { datagram.put_be32(number) }
+    }
+    :move(target, source) => {
+      for number in [target, source] { datagram.put_be32(number) }
+    }
+    :write(target, piece) => {
+      datagram.put_be32(target)
+      datagram.extend(piece)
     }
     :refused(refusal) => datagram.push(refusal.code)
   }
