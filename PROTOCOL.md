@@ -13,6 +13,7 @@ A controller sends one request at a time, and sends it again until a reply with 
 | 02 | BEGIN | token:8 block_size:4 image_blocks:4 scratch_blocks:2 sha256:32 | PROGRESS |
 | 03 | FETCH | token:8 step:4 offset:4 | MOVE or WRITE |
 | 04 | CONFIRM | token:8 step:4 block_crc:4 | PROGRESS |
+| 05 | VERIFY | token:8 sha256:32 | INSTALLED |
 
 | Kind | Reply | Fields |
 |-|-|-|
@@ -20,7 +21,26 @@ A controller sends one request at a time, and sends it again until a reply with 
 | 82 | PROGRESS | next_step:4 step_count:4 image_size:4 |
 | 83 | MOVE | target:4 source:4 |
 | 84 | WRITE | target:4, and up to 1,024 bytes of the block, from `offset` on |
+| 85 | INSTALLED | |
 | ff | REFUSED | reason:1 |
+
+## What a controller does
+Its flash is a row of blocks of one size. The image area comes first, from block 0, and the scratch blocks are numbered after it. It needs a boot loader outside those blocks, and a record of its image's size. It doesn't have to record its progress.
+
+Each time it starts, or checks for an update, it does this:
+
+1. It sends HELLO, and uses the token in every other request.
+2. It sends BEGIN, with its layout and the SHA-256 of its image as it is now, even if that's half patched.
+3. While `next_step` is less than `step_count`, it sends FETCH for that step, with an offset of 0.
+   - For MOVE, it copies block `source` over block `target`.
+   - For WRITE, it fetches further offsets until it has the whole block, and writes that over `target`.
+   - It reads `target` back, and sends CONFIRM with the block's CRC-32.
+4. It records `image_size`, and sends VERIFY with the SHA-256 of that many bytes.
+5. On INSTALLED, it may run the image. Between its first write and then, it mustn't.
+
+**Once it has sent a step's CONFIRM, it mustn't write that step again in the same session.** The server may already have counted it.
+
+A controller that's up to date gets a plan with no steps.
 
 ## Refusals
 | Reason | Meaning | What the controller does |
@@ -30,4 +50,4 @@ A controller sends one request at a time, and sends it again until a reply with 
 | 3 | The request is out of turn, or out of range | Starts again from HELLO |
 | 4 | `block_size` isn't from 1 to 1,048,576, or `image_blocks` isn't from 1 to 65,536 | Gives up |
 | 5 | The new image doesn't fit in the image area | Gives up |
-| 6 | The checksum is wrong, which ends the session | Starts again from HELLO |
+| 6 | The checksum or the SHA-256 is wrong, which ends the session | Starts again from HELLO |

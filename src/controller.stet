@@ -3,7 +3,11 @@ must not panic
 
 import server/store
 import ./library { Patch }
+import ./plan { Digest }
 import ./wire { Refusal }
+
+// How many wrong checksums in a row it takes to give up on a patch.
+const max_failures = 3
 
 // Whom a request is from. Only someone who can receive at the address has seen the token.
 pub data Caller { token: u64, address: Text }
@@ -13,15 +17,19 @@ pub data Caller { token: u64, address: Text }
 pub data Session { caller: Caller, greeting: u64, opened_at: Moment }
 
 // How far the session has got.
-pub type Stage = opened | patching | closed
+pub type Stage = opened | patching | verified(Digest) | closed
 
 // This outlasts the session.
-pub data Progress { patch: Patch, next_step: u32 = 0 } where next_step <= patch.step_count
+pub data Progress { patch: Patch, next_step: u32 = 0, failures: u8 = 0 }
+  where next_step <= patch.step_count and failures < max_failures
 
 pub type Controller {
   pub readonly session: Session,
   pub readonly stage: Stage = :opened,
   pub readonly progress: Progress? = none,
+
+  // A patch went wrong, so the next one sends the whole image.
+  pub readonly is_damaged: Bool = false,
 }
 
 pub Controller is store.Row
@@ -57,6 +65,7 @@ pub fn Controller.begin(edit self, caller: Caller, patch: Patch) -> Progress fai
   if @stage is :opened {
     if @progress?.patch != patch { @progress = Progress { patch } }
     @stage = :patching
+    @is_damaged = false
   }
 
   @progress_for(caller)
@@ -74,12 +83,35 @@ pub fn Controller.confirm(
   if step < before.next_step { return before }  // It's a copy, or our reply was lost.
   if step > before.next_step or step == before.patch.step_count { fail :out_of_turn }
   if checksum != expected {
-    // The step is going to be repeated, and that takes a new session.
-    @stage = :closed
+    @stage = :closed  // Repeating the step takes a new session.
+    failures = before.failures + 1
+    if failures < max_failures { @progress = Progress { ..before, failures } } else { @give_up() }
     return none
   }
 
-  after = Progress { ..before, next_step: step + 1 }
+  after = Progress { patch: before.patch, next_step: step + 1 }
   @progress = after
   after
+}
+
+// Returns whether `digest`, which the controller took of its whole image, is the right one.
+pub fn Controller.verify(edit self, caller: Caller, digest: Digest) -> Bool fails Refusal {
+  @check_caller(caller)
+  if @stage == :verified(digest) { return true }  // It's a copy, or our reply was lost.
+  Progress { patch, next_step, .. } = @progress_for(caller)
+  if next_step < patch.step_count { fail :out_of_turn }
+  if digest != patch.route.to {
+    @give_up()
+    return false
+  }
+
+  @stage = :verified(digest)
+  @progress = none
+  true
+}
+
+fn Controller.give_up(edit self) {
+  @stage = :closed
+  @progress = none
+  @is_damaged = true
 }

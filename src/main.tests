@@ -68,6 +68,12 @@ fn confirm(token: u64, step: u32, block: [u8]) -> List<u8> {
   request(4, 9, 7, concat([token.be_bytes(), step.be_bytes(), crc.crc32(0, block).be_bytes()]))
 }
 
+fn verify(token: u64, image: Str) -> List<u8> {
+  request(5, 9, 7, concat([token.be_bytes(), sha256(image)]))
+}
+
+fn installed() -> List<u8> { reply_of(0x85, 9, []) }
+
 fn move(target: u32, source: u32) -> List<u8> {
   reply_of(0x83, 9, concat([target.be_bytes(), source.be_bytes()]))
 }
@@ -266,5 +272,62 @@ test "a step with the wrong checksum is tried again, in a new session" {
     expect send("pump", confirm(token, 1, "wife")) == refusal(6)
     expect send("pump", confirm(token, 1, "wifi")) == refusal(2)
     expect send("pump", begin(token_for("pump", 2), "bootpumpfanswife")) == progress(1, 6)
+  })
+}
+
+test "the patch ends when the whole image is verified, after the last step" {
+  with_server(() => {
+    token = patch_up_to(5)
+    expect send("pump", verify(token, v2)) == refusal(3)
+    expect send("pump", confirm(token, 5, "pump")) == progress(6, 6)
+    for _ in 0..2 { expect send("pump", verify(token, v2)) == installed() }
+
+    expect send("pump", verify(token, v1)) == refusal(3)
+  })
+}
+
+test "a late copy of BEGIN doesn't start a finished patch again" {
+  with_server(() => {
+    token = patch_up_to(6)
+    expect send("pump", verify(token, v2)) == installed()
+    expect send("pump", begin(token, v1)) == refusal(3)
+
+    next = token_for("pump", 2)
+    expect send("pump", begin(token, v1)) == refusal(2)
+    expect send("pump", begin(next, v2)) == progress(0, 0)
+    expect send("pump", verify(next, v2)) == installed()
+  })
+}
+
+test "an image that fails to verify is sent whole, and the patch after that is a small one again" {
+  with_server(() => {
+    token = patch_up_to(6)
+    expect send("pump", verify(token, "b00tfanspumpwifiheatok")) == refusal(6)
+    expect send("pump", verify(token, v2)) == refusal(2)
+
+    again = token_for("pump", 2)
+    expect send("pump", begin(again, v1)) == progress(0, 6)
+    expect send("pump", fetch(again, 0)) == write(0, "boot")
+
+    later = token_for("pump", 3)
+    expect send("pump", begin(later, v2)) == progress(0, 0)
+  })
+}
+
+test "after three wrong checksums in a row, the image is sent whole" {
+  with_server(() => {
+    expect send("pump", confirm(patch_up_to(0), 0, "hot?")) == refusal(6)
+    token = token_for("pump", 2)
+    expect send("pump", begin(token, v1)) == progress(0, 6)
+    expect send("pump", confirm(token, 0, "heat")) == progress(1, 6)
+    for attempt in u64(3)..6 {
+      retry = token_for("pump", attempt)
+      expect send("pump", begin(retry, v1)) == progress(1, 6)
+      for _ in 0..2 { _ = send("pump", confirm(retry, 1, "wife")) }  // The copy isn't counted.
+    }
+
+    last = token_for("pump", 6)
+    expect send("pump", begin(last, v1)) == progress(0, 6)
+    expect send("pump", fetch(last, 0)) == write(0, "boot")
   })
 }

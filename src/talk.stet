@@ -1,4 +1,5 @@
 // Answers requests. A reply is only sent once the change that it reports is on disk.
+import codec
 import error
 import net
 import tasks
@@ -58,6 +59,7 @@ fn answer(library: Library, request: Request, address: Str) -> Reply {
     :fetch(token, step, offset) => fetch(library, id, Caller { token, address }, step, offset)
     :confirm(token, step, checksum) =>
       confirm(library, id, Caller { token, address }, step, checksum)
+    :verify(token, digest) => verify(id, Caller { token, address }, digest)
   }
 }
 
@@ -79,14 +81,15 @@ fn begin(
   // Planning is costly, so it isn't done for a stranger.
   saved = database.state().controller(id)
   saved.check_caller(caller)
-  patch = library.choose_patch(saved.progress?.patch, installed, layout) else fail Refusal.no_room
+  trusted = if saved.is_damaged { none } else { installed }
+  patch = library.choose_patch(saved.progress?.patch, trusted, layout) else fail Refusal.no_room
   report(change(id, known => known.begin(caller, patch)))
 }
 
 // Only the first unconfirmed step is ever sent. An earlier one may read a block that has been
 // overwritten since, and a later one may overwrite a block that's still needed.
 fn fetch(library: Library, id: ControllerId, caller: Caller, number: u32, offset: u32) -> Reply {
-  Progress { patch, next_step } = database.state().controller(id).progress_for(caller)
+  Progress { patch, next_step, .. } = database.state().controller(id).progress_for(caller)
   size = patch.route.layout.block_size
   if number != next_step or offset >= size { fail Refusal.out_of_turn }
   step = plan_for(library, patch).steps.get(number) else fail Refusal.out_of_turn
@@ -110,6 +113,16 @@ fn confirm(library: Library, id: ControllerId, caller: Caller, step: u32, checks
   }
 
   report(progress)
+}
+
+fn verify(id: ControllerId, caller: Caller, digest: Digest) -> Reply {
+  if not change(id, known => known.verify(caller, digest)) {
+    Log.line("controller {id}: the image has the wrong digest, so it will be sent whole")
+    fail Refusal.mismatch
+  }
+
+  Log.line("controller {id}: verified {codec.hex(digest)}")
+  :installed
 }
 
 // If the server has restarted without this plan, the next session's BEGIN chooses another.

@@ -21,12 +21,14 @@ pub type Command =
   | begin(token: u64, layout: Layout?, installed: Digest)  // no layout if it's out of range
   | fetch(token: u64, step: u32, offset: u32)
   | confirm(token: u64, step: u32, checksum: u32)
+  | verify(token: u64, digest: Digest)
 
 pub type Reply =
   | welcome(token: u64)
   | progress(next_step: u32, step_count: u32, image_size: u32)
   | move(target: u32, source: u32)
   | write(target: u32, piece: List<u8>)
+  | installed
   | refused(Refusal)
 
 pub table Refusal | code: u8 {
@@ -58,6 +60,7 @@ fn read_request(edit fields: Cursor) -> Request {
     2 => :begin(fields.be64(), read_layout(edit fields), read_digest(edit fields))
     3 => :fetch(fields.be64(), fields.be32(), fields.be32())
     4 => :confirm(fields.be64(), fields.be32(), fields.be32())
+    5 => :verify(fields.be64(), read_digest(edit fields))
     else => fail Malformed {}
   }
 
@@ -83,6 +86,7 @@ table kind_of(reply: Reply) -> u8 {
   :progress(_, _, _) => 0x82
   :move(_, _)        => 0x83
   :write(_, _)       => 0x84
+  :installed         => 0x85
   :refused(_)        => 0xff
 }
 
@@ -102,6 +106,7 @@ pub fn encode(request_id: u64, reply: Reply) -> List<u8> {
       datagram.put_be32(target)
       datagram.extend(piece)
     }
+    :installed => {}
     :refused(refusal) => datagram.push(refusal.code)
   }
 
