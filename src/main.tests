@@ -1,8 +1,11 @@
 // These tests run the real main on a simulated network, disk and clock. They build and read
 // datagrams as PROTOCOL.md says, with none of the server's code.
 import crc
+import random
 import sha256 { sha256 }
+import tasks
 import server/scenarios { checkpoint, power_loss, send_sigterm, set_disk_fault, start }
+import ./pump { Pump, request, sealed }
 
 with scenarios
 
@@ -21,12 +24,6 @@ fn with_server(scenario: fn()) {
     files: [("images/v1", v1), ("images/v2", v2)],
     scenario,
   )
-}
-
-fn sealed(bytes: [u8]) -> List<u8> { concat([bytes, crc.crc32(0, bytes).be_bytes()]) }
-
-fn request(kind: u8, id: u64, controller: u64, fields: [u8] = []) -> List<u8> {
-  sealed(concat(["HPP1", [kind], id.be_bytes(), controller.be_bytes(), fields]))
 }
 
 // Sends a datagram from the named socket, and returns the reply, which is empty if none came.
@@ -329,5 +326,161 @@ test "after three wrong checksums in a row, the image is sent whole" {
     last = token_for("pump", 6)
     expect send("pump", begin(last, v1)) == progress(0, 6)
     expect send("pump", fetch(last, 0)) == write(0, "boot")
+  })
+}
+
+// ## Whole patches
+
+fn pump_with(image: Str, serial: u64 = 7, scratch_blocks: u16 = 1) -> Pump {
+  Pump(serial, image, 4, 6, scratch_blocks)
+}
+
+fn exchange(edit pump: Pump) {
+  pump.receive(send("pump-{pump.serial}", pump.next_request()))
+}
+
+fn finish(edit pump: Pump) {
+  for _ in 0..200 {
+    if pump.phase is :done { return }
+    exchange(edit pump)
+  }
+
+  panic("the patch never ended")
+}
+
+fn run_until_written(edit pump: Pump, steps: Size) {
+  while pump.steps_done < steps { exchange(edit pump) }
+}
+
+test "a power cut in the middle of any step costs only that step" {
+  with_server(() => {
+    scratch_blocks = each(u16(0), 1)
+    step_count = 5 + Int(scratch_blocks)
+    for step in 1..=step_count {
+      var pump = pump_with(v1, u64(step), scratch_blocks)
+      run_until_written(edit pump, step)
+      pump.lose_power()
+      finish(edit pump)
+      expect pump.image() == v2 and pump.steps_done == step_count + 1 and pump.mismatches == 0
+    }
+  })
+}
+
+test "no step goes wrong when datagrams are lost, repeated and late, and both ends lose power" {
+  with_server(() => {
+    var rng = random.new(u64(each(0..30))), pump = pump_with(v1, 7, u16(rng.below(2)))
+    var requests = List<List<u8>>(), replies = List<List<u8>>()
+    while pump.phase is not :done {
+      match rng.below(40) {
+        0 => {
+          power_loss()
+          start([])
+        }
+        1..=5 => pump.lose_power()
+        6..=11 => requests.push(pump.next_request())  // It's held up, perhaps forever.
+        12..=19 => if rng.choice(requests.last_items(6)) is some(late) {
+          replies.push(send("pump-7", late))
+        }
+        20..=21 => if rng.choice(requests) is some(late) { replies.push(send("pump-7", late)) }
+        22..=24 => if rng.choice(replies) is some(late) { pump.receive(late) }
+        else => {
+          datagram = pump.next_request()
+          reply = send("pump-7", datagram)
+          pump.receive(reply)
+          requests.push(datagram)
+          replies.push(reply)
+        }
+      }
+    }
+
+    expect pump.image() == v2 and pump.mismatches == 0
+  })
+}
+
+test "whatever fails on the server, a confirmed step is kept and none is skipped" {
+  with_server(() => {
+    var pump = pump_with(v1)
+    run_until_written(edit pump, 5)
+    simulate(() => {
+      for _ in 0..2 { exchange(edit pump) }
+    })
+
+    power_loss()
+    start([])
+    pump.lose_power()
+    finish(edit pump)
+    expect pump.image() == v2 and pump.mismatches == 0 and pump.steps_done <= 7
+  })
+}
+
+test "controllers with different images and flashes are patched at the same time" {
+  with_server(() => {
+    var pumps = [pump_with(v1, 1), pump_with(v1, 2), pump_with(v1, 3, 0), pump_with("other", 4)]
+    simulate(only: [], () => tasks.each(edit pumps, (_, pump) => finish(edit pump)))
+    expect pumps.all(pump => pump.image() == v2 and pump.mismatches == 0)
+    expect pumps.map(pump => pump.bytes_downloaded) == [8, 8, 12, 24]
+  })
+}
+
+test "when a confirmation races with a new session, the step that's resumed is the one that's due" {
+  with_server(() => {
+    late = confirm(patch_up_to(4), 4, "fans")
+    (confirmed, token) = simulate(only: [], () => {
+      tasks.all(() => send("pump", late), () => token_for("restarted", 2))
+    })
+
+    expect confirmed == progress(5, 6) or confirmed == refusal(2)
+    expect send("restarted", begin(token, "torn"))
+      == progress(if confirmed == refusal(2) { 4 } else { 5 }, 6)
+  })
+}
+
+test "a worn-out scratch block, or a block that rots mid-patch, ends in the right image" {
+  with_server(() => {
+    var worn = Pump { ..pump_with(v1, 1), stuck_block: 6 }
+    finish(edit worn)
+    expect worn.image() == v2 and worn.mismatches == 3
+
+    var rotten = pump_with(v1, 2)
+    run_until_written(edit rotten, 2)
+    rotten.flash[0] = 'B'
+    finish(edit rotten)
+    expect rotten.image() == v2 and rotten.mismatches == 1
+  })
+}
+
+test "a patch that has begun is finished before a newer image, unless one of its own is gone" {
+  with_server(() => {
+    v3 = "heatbootv3"
+    var early = pump_with(v1, 1), late = pump_with(v1, 2)
+    run_until_written(edit early, 5)
+    run_until_written(edit late, 5)
+    scenarios.write_file("images/v3", v3)
+    send_sigterm()
+    start(arguments("v3"))
+    finish(edit early)
+    expect early.image() == v2 and early.steps_done == 6
+
+    early.lose_power()
+    finish(edit early)
+    expect early.image() == v3
+
+    scenarios.remove_file("images/v1")
+    send_sigterm()
+    start(arguments("v3"))
+    finish(edit late)
+    expect late.image() == v3 and late.mismatches == 0
+  })
+}
+
+test "a block that's larger than a datagram arrives in pieces" {
+  with_server(() => {
+    var rng = random.new(1), pump = Pump(7, v1, 2500, 2, 0)
+    large = List.filled_by(3700, _ => u8(rng.below(256)))
+    scenarios.write_file("images/large", large)
+    send_sigterm()
+    start(arguments("large"))
+    finish(edit pump)
+    expect pump.image() == large and pump.flash[3700..].all(byte => byte == 0xff)
   })
 }
