@@ -4,7 +4,20 @@ import server/store
 import ./controller { Controller, Session }
 import ./wire { ControllerId, Refusal }
 
-pub type State { controllers: store.Table<ControllerId, Controller> = store.Table() }
+const max_controllers = 100_000
+
+data Indexes { first_to_forget: store.Index<(Int, Moment)> }
+
+Indexes is store.Indexes<ControllerId, Controller> {
+  fn add_keys(edit self, _id: ControllerId, known: Controller) {
+    has_progress = known.progress is not none
+    @first_to_forget.add((if has_progress { 1 } else { 0 }, known.session.opened_at))
+  }
+}
+
+pub type State {
+  controllers: store.Table<ControllerId, Controller, store.InMemory, Indexes> = store.Table(),
+}
 
 pub State is store.Tables
 
@@ -16,7 +29,20 @@ pub State is saved_state.Stored {
 pub const database = saved_state.Database<State>.new()
 
 // Returns the token of the controller's session.
-pub fn State.greet(edit self, id: ControllerId, offered: Session) -> u64 {
+pub fn State.greet(
+  edit self,
+  id: ControllerId,
+  offered: Session,
+  capacity: Size = max_controllers,
+) -> u64 {
+  // Forgetting a controller is safe, since its next BEGIN is planned from what its flash then
+  // holds.
+  if not @controllers.has(id) and @controllers.size() >= capacity {
+    for stale in @controllers.all_by(it => it.first_to_forget).limit(1).keys() {
+      @controllers.remove(stale)
+    }
+  }
+
   var known = @controllers.get(id) else Controller(offered)
   known.greet(offered)
   @controllers.put(id, known)
