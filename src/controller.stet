@@ -34,6 +34,10 @@ pub type Controller {
 
 pub Controller is store.Row
 
+pub spec fn Controller.is_patching_with(self, caller: Caller) -> Bool {
+  caller == @session.caller and @stage is :patching and @progress is not none
+}
+
 pub fn Controller.new(session: Session) -> Controller { Controller { session } }
 
 // A second copy of the same HELLO keeps the session that the first one opened.
@@ -42,6 +46,9 @@ pub fn Controller.new(session: Session) -> Controller { Controller { session } }
 // its way, and if that counted while the block was being written again, a second power cut would
 // leave a torn block that the server took for a good one.
 pub fn Controller.greet(edit self, offered: Session) {
+  claim @progress == old @progress and @is_damaged == old @is_damaged
+  claim if offered.greeting != old @session.greeting { @session == offered and @stage is :opened }
+
   is_copy =
     offered.greeting == @session.greeting and offered.caller.address == @session.caller.address
   if is_copy { return }
@@ -61,6 +68,22 @@ pub fn Controller.progress_for(self, caller: Caller) -> Progress fails Refusal {
 
 // Only a session's first BEGIN counts, since a late copy of it describes a flash that has changed.
 pub fn Controller.begin(edit self, caller: Caller, patch: Patch) -> Progress fails Refusal {
+  spec is_first = caller == old @session.caller and old @stage is :opened
+
+  claim if not is_first { self == old self }
+  claim if succeeds { result == @progress }
+
+  // **Resuming.** A new session carries on with the same patch at its first unconfirmed step, and
+  // starts any other from the beginning.
+  claim if is_first {
+    succeeds
+      and result.patch == patch
+      and result.next_step == match old @progress {
+        some(saved) if saved.patch == patch => saved.next_step
+        else => 0
+      }
+  }
+
   @check_caller(caller)
   if @stage is :opened {
     if @progress?.patch != patch { @progress = Progress { patch } }
@@ -79,6 +102,30 @@ pub fn Controller.confirm(
   checksum: u32,
   expected: u32,
 ) -> Progress? fails Refusal {
+  spec is_due = (old self).is_patching_with(caller)
+    and old @progress is some(saved)
+    and step == saved.next_step
+    and step < saved.patch.step_count
+
+  // **One step at a time.** A step is counted exactly when it's the first unconfirmed one, and the
+  // latest session sends its right checksum.
+  claim if is_due and checksum == expected {
+    succeeds
+      and result == @progress
+      and @progress?.next_step == step + 1
+      and @progress?.patch == (old @progress)?.patch
+  }
+
+  claim if is_due and checksum != expected {
+    succeeds
+      and result is none
+      and @stage is :closed
+      and (@progress is none or @progress?.next_step == step)
+  }
+
+  // Late, repeated and early confirmations change nothing.
+  claim if not is_due { self == old self and (fails or result == @progress) }
+
   before = @progress_for(caller)
   if step < before.next_step { return before }  // It's a copy, or our reply was lost.
   if step > before.next_step or step == before.patch.step_count { fail :out_of_turn }
@@ -96,6 +143,18 @@ pub fn Controller.confirm(
 
 // Returns whether `digest`, which the controller took of its whole image, is the right one.
 pub fn Controller.verify(edit self, caller: Caller, digest: Digest) -> Bool fails Refusal {
+  spec is_complete = (old self).is_patching_with(caller)
+    and old @progress is some(saved)
+    and saved.next_step == saved.patch.step_count
+    and digest == saved.patch.route.to
+  spec is_copy = caller == old @session.caller and old @stage == :verified(digest)
+
+  // **Finished means verified.** It takes every step, and the digest of the patch's new image.
+  claim (succeeds and result) == (is_complete or is_copy)
+  claim if @stage != old @stage and @stage is :verified(_) {
+    is_complete and @stage == :verified(digest)
+  }
+
   @check_caller(caller)
   if @stage == :verified(digest) { return true }  // It's a copy, or our reply was lost.
   Progress { patch, next_step, .. } = @progress_for(caller)

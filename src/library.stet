@@ -18,7 +18,9 @@ pub data Route { from: Digest?, to: Digest, layout: Layout }
 // Everything that has to be saved about a plan, to know it again.
 pub data Patch { route: Route, fingerprint: Digest, step_count: u32, image_size: u32 }
 
-pub type Library { images: Map<Digest, List<u8>>, pub readonly newest: Digest }
+type Image = List<u8> where it.size <= blocks.max_image_size
+
+pub type Library { images: Map<Digest, Image>, pub readonly newest: Digest }
 
 type PlanCache { plans: Lru<Route, Frozen<Plan>> = Lru(max_cached_plans, max_cached_steps) }
 
@@ -35,7 +37,7 @@ fn PlanCache.put(edit self, route: Route, take plan: Frozen<Plan>) {
 // Reads every file that's directly in the folder, apart from hidden ones.
 pub fn load(path: Path, newest_name: Str) -> Library {
   folder = io.Folder.open_to_read(path)
-  var images = Map<Digest, List<u8>>(), newest: Digest? = none
+  var images = Map<Digest, Image>(), newest: Digest? = none
   for entry in folder.list() {
     if entry.name.starts_with(".") or entry.stat.kind is :folder { continue }
     image = folder.read(entry.name, blocks.max_image_size)

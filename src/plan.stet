@@ -14,7 +14,7 @@ pub type Plan {
   pub readonly steps: List<Step>,
   pub readonly checksums: List<u32>,  // of each step's target, once it's written
   pub readonly fingerprint: Digest,
-} where checksums.size == steps.size
+} where checksums.size == steps.size and steps.size <= 2 * blocks.max_image_blocks
 
 pub fn Plan.new(old_image: [u8], new_image: [u8], layout: Layout) -> Plan {
   require layout.has_room_for(old_image) and layout.has_room_for(new_image)

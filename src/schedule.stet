@@ -64,6 +64,8 @@ pub fn order(held: [Content?], wanted: [Content], first_scratch: Size) -> List<S
   require wanted.size <= first_scratch <= held.size
   proved require wanted.all(content => content < wanted.size) and are_below(held, wanted.size)
 
+  claim terminates
+  claim result.size <= 2 * wanted.size
   claim is_sound(held, result)
   claim every step in result { step.content < wanted.size }
   claim every block, content in wanted { held_after(held, result)[block] == content }
@@ -77,6 +79,8 @@ pub fn order(held: [Content?], wanted: [Content], first_scratch: Size) -> List<S
   for block in 0..wanted.size {
     invariant planner.start == held and planner.homes.size == wanted.size
 
+    invariant planner.steps.size + wrong_blocks(planner.holds, wanted) <= wanted.size
+
     if not planner.is_home(block) { planner.fill_chain(block, wanted) }
   }
 
@@ -86,10 +90,12 @@ pub fn order(held: [Content?], wanted: [Content], first_scratch: Size) -> List<S
   for block, content in wanted {
     invariant planner.start == held and planner.homes.size == wanted.size
     invariant scratch >= first_scratch
+    invariant planner.steps.size + wrong_blocks(planner.holds, wanted) <= wanted.size + block
     invariant every done in 0..block { planner.holds[done] == wanted[done] }
 
     if planner.holds[block] == content { continue }
     if scratch < held.size and planner.holds[block] is some(displaced) {
+      proof write_changes_one_block(planner.holds, wanted, scratch, displaced)
       planner.write(scratch, displaced)
 
       // One scratch block would do, but taking turns spreads the wear.
@@ -132,6 +138,8 @@ fn Planner.fill_chain(edit self, first: Size, wanted: [Content]) {
   proved require wanted.all(content => content < @homes.size)
 
   claim @start == old @start and @homes.size == old @homes.size
+  claim @steps.size + wrong_blocks(@holds, wanted)
+    == old @steps.size + wrong_blocks(old @holds, wanted)
   claim @holds[first] == wanted[first]
   claim every block, content in wanted {
     if (old @holds)[block] == content { @holds[block] == content }
@@ -139,6 +147,9 @@ fn Planner.fill_chain(edit self, first: Size, wanted: [Content]) {
 
   var block = first
   while block < wanted.size and @holds[block] != wanted[block] {
+    decreases wrong_blocks(@holds, wanted)
+    invariant @steps.size + wrong_blocks(@holds, wanted)
+      == old @steps.size + wrong_blocks(old @holds, wanted)
     invariant @start == old @start and @homes.size == old @homes.size
     invariant block == first or @holds[first] == wanted[first]
     invariant every other, content in wanted {
@@ -146,6 +157,7 @@ fn Planner.fill_chain(edit self, first: Size, wanted: [Content]) {
     }
 
     freed = @homes[wanted[block]]
+    proof write_changes_one_block(@holds, wanted, block, wanted[block])
     @write(block, wanted[block])
     block = freed else return
   }
@@ -157,6 +169,7 @@ fn Planner.write(edit self, target: Size, content: Content) {
 
   claim @start == old @start and @homes.size == old @homes.size
   claim @holds == (old @holds).with_item_at(target, content)
+  claim @steps.size == old @steps.size + if (old @holds)[target] == content { 0 } else { 1 }
 
   if @holds[target] == content { return }
   source: Source = if @homes[content] is some(home) { :local(home) } else { :fresh }
@@ -165,4 +178,32 @@ fn Planner.write(edit self, target: Size, content: Content) {
   if @holds[target] is some(lost) and @homes[lost] == target { @homes[lost] = none }
   @holds[target] = content
   @homes[content] = target
+}
+
+// How many blocks of the new image aren't in place yet.
+spec fn wrong_blocks(held: [Content?], wanted: [Content]) -> Int {
+  claim 0 <= result <= wanted.size
+
+  content = wanted.last() else return 0
+  last = wanted.size - 1
+  is_right = last < held.size and held[last] == content
+  wrong_blocks(held, wanted[..last]) + if is_right { 0 } else { 1 }
+}
+
+proof fn write_changes_one_block(
+  held: [Content?],
+  wanted: [Content],
+  target: Size,
+  content: Content,
+) {
+  require target < held.size and (target >= wanted.size or wanted[target] == content)
+
+  spec is_mended = target < wanted.size and held[target] != content
+
+  claim wrong_blocks(held.with_item_at(target, content), wanted)
+    == wrong_blocks(held, wanted) - if is_mended { 1 } else { 0 }
+
+  if wanted.size > 0 {
+    write_changes_one_block(held, wanted[..wanted.size - 1], target, content)
+  }
 }
