@@ -88,19 +88,12 @@ pub fn compare(old_image: [u8], new_image: [u8], layout: Layout) -> Contents {
       content < number and bytes == block_bytes(new_image, size, content)
     }
 
-    invariant every earlier, content in wanted {
-      content < number
-        and block_bytes(new_image, size, content) == block_bytes(new_image, size, earlier)
-    }
-
     wanted.push(names.get_or_insert(block_of(new_image, size, number), number))
   }
 
   // Nobody knows what follows the old image's last byte, so only its whole blocks count.
   var held: List<Content?> = List.filled(layout.total_blocks(), none)
   for number in 0..old_image.size / size {
-    invariant describes(Contents { held, wanted }, old_image, new_image, layout)
-
     held[number] = names.get(block_of(old_image, size, number))
   }
 

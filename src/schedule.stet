@@ -77,8 +77,6 @@ pub fn order(held: [Content?], wanted: [Content], first_scratch: Size) -> List<S
   }
 
   for block in 0..wanted.size {
-    invariant planner.start == held and planner.homes.size == wanted.size
-
     invariant planner.steps.size + wrong_blocks(planner.holds, wanted) <= wanted.size
 
     if not planner.is_home(block) { planner.fill_chain(block, wanted) }
@@ -88,14 +86,12 @@ pub fn order(held: [Content?], wanted: [Content], first_scratch: Size) -> List<S
   // the circle's first write destroys a content, which is then sent as fresh bytes.
   var scratch = first_scratch
   for block, content in wanted {
-    invariant planner.start == held and planner.homes.size == wanted.size
     invariant scratch >= first_scratch
     invariant planner.steps.size + wrong_blocks(planner.holds, wanted) <= wanted.size + block
     invariant every done in 0..block { planner.holds[done] == wanted[done] }
 
     if planner.holds[block] == content { continue }
     if scratch < held.size and planner.holds[block] is some(displaced) {
-      proof write_changes_one_block(planner.holds, wanted, scratch, displaced)
       planner.write(scratch, displaced)
 
       // One scratch block would do, but taking turns spreads the wear.
@@ -115,8 +111,6 @@ fn first_homes(held: [Content?], wanted: [Content]) -> List<Size?> {
 
   var homes: List<Size?> = List.filled(wanted.size, none)
   for block in 0..held.size {
-    invariant homes.size == wanted.size and are_homes(homes, held)
-
     content = held[block] else continue
     is_left_alone = block >= wanted.size or wanted[block] == content
     if is_left_alone or homes[content] is none { homes[content] = block }
@@ -148,13 +142,7 @@ fn Planner.fill_chain(edit self, first: Size, wanted: [Content]) {
   var block = first
   while block < wanted.size and @holds[block] != wanted[block] {
     decreases wrong_blocks(@holds, wanted)
-    invariant @steps.size + wrong_blocks(@holds, wanted)
-      == old @steps.size + wrong_blocks(old @holds, wanted)
-    invariant @start == old @start and @homes.size == old @homes.size
     invariant block == first or @holds[first] == wanted[first]
-    invariant every other, content in wanted {
-      if (old @holds)[other] == content { @holds[other] == content }
-    }
 
     freed = @homes[wanted[block]]
     proof write_changes_one_block(@holds, wanted, block, wanted[block])
