@@ -12,3 +12,16 @@
 4. Following the plan produces the new image exactly.
 5. After a power cut at either end, the controller carries on from its first unconfirmed step, whatever datagrams were lost, repeated or late.
 6. A controller is never told that it's finished unless its whole image has been verified.
+
+## Other rules
+- A controller whose image isn't in the folder is sent the whole new image.
+- So is one that gets a step's checksum wrong three times in a row, or whose final SHA-256 is wrong. The server never stops offering that, so a controller with dead flash has to limit its own tries.
+- An unfinished patch is finished first, even if there's a newer image by then. The controller gets that one at its next check.
+- An unfinished patch is dropped if one of its images has left the folder, the controller's layout has changed, the server now orders it differently, or the controller already has the newest image. The next one starts from what the flash then holds.
+- The new image's last block is filled up with 0xff. Blocks after it aren't erased.
+- The old image's last block is never copied or kept if it's short, unless the two images are the same.
+- New contents are sent once, and copied to any other block that needs them.
+- Circles take turns with the scratch blocks, to spread the wear.
+- Plans are small, but not always the smallest. If the old image has several copies of a block, one is chosen as the source, and another might have avoided a circle.
+- The server remembers 100,000 controllers. Past that it forgets the one whose session is oldest, and picks one with an unfinished patch only if they all have one.
+- Images are read once, at the start. Hidden files and subfolders are ignored. The server doesn't start if an image is empty, too large or unreadable.
