@@ -47,6 +47,7 @@ pub fn Controller.new(session: Session) -> Controller { Controller { session } }
 // leave a torn block that the server took for a good one.
 pub fn Controller.greet(edit self, offered: Session) {
   claim @progress == old @progress and @is_damaged == old @is_damaged
+  claim self == old self or @stage is :opened
   claim if offered.greeting != old @session.greeting { @session == offered and @stage is :opened }
 
   is_copy =
@@ -77,6 +78,7 @@ pub fn Controller.begin(edit self, caller: Caller, patch: Patch) -> Progress fai
   // starts any other from the beginning.
   claim if is_first {
     succeeds
+      and @stage is :patching
       and result.patch == patch
       and result.next_step == match old @progress {
         some(saved) if saved.patch == patch => saved.next_step
@@ -111,6 +113,7 @@ pub fn Controller.confirm(
   // latest session sends its right checksum.
   claim if is_due and checksum == expected {
     succeeds
+      and @stage is :patching
       and result == @progress
       and @progress?.next_step == step + 1
       and @progress?.patch == (old @progress)?.patch
