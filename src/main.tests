@@ -352,64 +352,191 @@ fn run_until_written(edit pump: Pump, steps: Size) {
   while pump.steps_done < steps { exchange(edit pump) }
 }
 
+// Patches of different shapes. The last two have blocks of three datagrams, and of exactly two.
+table Shape       | block_size: Size | steps_without_scratch: Size {
+  growing         | 4                | 5
+  shrinking       | 7                | 4
+  large_growing   | 2500             | 5
+  large_shrinking | 2048             | 4
+}
+
+// Each letter stands for a block of noise, and the last of them is cut short.
+fn Shape.image(self, letters: Str) -> List<u8> {
+  var image = List<u8>()
+  for letter in letters.bytes {
+    var rng = random.new(u64(letter))
+    for _ in 0..@block_size { image.push(u8(rng.below(256))) }
+  }
+
+  image.truncate(image.size - @block_size / 3)
+  image
+}
+
+// The old image and the new. Each patch has a move, a circle and fresh bytes.
+fn Shape.images(self) -> (List<u8>, List<u8>) {
+  match self {
+    :growing => (concat([v1]), concat([v2]))
+    :large_growing => (@image("abcde"), @image("acbxdy"))
+    :shrinking | :large_shrinking => (@image("abcdef"), @image("baex"))
+  }
+}
+
+fn Shape.pump(self, serial: u64, scratch_blocks: u16) -> Pump {
+  Pump(serial, @images().0, @block_size, 6, scratch_blocks)
+}
+
+// Runs a server that has the shape's images, which are named old and new.
+fn with_server_for(shape: Shape, scenario: fn()) {
+  scenarios.run(main, autostart: false, files: [("images/old", "")], () => {
+    (old_image, new_image) = shape.images()
+    scenarios.write_file("images/old", old_image)
+    scenarios.write_file("images/new", new_image)
+    start(arguments("new"))
+    scenario()
+  })
+}
+
 test "a power cut in the middle of any step costs only that step" {
-  with_server(() => {
+  shape = each(Shape.all)
+  with_server_for(shape, () => {
     scratch_blocks = each(u16(0), 1)
-    step_count = 5 + Int(scratch_blocks)
+    step_count = shape.steps_without_scratch + scratch_blocks
     for step in 1..=step_count {
-      var pump = pump_with(v1, u64(step), scratch_blocks)
+      var pump = shape.pump(u64(step), scratch_blocks)
       run_until_written(edit pump, step)
       pump.lose_power()
       finish(edit pump)
-      expect pump.image() == v2 and pump.steps_done == step_count + 1 and pump.mismatches == 0
+      expect pump.image() == shape.images().1
+      expect pump.steps_done == step_count + 1 and pump.mismatches == 0
     }
   })
 }
 
+test "a power cut at either end between a block's pieces costs at most that download" {
+  shape = each(Shape.large_growing, :large_shrinking)
+  with_server_for(shape, () => {
+    var undisturbed = shape.pump(1, 1), pump = shape.pump(2, 1)
+    finish(edit undisturbed)
+    while pump.download.is_empty() { exchange(edit pump) }
+
+    is_pump_cut = each(true, false)
+    if is_pump_cut { pump.lose_power() } else { restart_with("new") }
+    finish(edit pump)
+    expect pump.flash == undisturbed.flash and pump.mismatches == 0
+    expect pump.bytes_downloaded - undisturbed.bytes_downloaded
+      == if is_pump_cut { 1024 } else { 0 }
+  })
+}
+
+fn restart_with(newest: Str) {
+  power_loss()
+  start(arguments(newest))
+}
+
+// Every datagram so far. Any of them may still arrive, or arrive again.
+data BadNetwork { requests: List<List<u8>> = [], replies: List<List<u8>> = [] }
+
+// Lets one thing happen, which is often a mishap.
+fn BadNetwork.advance(edit self, edit pump: Pump, edit rng: random.Rng, newest: Str) {
+  match rng.below(40) {
+    0 => restart_with(newest)
+    1..=5 => pump.lose_power()
+    6..=11 => @requests.push(pump.next_request())  // It's held up, perhaps forever.
+    12..=19 => if rng.choice(@requests.last_items(6)) is some(late) {
+      @replies.push(send("pump-7", late))
+    }
+    20..=21 => if rng.choice(@requests) is some(late) { @replies.push(send("pump-7", late)) }
+    22..=24 => if rng.choice(@replies) is some(late) { pump.receive(late) }
+    else => {
+      datagram = pump.next_request()
+      reply = send("pump-7", datagram)
+      pump.receive(reply)
+      @requests.push(datagram)
+      @replies.push(reply)
+    }
+  }
+}
+
 test "no step goes wrong when datagrams are lost, repeated and late, and both ends lose power" {
-  with_server(() => {
-    var rng = random.new(u64(each(0..30))), pump = pump_with(v1, 7, u16(rng.below(2)))
-    var requests = List<List<u8>>(), replies = List<List<u8>>()
-    while pump.phase is not :done {
-      match rng.below(40) {
-        0 => {
-          power_loss()
-          start([])
-        }
-        1..=5 => pump.lose_power()
-        6..=11 => requests.push(pump.next_request())  // It's held up, perhaps forever.
-        12..=19 => if rng.choice(requests.last_items(6)) is some(late) {
-          replies.push(send("pump-7", late))
-        }
-        20..=21 => if rng.choice(requests) is some(late) { replies.push(send("pump-7", late)) }
-        22..=24 => if rng.choice(replies) is some(late) { pump.receive(late) }
-        else => {
-          datagram = pump.next_request()
-          reply = send("pump-7", datagram)
-          pump.receive(reply)
-          requests.push(datagram)
-          replies.push(reply)
-        }
-      }
+  shape = each(Shape.all)
+  with_server_for(shape, () => {
+    var rng = random.new(u64(each(0..30))), pump = shape.pump(7, u16(rng.below(2)))
+    var network = BadNetwork {}
+    while pump.phase is not :done { network.advance(edit pump, edit rng, "new") }
+
+    expect pump.image() == shape.images().1 and pump.mismatches == 0
+  })
+}
+
+test "no step goes wrong when there's a release or a rollback while old datagrams still arrive" {
+  shape = each(Shape.all)
+  with_server_for(shape, () => {
+    steps_written = each(1..=shape.steps_without_scratch)
+    var rng = random.new(u64(steps_written)), pump = shape.pump(7, u16(rng.below(2)))
+    var network = BadNetwork {}
+    while pump.step + 1 < steps_written or pump.phase is not :written(_) {
+      network.advance(edit pump, edit rng, "new")
     }
 
-    expect pump.image() == v2 and pump.mismatches == 0
+    (old_image, new_image) = shape.images()
+    newer = concat([new_image[shape.block_size..], old_image[..shape.block_size]])
+    scenarios.write_file("images/newer", newer)
+    newest = each("newer", "old")
+    release = if newest == "old" { old_image } else { newer }
+    withdrawn = each<Str?>(none, "new", if newest == "old" { "newer" } else { "old" })
+    if withdrawn is some(name) { scenarios.remove_file("images/{name}") }
+    restart_with(newest)
+    while pump.phase is not :verify { network.advance(edit pump, edit rng, newest) }
+
+    // The patch that had begun comes first, unless one of its images is gone, or the rollback finds
+    // the old image still whole.
+    if withdrawn == "old" or withdrawn == "new" {
+      expect pump.image() == release
+    } else {
+      expect pump.image() == new_image or (newest == "old" and pump.image() == old_image)
+    }
+
+    while pump.phase is not :done { network.advance(edit pump, edit rng, newest) }
+
+    pump.lose_power()
+    while pump.phase is not :done { network.advance(edit pump, edit rng, newest) }
+
+    expect pump.image() == release and pump.mismatches == 0
   })
 }
 
 test "whatever fails on the server, a confirmed step is kept and none is skipped" {
-  with_server(() => {
-    var pump = pump_with(v1)
-    run_until_written(edit pump, 5)
+  shape = each(Shape.all)
+  with_server_for(shape, () => {
+    var pump = shape.pump(7, 1)
+    step_count = shape.steps_without_scratch + 1
+    run_until_written(edit pump, step_count - 1)
     simulate(() => {
       for _ in 0..2 { exchange(edit pump) }
     })
 
-    power_loss()
-    start([])
+    restart_with("new")
     pump.lose_power()
     finish(edit pump)
-    expect pump.image() == v2 and pump.mismatches == 0 and pump.steps_done <= 7
+    expect pump.image() == shape.images().1
+    expect pump.mismatches == 0 and pump.steps_done <= step_count + 1
+  })
+}
+
+test "whatever fails on the server between a block's pieces, they make up the right block" {
+  shape = Shape.large_shrinking
+  with_server_for(shape, () => {
+    var pump = shape.pump(7, 0)
+    while pump.download.is_empty() { exchange(edit pump) }
+
+    simulate(() => {
+      for _ in 0..2 { exchange(edit pump) }
+    })
+
+    restart_with("new")
+    finish(edit pump)
+    expect pump.image() == shape.images().1
+    expect pump.mismatches == 0 and pump.steps_done == shape.steps_without_scratch
   })
 }
 
