@@ -31,12 +31,17 @@ pub type Controller {
   // A patch went wrong, so the next one sends the whole image.
   pub readonly is_damaged: Bool = false,
 }
+  claim if @is_damaged { @progress is none }
+  claim if @stage is :patching { @progress is not none }
 
 pub Controller is store.Row
 
 pub spec fn Controller.is_patching_with(self, caller: Caller) -> Bool {
   caller == @session.caller and @stage is :patching and @progress is not none
 }
+
+// The patch is dropped, and nothing in the flash is trusted any more.
+pub spec fn Controller.has_given_up(self) -> Bool { @stage is :closed and @is_damaged }
 
 pub fn Controller.new(session: Session) -> Controller { Controller { session } }
 
@@ -46,9 +51,12 @@ pub fn Controller.new(session: Session) -> Controller { Controller { session } }
 // its way, and if that counted while the block was being written again, a second power cut would
 // leave a torn block that the server took for a good one.
 pub fn Controller.greet(edit self, offered: Session) {
+  spec is_repeated = offered.greeting == old @session.greeting
+    and offered.caller.address == old @session.caller.address
+
+  // **A HELLO never loses progress,** and a copy of one changes nothing at all.
   claim @progress == old @progress and @is_damaged == old @is_damaged
-  claim self == old self or @stage is :opened
-  claim if offered.greeting != old @session.greeting { @session == offered and @stage is :opened }
+  claim if is_repeated { self == old self } else { @session == offered and @stage is :opened }
 
   is_copy =
     offered.greeting == @session.greeting and offered.caller.address == @session.caller.address
@@ -71,18 +79,18 @@ pub fn Controller.progress_for(self, caller: Caller) -> Progress fails Refusal {
 pub fn Controller.begin(edit self, caller: Caller, patch: Patch) -> Progress fails Refusal {
   spec is_first = caller == old @session.caller and old @stage is :opened
 
+  claim @session == old @session
   claim if not is_first { self == old self }
+  claim succeeds == @is_patching_with(caller)
   claim if succeeds { result == @progress }
 
   // **Resuming.** A new session carries on with the same patch at its first unconfirmed step, and
-  // starts any other from the beginning.
+  // with its count of wrong checksums. It starts any other patch from the beginning.
   claim if is_first {
     succeeds
-      and @stage is :patching
-      and result.patch == patch
-      and result.next_step == match old @progress {
-        some(saved) if saved.patch == patch => saved.next_step
-        else => 0
+      and result == match old @progress {
+        some(saved) if saved.patch == patch => saved
+        else => Progress { patch, next_step: 0, failures: 0 }
       }
   }
 
@@ -109,6 +117,8 @@ pub fn Controller.confirm(
     and step == saved.next_step
     and step < saved.patch.step_count
 
+  claim @session == old @session
+
   // **One step at a time.** A step is counted exactly when it's the first unconfirmed one, and the
   // latest session sends its right checksum.
   claim if is_due and checksum == expected {
@@ -116,14 +126,20 @@ pub fn Controller.confirm(
       and @stage is :patching
       and result == @progress
       and @progress?.next_step == step + 1
+      and @progress?.failures == 0
       and @progress?.patch == (old @progress)?.patch
   }
 
-  claim if is_due and checksum != expected {
+  // **Three tries.** A wrong checksum ends the session, and only the third in a row ends the patch.
+  claim if is_due and checksum != expected and old @progress is some(saved) {
     succeeds
       and result is none
       and @stage is :closed
-      and (@progress is none or @progress?.next_step == step)
+      and if saved.failures + 1 == 3 {
+        @has_given_up()
+      } else {
+        @progress == Progress { ..saved, failures: saved.failures + 1 }
+      }
   }
 
   // Late, repeated and early confirmations change nothing.
@@ -146,17 +162,22 @@ pub fn Controller.confirm(
 
 // Returns whether `digest`, which the controller took of its whole image, is the right one.
 pub fn Controller.verify(edit self, caller: Caller, digest: Digest) -> Bool fails Refusal {
-  spec is_complete = (old self).is_patching_with(caller)
+  spec is_due = (old self).is_patching_with(caller)
     and old @progress is some(saved)
     and saved.next_step == saved.patch.step_count
-    and digest == saved.patch.route.to
+  spec is_right = digest == (old @progress)?.patch.route.to
   spec is_copy = caller == old @session.caller and old @stage == :verified(digest)
 
+  claim @session == old @session
+
   // **Finished means verified.** It takes every step, and the digest of the patch's new image.
-  claim (succeeds and result) == (is_complete or is_copy)
-  claim if @stage != old @stage and @stage is :verified(_) {
-    is_complete and @stage == :verified(digest)
+  claim (succeeds and result) == ((is_due and is_right) or is_copy)
+  claim if is_due and is_right {
+    @stage == :verified(digest) and @progress is none and not @is_damaged
   }
+
+  claim if is_due and not is_right { succeeds and @has_given_up() }
+  claim if not is_due { self == old self }
 
   @check_caller(caller)
   if @stage == :verified(digest) { return true }  // It's a copy, or our reply was lost.
