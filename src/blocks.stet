@@ -9,6 +9,7 @@ pub const max_image_blocks = 1 << 16
 
 pub const erased: u8 = 0xff
 
+pub type Image = List<u8> where it.size <= max_image_size
 pub type BlockSize = Int where 1 <= it <= max_block_size
 pub type ImageBlocks = Int where 1 <= it <= max_image_blocks
 

@@ -6,7 +6,7 @@ import io
 import lru { Lru }
 import sha256 { sha256 }
 import server/config
-import ./blocks { Layout }
+import ./blocks { Image, Layout }
 import ./plan { Digest, Plan }
 
 const max_cached_plans = 4096
@@ -18,9 +18,7 @@ pub data Route { from: Digest?, to: Digest, layout: Layout }
 // Everything that has to be saved about a plan, to know it again.
 pub data Patch { route: Route, fingerprint: Digest, step_count: u32, image_size: u32 }
 
-type Image = List<u8> where it.size <= blocks.max_image_size
-
-pub type Library { images: Map<Digest, Image>, pub readonly newest: Digest }
+pub type Library { images: Map<Digest, Frozen<Image>>, pub readonly newest: Digest }
 
 type PlanCache { plans: Lru<Route, Frozen<Plan>> = Lru(max_cached_plans, max_cached_steps) }
 
@@ -37,14 +35,14 @@ fn PlanCache.put(edit self, route: Route, take plan: Frozen<Plan>) {
 // Reads every file that's directly in the folder, apart from hidden ones.
 pub fn load(path: Path, newest_name: Str) -> Library {
   folder = io.Folder.open_to_read(path)
-  var images = Map<Digest, Image>(), newest: Digest? = none
+  var images = Map<Digest, Frozen<Image>>(), newest: Digest? = none
   for entry in folder.list() {
     if entry.name.starts_with(".") or entry.stat.kind is :folder { continue }
-    image = folder.read(entry.name, blocks.max_image_size)
+    image: Image = folder.read(entry.name, blocks.max_image_size)
     if image.is_empty() { fail config.exit_error(2, "the image {entry.name} is empty") }
     digest = sha256(image)
     if entry.name == newest_name { newest = digest }
-    images[digest] = image
+    images[digest] = Frozen.of(image)
   }
 
   Library {
@@ -53,7 +51,7 @@ pub fn load(path: Path, newest_name: Str) -> Library {
   }
 }
 
-pub fn Library.image(self, digest: Digest) -> [u8]? { (try @images.get(digest))[..] }
+fn Library.image(self, digest: Digest) -> [u8]? { (try @images.get(digest)).value[..] }
 
 // The route to the newest image, for a controller that has `installed`.
 fn Library.route_from(self, installed: Digest?, layout: Layout) -> Route {
@@ -65,8 +63,8 @@ fn Library.route_from(self, installed: Digest?, layout: Layout) -> Route {
 // Returns none if one of the route's images isn't here, or doesn't fit.
 fn Library.plan(self, route: Route) -> Frozen<Plan>? {
   old_image: [u8] = if route.from is some(digest) { try @image(digest) } else { [] }
-  new_image = try @image(route.to)
-  if not route.layout.has_room_for(old_image) or not route.layout.has_room_for(new_image) {
+  new_image = try @images.get(route.to)
+  if not route.layout.has_room_for(old_image) or not route.layout.has_room_for(new_image.value) {
     return none
   }
 

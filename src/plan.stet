@@ -3,62 +3,84 @@ must not panic
 
 import crc
 import sha256
-import ./blocks { Layout }
+import ./blocks { Image, Layout }
 import ./flash { after_step, after_steps, holds_image, reads_intact_blocks, stays_within }
 import ./schedule { Step }
 
 // A SHA-256.
 pub type Digest = [u8; 32]
 
+// The rules are claims on the type, so they hold of a plan wherever it's been kept.
 pub type Plan {
+  pub readonly old_image: ProofOnly<List<u8>>,
+  pub readonly new_image: Frozen<Image>,
+  pub readonly layout: Layout,
   pub readonly steps: List<Step>,
   pub readonly checksums: List<u32>,  // of each step's target, once it's written
   pub readonly fingerprint: Digest,
 } where checksums.size == steps.size and steps.size <= 2 * blocks.max_image_blocks
+  // **Nothing is overwritten too soon.** No step reads a block whose needed contents are gone.
+  claim every start: [[u8]] {
+    if holds_image(start, @layout, @old_image) {
+      reads_intact_blocks(start, @steps, @new_image, @layout.block_size)
+    }
+  }
+  // **Repeating is harmless.** Whatever an earlier try left in a step's target, trying it again
+  // leaves the flash as one clean try would have.
+  claim every step in @steps {
+    every before: [[u8]], torn: [u8] {
+      if step.target < before.size {
+        after_step(before.with_item_at(step.target, torn), step, @new_image, @layout.block_size)
+          == after_step(before, step, @new_image, @layout.block_size)
+      }
+    }
+  }
+  // **No spare room.** Steps read and write only the image area and the scratch blocks.
+  claim every step in @steps { stays_within(step, @layout) }
+  // **Exactly the new image.** That's what the flash holds after the last step.
+  claim every start: [[u8]] {
+    if holds_image(start, @layout, @old_image) {
+      holds_image(after_steps(start, @steps, @new_image, @layout.block_size), @layout, @new_image)
+    }
+  }
+  claim every number, step in @steps {
+    step.content * @layout.block_size < @new_image.size
+      and @checksums[number]
+        == crc.crc32_of(0, blocks.block_bytes(@new_image, @layout.block_size, step.content))
+  }
 
-pub fn Plan.new(old_image: [u8], new_image: [u8], layout: Layout) -> Plan {
+pub fn Plan.new(old_image: [u8], new_image: Frozen<Image>, layout: Layout) -> Plan {
+  require layout.has_room_for(old_image) and layout.has_room_for(new_image)
+
+  claim result.old_image == old_image and result.new_image == new_image and result.layout == layout
+
+  steps = steps_between(old_image, new_image, layout)
+  checksums =
+    steps.map(step => crc.crc32(0, blocks.block_of(new_image, layout.block_size, step.content)))
+  fingerprint = fingerprint_of(steps)
+  Plan { old_image: proof_only(old_image), new_image, layout, steps, checksums, fingerprint }
+}
+
+fn steps_between(old_image: [u8], new_image: [u8], layout: Layout) -> List<Step> {
   require layout.has_room_for(old_image) and layout.has_room_for(new_image)
 
   spec size = layout.block_size
 
-  // **Nothing is overwritten too soon.** No step reads a block whose needed contents are gone.
+  claim result.size <= 2 * blocks.max_image_blocks
+  claim every step in result {
+    stays_within(step, layout)
+      and step.source != :local(step.target)
+      and step.content * size < new_image.size
+  }
+
   claim every start: [[u8]] {
     if holds_image(start, layout, old_image) {
-      reads_intact_blocks(start, result.steps, new_image, size)
+      reads_intact_blocks(start, result, new_image, size)
+        and holds_image(after_steps(start, result, new_image, size), layout, new_image)
     }
   }
 
-  // **Repeating is harmless.** Whatever an earlier try left in a step's target, trying it again
-  // leaves the flash as one clean try would have.
-  claim every step in result.steps {
-    every before: [[u8]], torn: [u8] {
-      if step.target < before.size {
-        after_step(before.with_item_at(step.target, torn), step, new_image, size)
-          == after_step(before, step, new_image, size)
-      }
-    }
-  }
-
-  // **No spare room.** Steps read and write only the image area and the scratch blocks.
-  claim every step in result.steps { stays_within(step, layout) }
-
-  // **Exactly the new image.** That's what the flash holds after the last step.
-  claim every start: [[u8]] {
-    if holds_image(start, layout, old_image) {
-      holds_image(after_steps(start, result.steps, new_image, size), layout, new_image)
-    }
-  }
-
-  claim every number, step in result.steps {
-    step.content * size < new_image.size
-      and result.checksums[number]
-        == crc.crc32_of(0, blocks.block_bytes(new_image, size, step.content))
-  }
-
-  if old_image == new_image {
-    return Plan { steps: [], checksums: [], fingerprint: fingerprint_of([]) }
-  }
-
+  if old_image == new_image { return [] }
   contents = blocks.compare(old_image, new_image, layout)
   steps = schedule.order(contents.held, contents.wanted, layout.image_blocks)
   proof flash.every_step_can_follow(contents.held, steps)
@@ -71,9 +93,7 @@ pub fn Plan.new(old_image: [u8], new_image: [u8], layout: Layout) -> Plan {
     flash.patch_is_exact(start, layout, old_image, new_image, contents, steps)
   }
 
-  checksums =
-    steps.map(step => crc.crc32(0, blocks.block_of(new_image, layout.block_size, step.content)))
-  Plan { steps, checksums, fingerprint: fingerprint_of(steps) }
+  steps
 }
 
 // A later version of the server may order the same patch another way, and a step's number would

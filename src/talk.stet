@@ -92,13 +92,16 @@ fn fetch(library: Library, id: ControllerId, caller: Caller, number: u32, offset
   Progress { patch, next_step, .. } = database.state().controller(id).progress_for(caller)
   size = patch.route.layout.block_size
   if number != next_step or offset >= size { fail Refusal.out_of_turn }
-  step = plan_for(library, patch).steps.get(number) else fail Refusal.out_of_turn
+  plan = plan_for(library, patch)
+  step = plan.steps.get(number) else fail Refusal.out_of_turn
   match step.source {
     :local(source) => :move(u32(step.target), u32(source))
     :fresh => {
-      image = library.image(patch.route.to) else panic("a plan's images are in the library")
       end = min(Int(offset) + wire.max_piece_size, size)
-      :write(u32(step.target), blocks.part_of_block(image, size, step.content, offset, end))
+      :write(
+        u32(step.target),
+        blocks.part_of_block(plan.new_image.value, size, step.content, offset, end),
+      )
     }
   }
 }
