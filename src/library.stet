@@ -4,7 +4,7 @@
 // needed.
 import io
 import lru { Lru }
-import sha256 { sha256 }
+import sha256 { sha256, sha256_of }
 import server/config
 import ./blocks { Image, Layout }
 import ./plan { Digest, Plan }
@@ -18,18 +18,42 @@ pub data Route { from: Digest?, to: Digest, layout: Layout }
 // Everything that has to be saved about a plan, to know it again.
 pub data Patch { route: Route, fingerprint: Digest, step_count: u32, image_size: u32 }
 
+// A patch, with the plan that it stands for.
+pub type PlannedPatch { pub readonly patch: Patch, pub readonly plan: Plan }
+  // **The right images.** A patch with no `from` assumes nothing about what the flash holds.
+  claim match @patch.route.from {
+    some(digest) => sha256_of(@plan.old_image) == digest[..]
+    none => @plan.old_image.size == 0
+  }
+  claim sha256_of(@plan.new_image) == @patch.route.to[..]
+  claim @plan.layout == @patch.route.layout and @plan.fingerprint == @patch.fingerprint
+  claim @plan.steps.size == @patch.step_count and @plan.new_image.size == @patch.image_size
+
 pub type Library { images: Map<Digest, Frozen<Image>>, pub readonly newest: Digest }
+  claim every digest, image in @images { sha256_of(image) == digest[..] }
+  claim @images.has(@newest)
 
-type PlanCache { plans: Lru<Route, Frozen<Plan>> = Lru(max_cached_plans, max_cached_steps) }
+port Plans {
+  get(route: Route) -> Frozen<PlannedPatch>?
+    claim if result is some(cached) { cached.patch.route == route }
 
-shared port Plans = PlanCache { get, put }
+  put(planned: Frozen<PlannedPatch>)
+}
+
 default Plans = PlanCache {}
 
-fn PlanCache.get(edit self, route: Route) -> Frozen<Plan>? { @plans.get(route) }
+shared type PlanCache {
+  plans: Lru<Route, Frozen<PlannedPatch>> = Lru(max_cached_plans, max_cached_steps),
+}
+  claim lru.is_well_formed(@plans)
+  claim every entry in @plans.entries { entry.value.patch.route == entry.key }
 
-fn PlanCache.put(edit self, route: Route, take plan: Frozen<Plan>) {
-  weight = plan.steps.size
-  _ = @plans.put(route, plan, weight)
+PlanCache is Plans {
+  fn get(edit self, route: Route) -> Frozen<PlannedPatch>? { @plans.get(route) }
+
+  fn put(edit self, planned: Frozen<PlannedPatch>) {
+    _ = @plans.put(planned.patch.route, planned, planned.plan.steps.size)
+  }
 }
 
 // Reads every file that's directly in the folder, apart from hidden ones.
@@ -51,45 +75,62 @@ pub fn load(path: Path, newest_name: Str) -> Library {
   }
 }
 
-fn Library.image(self, digest: Digest) -> [u8]? { (try @images.get(digest)).value[..] }
+fn Library.has_image_for(self, digest: Digest, layout: Layout) -> Bool {
+  claim result
+    == (@images.get(digest) is some(image)
+      and image.size <= layout.image_blocks * layout.block_size)
+
+  @images.get(digest) is some(image) and layout.has_room_for(image)
+}
 
 // The route to the newest image, for a controller that has `installed`.
 fn Library.route_from(self, installed: Digest?, layout: Layout) -> Route {
-  is_usable =
-    installed is some(digest) and @image(digest) is some(image) and layout.has_room_for(image)
+  is_usable = installed is some(digest) and @has_image_for(digest, layout)
   Route { from: if is_usable { installed } else { none }, to: @newest, layout }
 }
 
-// Returns none if one of the route's images isn't here, or doesn't fit.
-fn Library.plan(self, route: Route) -> Frozen<Plan>? {
-  old_image: [u8] = if route.from is some(digest) { try @image(digest) } else { [] }
+fn Library.plan(self, route: Route) -> Frozen<PlannedPatch>? {
+  // **The cache gives no other route's plan,** and none whose images aren't here or don't fit.
+  claim if result is some(planned) { planned.patch.route == route }
+  claim (result is not none)
+    == (@has_image_for(route.to, route.layout)
+      and if route.from is some(digest) { @has_image_for(digest, route.layout) } else { true })
+
+  old_image: [u8] = if route.from is some(digest) {
+    (try @images.get(digest)).value[..]
+  } else {
+    []
+  }
+
   new_image = try @images.get(route.to)
-  if not route.layout.has_room_for(old_image) or not route.layout.has_room_for(new_image.value) {
+  if not route.layout.has_room_for(old_image) or not route.layout.has_room_for(new_image) {
     return none
   }
 
   // Planning doesn't wait, so a crowd of controllers that need the same plan only makes it once.
   if Plans.get(route) is some(cached) { return cached }
-  made = Frozen.of(Plan(old_image, new_image, route.layout))
-  Plans.put(route, made)
-  made
-}
-
-// Returns none if there's no plan for the route.
-fn Library.patch(self, route: Route) -> Patch? {
-  found = try @plan(route)
-  Patch {
+  made = Plan(old_image, new_image, route.layout)
+  patch = Patch {
     route,
-    fingerprint: found.fingerprint,
-    step_count: u32(found.steps.size),
-    image_size: u32((try @image(route.to)).size),
+    fingerprint: made.fingerprint,
+    step_count: u32(made.steps.size),
+    image_size: u32(new_image.size),
   }
+
+  planned = Frozen.of(PlannedPatch { patch, plan: made })
+  Plans.put(planned)
+  planned
 }
 
 // Returns none if the patch's images are gone, or if they now give another plan.
-pub fn Library.plan_of(self, patch: Patch) -> Frozen<Plan>? {
+pub fn Library.plan_of(self, patch: Patch) -> Frozen<PlannedPatch>? {
+  claim if result is some(planned) { planned.patch == patch }
+  claim any Library.plan(_, route) returned found {
+    route == patch.route and (result is not none) == (found?.patch == patch)
+  }
+
   found = try @plan(patch.route)
-  if found.fingerprint == patch.fingerprint { found } else { none }
+  if found.patch == patch { found } else { none }
 }
 
 // An unfinished patch is resumed if it can be, even if there's a newer image by now, because the
@@ -100,9 +141,32 @@ pub fn Library.choose_patch(
   installed: Digest?,
   layout: Layout,
 ) -> Patch? {
+  // **The right patch.** It's the unfinished one, or else it leads to the newest image: from the
+  // installed one if that's here, and from nothing if it isn't.
+  claim if unfinished is some(begun) and installed != @newest and begun.route.layout == layout {
+    any Library.plan_of(_, patch) returned found {
+      patch == begun and (found is none or result == begun)
+    }
+  }
+
+  claim match result {
+    none => not @has_image_for(@newest, layout)
+    some(chosen) => {
+      is_known = installed is some(digest) and @has_image_for(digest, layout)
+      is_resumed = chosen == unfinished and installed != @newest
+      is_new = chosen.route.to == @newest
+        and chosen.route.from == if is_known { installed } else { none }
+      chosen.route.layout == layout and (is_resumed or is_new)
+    }
+  }
+
+  claim if result is some(chosen) {
+    any Library.plan returned found { found?.patch == chosen }
+  }
+
   if unfinished is some(begun) and installed != @newest {
     if begun.route.layout == layout and @plan_of(begun) is not none { return begun }
   }
 
-  @patch(@route_from(installed, layout))
+  @plan(@route_from(installed, layout))?.patch
 }

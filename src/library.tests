@@ -30,10 +30,12 @@ test "a route starts from nothing unless the controller's image is known and fit
 test "each route has its own plan, whether or not that's cached" {
   library = load("images", "v2")
   for _ in 0..2 {
-    expect library.plan(library.route_from(sha256("bootpumpfans"), roomy))?.steps.size == 1
-    expect library.plan(library.route_from(none, roomy))?.steps.size == 2
-    expect library.plan(library.route_from(none, Layout { ..roomy, block_size: 3 }))?.steps.size
-      == 3
+    expect library.plan(library.route_from(sha256("bootpumpfans"), roomy))?.plan.steps.size == 1
+    expect library.plan(library.route_from(none, roomy))?.plan.steps.size == 2
+    expect library.plan(library.route_from(none, Layout {
+      ..roomy,
+      block_size: 3,
+    }))?.plan.steps.size == 3
   }
 }
 
@@ -53,6 +55,7 @@ test "a patch is only resumed if its plan and the flash's layout are still the s
   whole = library.choose_patch(none, none, roomy)
   expect whole != begun
   expect library.choose_patch(Patch { ..begun, fingerprint: [0; 32] }, torn, roomy) == whole
+  expect library.choose_patch(Patch { ..begun, step_count: 2 }, torn, roomy) == whole
 
   no_scratch = Layout { ..roomy, scratch_blocks: 0 }
   expect library.choose_patch(begun, torn, no_scratch)

@@ -6,8 +6,8 @@ import tasks
 import server/rules
 import ./blocks { Layout }
 import ./controller { Caller, Controller, Progress, Session }
-import ./library { Library, Patch }
-import ./plan { Digest, Plan }
+import ./library { Library, Patch, PlannedPatch }
+import ./plan { Digest }
 import ./state { database }
 import ./wire { ControllerId, Refusal, Reply, Request }
 
@@ -92,15 +92,15 @@ fn fetch(library: Library, id: ControllerId, caller: Caller, number: u32, offset
   Progress { patch, next_step, .. } = database.state().controller(id).progress_for(caller)
   size = patch.route.layout.block_size
   if number != next_step or offset >= size { fail Refusal.out_of_turn }
-  plan = plan_for(library, patch)
-  step = plan.steps.get(number) else fail Refusal.out_of_turn
+  planned = plan_for(library, patch)
+  step = planned.plan.steps.get(number) else fail Refusal.out_of_turn
   match step.source {
     :local(source) => :move(u32(step.target), u32(source))
     :fresh => {
       end = min(Int(offset) + wire.max_piece_size, size)
       :write(
         u32(step.target),
-        blocks.part_of_block(plan.new_image.value, size, step.content, offset, end),
+        blocks.part_of_block(planned.plan.new_image, size, step.content, offset, end),
       )
     }
   }
@@ -109,7 +109,7 @@ fn fetch(library: Library, id: ControllerId, caller: Caller, number: u32, offset
 fn confirm(library: Library, id: ControllerId, caller: Caller, step: u32, checksum: u32) -> Reply {
   // A session has only one patch, so this is still the right plan when the change runs.
   patch = database.state().controller(id).progress_for(caller).patch
-  expected = plan_for(library, patch).checksums.get(step) else fail Refusal.out_of_turn
+  expected = plan_for(library, patch).plan.checksums.get(step) else fail Refusal.out_of_turn
   progress = change(id, known => known.confirm(caller, step, checksum, expected)) else {
     Log.line("controller {id}: step {step} has the wrong checksum")
     fail Refusal.mismatch
@@ -129,7 +129,7 @@ fn verify(id: ControllerId, caller: Caller, digest: Digest) -> Reply {
 }
 
 // If the server has restarted without this plan, the next session's BEGIN chooses another.
-fn plan_for(library: Library, patch: Patch) -> Frozen<Plan> {
+fn plan_for(library: Library, patch: Patch) -> Frozen<PlannedPatch> {
   library.plan_of(patch) else fail Refusal.no_session
 }
 
