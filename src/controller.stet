@@ -1,10 +1,12 @@
 // What the server knows of one controller, and the rules for changing it.
 must not panic
 
+import crc
 import server/store
-import ./library { Patch }
+import ./blocks
+import ./library { Patch, PlannedPatch }
 import ./plan { Digest }
-import ./wire { Refusal }
+import ./wire { Refusal, Reply }
 
 // How many wrong checksums in a row it takes to give up on a patch.
 const max_failures = 3
@@ -38,6 +40,15 @@ pub Controller is store.Row
 
 pub spec fn Controller.is_patching_with(self, caller: Caller) -> Bool {
   caller == @session.caller and @stage is :patching and @progress is not none
+}
+
+// The caller's session is following this patch, and `number` is its first unconfirmed step.
+pub spec fn Controller.is_at_step(self, caller: Caller, patch: Patch, number: Int) -> Bool {
+  @is_patching_with(caller)
+    and @progress is some(saved)
+    and saved.patch == patch
+    and number == saved.next_step
+    and number < patch.step_count
 }
 
 // The patch is dropped, and nothing in the flash is trusted any more.
@@ -75,6 +86,13 @@ pub fn Controller.progress_for(self, caller: Caller) -> Progress fails Refusal {
   @progress else fail :out_of_turn
 }
 
+// A plan is looked up before the change that uses it, so it's checked against the row again.
+fn Controller.progress_in(self, caller: Caller, patch: Patch) -> Progress fails Refusal {
+  progress = @progress_for(caller)
+  if progress.patch != patch { fail :no_session }
+  progress
+}
+
 // Only a session's first BEGIN counts, since a late copy of it describes a flash that has changed.
 pub fn Controller.begin(edit self, caller: Caller, patch: Patch) -> Progress fails Refusal {
   spec is_first = caller == old @session.caller and old @stage is :opened
@@ -104,24 +122,61 @@ pub fn Controller.begin(edit self, caller: Caller, patch: Patch) -> Progress fai
   @progress_for(caller)
 }
 
-// `expected` is the plan's checksum for the step. Returns none if the controller's is different.
+// An earlier step may read a block that has been overwritten since, and a later one may overwrite a
+// block that's still needed.
+pub fn Controller.fetch(
+  self,
+  caller: Caller,
+  planned: PlannedPatch,
+  number: u32,
+  offset: u32,
+) -> Reply fails Refusal {
+  spec block_size = planned.plan.layout.block_size
+
+  // **Only the first unconfirmed step is sent,** and it's never refused.
+  claim succeeds == (@is_at_step(caller, planned.patch, number) and offset < block_size)
+
+  // **It's sent as it was planned.** A WRITE has the block's next 1,024 bytes, or all the rest.
+  claim if succeeds {
+    due = planned.plan.steps[number]
+    match due.source {
+      :local(from) => result is :move(target, source) and target == due.target and source == from
+      :fresh => result is :write(target, piece)
+        and target == due.target
+        and piece == planned.plan.block_for(due)[offset..min(offset + 1024, block_size)]
+    }
+  }
+
+  size = planned.plan.layout.block_size
+  if number != @progress_in(caller, planned.patch).next_step or offset >= size { fail :out_of_turn }
+  step = planned.plan.steps.get(number) else fail :out_of_turn
+  match step.source {
+    :local(source) => :move(u32(step.target), u32(source))
+    :fresh => {
+      end = min(Int(offset) + wire.max_piece_size, size)
+      piece = blocks.part_of_block(planned.plan.new_image, size, step.content, offset, end)
+      :write(u32(step.target), piece)
+    }
+  }
+}
+
+// Returns none if the checksum isn't that of the block which the step should have written.
 pub fn Controller.confirm(
   edit self,
   caller: Caller,
+  planned: PlannedPatch,
   step: u32,
   checksum: u32,
-  expected: u32,
 ) -> Progress? fails Refusal {
-  spec is_due = (old self).is_patching_with(caller)
-    and old @progress is some(saved)
-    and step == saved.next_step
-    and step < saved.patch.step_count
+  spec is_due = (old self).is_at_step(caller, planned.patch, step)
+  spec is_right = planned.plan.steps.get(step) is some(due)
+    and checksum == crc.crc32_of(0, planned.plan.block_for(due))
 
   claim @session == old @session
 
   // **One step at a time.** A step is counted exactly when it's the first unconfirmed one, and the
   // latest session sends its right checksum.
-  claim if is_due and checksum == expected {
+  claim if is_due and is_right {
     succeeds
       and @stage is :patching
       and result == @progress
@@ -131,7 +186,7 @@ pub fn Controller.confirm(
   }
 
   // **Three tries.** A wrong checksum ends the session, and only the third in a row ends the patch.
-  claim if is_due and checksum != expected and old @progress is some(saved) {
+  claim if is_due and not is_right and old @progress is some(saved) {
     succeeds
       and result is none
       and @stage is :closed
@@ -145,10 +200,10 @@ pub fn Controller.confirm(
   // Late, repeated and early confirmations change nothing.
   claim if not is_due { self == old self and (fails or result == @progress) }
 
-  before = @progress_for(caller)
+  before = @progress_in(caller, planned.patch)
   if step < before.next_step { return before }  // It's a copy, or our reply was lost.
   if step > before.next_step or step == before.patch.step_count { fail :out_of_turn }
-  if checksum != expected {
+  if checksum != planned.plan.checksums[step] {
     @stage = :closed  // Repeating the step takes a new session.
     failures = before.failures + 1
     if failures < max_failures { @progress = Progress { ..before, failures } } else { @give_up() }

@@ -49,6 +49,11 @@ pub type Plan {
         == crc.crc32_of(0, blocks.block_bytes(@new_image, @layout.block_size, step.content))
   }
 
+// What a step's target holds once it's written.
+pub spec fn Plan.block_for(self, step: Step) -> [u8] {
+  blocks.block_bytes(@new_image, @layout.block_size, step.content)
+}
+
 pub fn Plan.new(old_image: [u8], new_image: Frozen<Image>, layout: Layout) -> Plan {
   require layout.has_room_for(old_image) and layout.has_room_for(new_image)
 

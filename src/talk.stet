@@ -6,9 +6,9 @@ import tasks
 import server/rules
 import ./blocks { Layout }
 import ./controller { Caller, Controller, Progress, Session }
-import ./library { Library, Patch, PlannedPatch }
+import ./library { Library, PlannedPatch }
 import ./plan { Digest }
-import ./state { database }
+import ./state { State, database }
 import ./wire { ControllerId, Refusal, Reply, Request }
 
 data Datagram { sender: net.Peer, bytes: List<u8> }
@@ -50,6 +50,46 @@ fn handle_datagram(socket: net.Socket, library: Library, datagram: Datagram) {
 }
 
 fn answer(library: Library, request: Request, address: Str) -> Reply {
+  // A request only reads or changes the row of the controller that it names.
+  claim before State.controller(_, row) { row == request.controller }
+  claim before State.greet(_, row, offered, _) {
+    row == request.controller
+      and offered.greeting == request.id
+      and offered.caller.address == address
+  }
+
+  // **Each step that's sent is the one that's due,** by that row and this request.
+  claim if succeeds and result is :move(_, _) | :write(_, _) {
+    any Controller.fetch(known, caller, _, number, offset) returned reply {
+      reply == result
+        and request.command == :fetch(caller.token, number, offset)
+        and caller.address == address
+        and State.controller returned known
+    }
+  }
+
+  // What's begun or confirmed is what this request says.
+  claim before begin(_, _, caller, layout, installed) {
+    request.command == :begin(caller.token, layout, installed) and caller.address == address
+  }
+
+  claim before Controller.confirm(_, caller, _, step, checksum) {
+    request.command == :confirm(caller.token, step, checksum) and caller.address == address
+  }
+
+  // **PROGRESS says how far BEGIN or CONFIRM left the patch.**
+  claim if succeeds and result is :progress(_, _, _) {
+    (any Controller.begin returned saved { reports(result, saved) })
+      or any Controller.confirm returned some(saved) { reports(result, saved) }
+  }
+
+  // **INSTALLED is only sent for a digest that was verified.**
+  claim if succeeds and result is :installed {
+    any Controller.verify(_, caller, digest) returned true {
+      request.command == :verify(caller.token, digest) and caller.address == address
+    }
+  }
+
   id = request.controller
   match request.command {
     :hello => hello(id, request.id, address)
@@ -78,6 +118,19 @@ fn begin(
   layout: Layout,
   installed: Digest,
 ) -> Reply {
+  // The patch is chosen for this flash and this row. A flash that's been given up on isn't trusted.
+  claim before Library.choose_patch(_, unfinished, trusted, flash) {
+    flash == layout
+      and any State.controller returned saved {
+        unfinished == saved.progress?.patch
+          and trusted == if saved.is_damaged { none } else { some(installed) }
+      }
+  }
+
+  claim before Controller.begin(_, by, patch) {
+    by == caller and Library.choose_patch returned some(patch)
+  }
+
   // Planning is costly, so it isn't done for a stranger.
   saved = database.state().controller(id)
   saved.check_caller(caller)
@@ -86,31 +139,15 @@ fn begin(
   report(change(id, known => known.begin(caller, patch)))
 }
 
-// Only the first unconfirmed step is ever sent. An earlier one may read a block that has been
-// overwritten since, and a later one may overwrite a block that's still needed.
 fn fetch(library: Library, id: ControllerId, caller: Caller, number: u32, offset: u32) -> Reply {
-  Progress { patch, next_step, .. } = database.state().controller(id).progress_for(caller)
-  size = patch.route.layout.block_size
-  if number != next_step or offset >= size { fail Refusal.out_of_turn }
-  planned = plan_for(library, patch)
-  step = planned.plan.steps.get(number) else fail Refusal.out_of_turn
-  match step.source {
-    :local(source) => :move(u32(step.target), u32(source))
-    :fresh => {
-      end = min(Int(offset) + wire.max_piece_size, size)
-      :write(
-        u32(step.target),
-        blocks.part_of_block(planned.plan.new_image, size, step.content, offset, end),
-      )
-    }
-  }
+  saved = database.state().controller(id)
+  saved.fetch(caller, plan_for(library, saved, caller), number, offset)
 }
 
 fn confirm(library: Library, id: ControllerId, caller: Caller, step: u32, checksum: u32) -> Reply {
   // A session has only one patch, so this is still the right plan when the change runs.
-  patch = database.state().controller(id).progress_for(caller).patch
-  expected = plan_for(library, patch).plan.checksums.get(step) else fail Refusal.out_of_turn
-  progress = change(id, known => known.confirm(caller, step, checksum, expected)) else {
+  planned = plan_for(library, database.state().controller(id), caller)
+  progress = change(id, known => known.confirm(caller, planned, step, checksum)) else {
     Log.line("controller {id}: step {step} has the wrong checksum")
     fail Refusal.mismatch
   }
@@ -129,8 +166,12 @@ fn verify(id: ControllerId, caller: Caller, digest: Digest) -> Reply {
 }
 
 // If the server has restarted without this plan, the next session's BEGIN chooses another.
-fn plan_for(library: Library, patch: Patch) -> Frozen<PlannedPatch> {
-  library.plan_of(patch) else fail Refusal.no_session
+fn plan_for(library: Library, saved: Controller, caller: Caller) -> Frozen<PlannedPatch> {
+  library.plan_of(saved.progress_for(caller).patch) else fail Refusal.no_session
+}
+
+spec fn reports(reply: Reply, saved: Progress) -> Bool {
+  reply == :progress(saved.next_step, saved.patch.step_count, saved.patch.image_size)
 }
 
 fn report(progress: Progress) -> Reply {
