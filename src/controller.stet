@@ -96,15 +96,18 @@ fn Controller.progress_in(self, caller: Caller, patch: Patch) -> Progress fails 
 // Only a session's first BEGIN counts, since a late copy of it describes a flash that has changed.
 pub fn Controller.begin(edit self, caller: Caller, patch: Patch) -> Progress fails Refusal {
   spec is_first = caller == old @session.caller and old @stage is :opened
+  spec is_safe = not old @is_damaged or patch.route.from is none
 
   claim @session == old @session
-  claim if not is_first { self == old self }
+
+  // **Giving up leads to the whole image.** No other patch can be begun on a damaged flash.
+  claim if not (is_first and is_safe) { self == old self }
   claim succeeds == @is_patching_with(caller)
   claim if succeeds { result == @progress }
 
   // **Resuming.** A new session carries on with the same patch at its first unconfirmed step, and
   // with its count of wrong checksums. It starts any other patch from the beginning.
-  claim if is_first {
+  claim if is_first and is_safe {
     succeeds
       and result == match old @progress {
         some(saved) if saved.patch == patch => saved
@@ -114,6 +117,7 @@ pub fn Controller.begin(edit self, caller: Caller, patch: Patch) -> Progress fai
 
   @check_caller(caller)
   if @stage is :opened {
+    if @is_damaged and patch.route.from is not none { fail :out_of_turn }
     if @progress?.patch != patch { @progress = Progress { patch } }
     @stage = :patching
     @is_damaged = false

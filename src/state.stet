@@ -2,6 +2,7 @@
 import server/saved_state
 import server/store
 import ./controller { Controller, Session }
+import ./row_rules
 import ./wire { ControllerId, Refusal }
 
 const max_controllers = 100_000
@@ -22,8 +23,54 @@ pub type State {
 pub State is store.Tables
 
 pub State is saved_state.Stored {
-  // Every rule is about one row, and is a claim in controller.stet.
-  fn rules(_before: State, _after: State, edit _tx: saved_state.Tx) {}
+  // These are proved for every change, including any that's added later.
+  fn rules(before: State, after: State, edit tx: saved_state.Tx) {
+    rows = after.controllers
+    earlier = before.controllers
+
+    sessions_advance =
+      rows.all_changes(earlier, (_, was, now) => row_rules.session_advances(was, now))
+    kept_sessions_advance = tx.keeps_rule("a session only moves forward", sessions_advance)
+    proved require kept_sessions_advance
+
+    steps_in_order = rows.all_changes(earlier, (_, was, now) => row_rules.steps_in_order(was, now))
+    kept_steps_in_order = tx.keeps_rule("no step is skipped or undone", steps_in_order)
+    proved require kept_steps_in_order
+
+    patches_last = rows.all_changes(earlier, (_, was, now) => row_rules.patch_lasts(was, now))
+    kept_patches_last = tx.keeps_rule("a patch isn't dropped or replaced in passing", patches_last)
+    proved require kept_patches_last
+
+    finished_last = rows.all_changes(earlier, (_, was, now) => row_rules.verifies_last(was, now))
+    kept_finished_last = tx.keeps_rule("only a complete patch is verified", finished_last)
+    proved require kept_finished_last
+
+    damage_lasts = rows.all_changes(earlier, (_, was, now) => row_rules.damage_lasts(was, now))
+    kept_damage_lasts = tx.keeps_rule("a damaged flash gets the whole image", damage_lasts)
+    proved require kept_damage_lasts
+
+    rows_last = rows.all_changes(earlier, (_, was, now) => {
+      now is not none or was?.progress is none or before.is_full_of_patches()
+    })
+
+    kept_rows_last =
+      tx.keeps_rule("a controller in mid-patch is the last to be forgotten", rows_last)
+    proved require kept_rows_last
+  }
+}
+
+fn State.is_full_of_patches(self) -> Bool {
+  // `greet` uses the same index, so only this claim would notice a mistake in its order.
+  claim every id: ControllerId {
+    if result and @controllers.row(id) is some(known) { known.progress is not none }
+  }
+
+  @controllers.size() >= max_controllers
+    and @controllers
+      .all_by(it => it.first_to_forget)
+      .limit(1)
+      .values()
+      .all(known => known.progress is not none)
 }
 
 pub const database = saved_state.Database<State>.new()
