@@ -35,6 +35,7 @@ pub type Plan {
       }
     }
   }
+  claim every step in @steps { step.source != :local(step.target) }
   // **No spare room.** Steps read and write only the image area and the scratch blocks.
   claim every step in @steps { stays_within(step, @layout) }
   // **Exactly the new image.** That's what the flash holds after the last step.
