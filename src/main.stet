@@ -9,6 +9,10 @@ import ./library { Library }
 import ./state { database }
 import ./talk
 
+// Every reply goes through the one function whose claims say what may be sent.
+claim never uses Udp.reply except [talk.handle_datagram]
+claim never uses Udp.send
+
 // Patches firmware in place, over UDP.
 data Options is cli.Cli {
   listen: net.Address,  // where controllers send their requests

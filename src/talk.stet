@@ -32,6 +32,19 @@ fn next_datagram(socket: net.Socket) -> tasks.Next<Datagram> {
 }
 
 fn handle_datagram(socket: net.Socket, library: Library, datagram: Datagram) {
+  // What's sent is a refusal or the answer to this request, and it goes to whoever asked.
+  claim before Udp.reply(_, peer, bytes) {
+    peer == datagram.sender and any wire.encode returned encoded { encoded == bytes }
+  }
+
+  claim before wire.encode(id, reply) {
+    any wire.decode(bytes) returned request {
+      bytes == datagram.bytes
+        and id == request.id
+        and (reply is :refused(_) or answer(request: request) returned reply)
+    }
+  }
+
   // Anything but a request goes unanswered, or two servers could answer each other forever.
   request = wire.decode(datagram.bytes) catch _ { return }
   endpoint = datagram.sender.endpoint() else return

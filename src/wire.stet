@@ -90,7 +90,29 @@ table kind_of(reply: Reply) -> u8 {
   :refused(_)        => 0xff
 }
 
+// A reply's kind and fields, from the table in PROTOCOL.md.
+spec fn spelling_of(reply: Reply) -> (u8, [u8]) {
+  match reply {
+    :welcome(token) => (0x81, big_endian_bytes(token, 8))
+    :progress(next_step, step_count, image_size) => (
+      0x82,
+      big_endian_bytes(next_step, 4)
+        + big_endian_bytes(step_count, 4)
+        + big_endian_bytes(image_size, 4),
+    )
+    :move(target, source) => (0x83, big_endian_bytes(target, 4) + big_endian_bytes(source, 4))
+    :write(target, piece) => (0x84, big_endian_bytes(target, 4) + piece)
+    :installed => (0x85, [])
+    :refused(refusal) => (0xff, [refusal.code])
+  }
+}
+
 pub fn encode(request_id: u64, reply: Reply) -> List<u8> {
+  spec spelling = spelling_of(reply)
+  spec body = "HPP1".bytes + [spelling.0] + big_endian_bytes(request_id, 8) + spelling.1
+
+  claim result == body + big_endian_bytes(crc.crc32_of(0, body), 4)
+
   var datagram = copy magic.bytes
   datagram.push(kind_of(reply))
   datagram.put_be64(request_id)
