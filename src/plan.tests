@@ -50,6 +50,20 @@ test "plans with different steps have different fingerprints" {
   expect check("ab", "b", 1, 0).fingerprint != check("aa", "b", 1, 0).fingerprint
 }
 
+test "a fingerprint covers every field of every step, and their order" {
+  first = Step { target: 0, source: :fresh, content: 0 }
+  step = Step { target: 1, source: :local(0), content: 2 }
+  others = each<List<Step>>(
+    [first, Step { ..step, target: 3 }],
+    [first, Step { ..step, source: :local(3) }],
+    [first, Step { ..step, source: :fresh }],
+    [first, Step { ..step, content: 3 }],
+    [step, first],
+    [step],
+  )
+  expect fingerprint_of(others) != fingerprint_of([first, step])
+}
+
 test "the old image's last block isn't trusted if it's short" {
   expect fresh_steps(check("bootfa", concat(["fa", [0xff, 0xff], "boot"]), 4, 1)) == 1
 }
