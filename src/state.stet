@@ -97,6 +97,8 @@ pub fn State.greet(
 }
 
 pub fn State.controller(self, id: ControllerId) -> Controller {
+  claim if succeeds { @controllers.row(id) == result } else { @controllers.row(id) is none }
+
   @controllers.get(id) else fail Refusal.no_session
 }
 
@@ -105,6 +107,8 @@ pub fn State.change_controller<T: Owned>(
   id: ControllerId,
   make_change: fn(edit Controller) -> T fails Refusal,
 ) -> T {
+  claim @controllers.differs_only_at(old @controllers, id)
+
   var known = @controller(id)
   outcome = make_change(edit known)
   @controllers.put(id, known)

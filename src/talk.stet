@@ -63,7 +63,7 @@ fn handle_datagram(socket: net.Socket, library: Library, datagram: Datagram) {
 }
 
 fn answer(library: Library, request: Request, address: Str) -> Reply {
-  // A request only reads or changes the row of the controller that it names.
+  // A request is answered from the row of the controller that it names.
   claim before State.controller(_, row) { row == request.controller }
   claim before State.greet(_, row, offered, _) {
     row == request.controller
