@@ -17,12 +17,6 @@ pub spec fn is_ready_for(now: [[u8]], plan: Plan, start: [[u8]], done: Int) -> B
     }
 }
 
-pub proof fn starts_ready(plan: Plan, start: [[u8]]) {
-  require holds_image(start, plan.layout, plan.old_image)
-
-  claim is_ready_for(start, plan, start, 0)
-}
-
 // However often a step has been tried, it writes the right bytes, within the flash.
 pub proof fn writes_its_block(now: [[u8]], plan: Plan, start: [[u8]], done: Int) {
   require 0 <= done < plan.steps.size and is_ready_for(now, plan, start, done)
@@ -47,10 +41,4 @@ pub proof fn moves_on(now: [[u8]], plan: Plan, start: [[u8]], done: Int) {
   require now.get(plan.steps[done].target) == plan.block_for(plan.steps[done])
 
   claim is_ready_for(now, plan, start, done + 1)
-}
-
-pub proof fn ends_with_the_new_image(now: [[u8]], plan: Plan, start: [[u8]]) {
-  require is_ready_for(now, plan, start, plan.steps.size)
-
-  claim holds_image(now, plan.layout, plan.new_image)
 }

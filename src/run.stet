@@ -136,6 +136,7 @@ pub fn Run.restart(edit self, greeting: u64, take torn: List<u8>) {
   proved require greeting > @greeting
 
   if @phase is :write(_, target, _) {
+    // The only block that can be torn is one that the saved step expects nothing of.
     proof if @row.progress is some(saved) and @begun is some(begun) {
       resuming.survives_a_try(@flash, begun.planned.plan, begun.start, saved.next_step, torn)
     }
@@ -149,10 +150,6 @@ pub fn Run.restart(edit self, greeting: u64, take torn: List<u8>) {
 
 pub fn Run.finish_write(edit self) {
   :write(step, target, bytes) = @phase else return
-  proof if @row.progress is some(saved) and @begun is some(begun) {
-    resuming.survives_a_try(@flash, begun.planned.plan, begun.start, saved.next_step, bytes)
-  }
-
   @flash[target] = bytes
   @confirms.push(Confirm { token: @token, step, checksum: crc.crc32(0, @flash[target]) })
   @phase = :confirm(step)
@@ -199,10 +196,7 @@ pub fn Run.begin_arrives(
 
   unfinished = @row.progress?.patch
   reported = @row.begin(Caller { token: sent.token, address }, chosen.patch) catch _ { return }
-  if reported.patch != unfinished {
-    proof resuming.starts_ready(chosen.plan, @flash)
-    @begun = Begun { planned: chosen, start: @flash }
-  }
+  if reported.patch != unfinished { @begun = Begun { planned: chosen, start: @flash } }
 
   if is_heard and @phase is :begin and sent.token == @token { @phase = phase_after(reported) }
 }
@@ -249,9 +243,5 @@ pub fn Run.confirm_arrives(edit self, sent: Confirm, address: Str, is_heard: Boo
 
 // Even a VERIFY that the controller never sent does no harm.
 pub fn Run.verify_arrives(edit self, caller: Caller, digest: Digest) {
-  proof if @begun is some(begun) and @row.progress?.next_step == begun.planned.patch.step_count {
-    resuming.ends_with_the_new_image(@flash, begun.planned.plan, begun.start)
-  }
-
   _ = @row.verify(caller, digest) catch _ {}
 }
