@@ -611,3 +611,27 @@ test "a block that's larger than a datagram arrives in pieces" {
     expect pump.image() == large and pump.flash[3700..].all(byte => byte == 0xff)
   })
 }
+
+// ## A flash that changes between sessions
+
+test "a controller whose old image is put back by cable starts its patch again" {
+  with_server(() => {
+    _ = patch_up_to(4)
+    token = token_for("pump", 2)
+    expect send("pump", begin(token, v1)) == progress(0, 6)
+    expect send("pump", fetch(token, 0)) == move(4, 3)
+  })
+}
+
+test "a controller that's given another image by cable is patched from that one" {
+  with_server(() => {
+    v0 = "heatfanspumpwifi"
+    scenarios.write_file("images/v0", v0)
+    restart_with("v2")
+    var pump = pump_with(v1)
+    run_until_written(edit pump, 1)
+    pump.reflash(v0)
+    finish(edit pump)
+    expect pump.image() == v2 and pump.mismatches == 0 and pump.bytes_downloaded == 8
+  })
+}

@@ -131,6 +131,14 @@ fn Pump.write(edit self, target: Size, bytes: [u8]) {
   @enter(:written(target))
 }
 
+// A technician installs an image by cable. The rest of the flash stays as it is.
+pub fn Pump.reflash(edit self, image: [u8]) {
+  for offset, byte in image { @flash[offset] = byte }
+
+  @image_size = image.size
+  @enter(:hello)
+}
+
 // A block that was being written is left half erased.
 pub fn Pump.lose_power(edit self) {
   if @phase is :written(target) {
