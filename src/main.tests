@@ -635,3 +635,80 @@ test "a controller that's given another image by cable is patched from that one"
     expect pump.image() == v2 and pump.mismatches == 0 and pump.bytes_downloaded == 8
   })
 }
+
+// With two letters, images often share blocks, or begin with one another.
+type Sketch = List<Bool> where 1 <= it.size <= 9
+type SmallBlock = Int where 1 <= it <= 3
+type Exchanges = Int where 0 <= it <= 24
+
+data Job {
+  old_image: Sketch,
+  new_image: Sketch,
+  is_old_known: Bool,
+  block_size: SmallBlock,
+  has_scratch: Bool,
+}
+
+fn spelled(sketch: Sketch) -> List<u8> {
+  sketch.map(bit => if bit { u8('a') } else { 'b' })
+}
+
+fn Job.pump(self, serial: u64) -> Pump {
+  scratch_blocks: u16 = if @has_scratch { 1 } else { 0 }
+  Pump(serial, spelled(@old_image), @block_size, 9.ceil_div(@block_size), scratch_blocks)
+}
+
+fn Job.serve(self, scenario: fn()) {
+  scenarios.run(main, autostart: false, files: [("images/new", "")], () => {
+    if @is_old_known { scenarios.write_file("images/old", spelled(@old_image)) }
+    scenarios.write_file("images/new", spelled(@new_image))
+    start(arguments("new"))
+    scenario()
+  })
+}
+
+fn exchange_up_to(edit pump: Pump, count: Exchanges) {
+  for _ in 0..count {
+    if pump.phase is not :verify { exchange(edit pump) }
+  }
+}
+
+test "no step goes wrong on an image that the server knows, whatever patch was unfinished" (
+  job: Job,
+  count: Exchanges,
+  other: Sketch?,
+) {
+  job.serve(() => {
+    var pump = job.pump(7)
+    exchange_up_to(edit pump, count)
+    by_cable = spelled(other else job.old_image)
+    scenarios.write_file("images/by-cable", by_cable)
+    restart_with("new")
+    pump.reflash(by_cable)
+    finish(edit pump)
+    expect pump.image() == spelled(job.new_image) and pump.mismatches == 0
+  })
+}
+
+test "a half-patched flash that happens to match a known image still resumes" (
+  job: Job,
+  count: Exchanges,
+) {
+  job.serve(() => {
+    var undisturbed = job.pump(1), pump = job.pump(2)
+    finish(edit undisturbed)
+    for _ in 0..2 { exchange(edit pump) }  // HELLO and BEGIN
+
+    exchange_up_to(edit pump, count)
+    repeated_steps = if pump.phase is :written(_) { 1 } else { 0 }
+    pump.lose_power()
+
+    // The newest image doesn't fit, so a dropped patch would leave the pump with nothing to run.
+    scenarios.write_file("images/half-patched", pump.image())
+    scenarios.write_file("images/large", "x".repeat(100))
+    restart_with("large")
+    finish(edit pump)
+    expect pump.image() == spelled(job.new_image) and pump.mismatches == 0
+    expect pump.steps_done == undisturbed.steps_done + repeated_steps
+  })
+}
