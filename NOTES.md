@@ -18,6 +18,7 @@
 - So is one that gets a step's checksum wrong three times in a row, or whose final SHA-256 is wrong. The server never stops offering that, so a controller with dead flash has to limit its own tries.
 - An unfinished patch is finished first, even if there's a newer image by then. The controller gets that one at its next check.
 - An unfinished patch is dropped if one of its images has left the folder, the controller's layout has changed, the server now orders it differently, or the controller already has the newest image. The next one starts from what the flash then holds.
+- So is one whose controller has been reflashed, as by cable: that is, it reports an image from the folder that the confirmed steps can't have left. The server can't see a reflash to an unknown image, or a change to the blocks past the image's end. Then the patch resumes, a checksum or the SHA-256 fails, and the whole image is sent.
 - The new image's last block is filled up with 0xff. Blocks after it aren't erased.
 - The old image's last block is never copied or kept if it's short, unless the two images are the same.
 - New contents are sent once, and copied to any other block that needs them.

@@ -44,6 +44,12 @@ pub fn part_of_block(image: [u8], size: BlockSize, number: Size, from: Size, to:
   bytes
 }
 
+// As much of a block as the image has, which is nothing if the image ends before it.
+pub fn unfilled_block(image: [u8], size: BlockSize, number: Size) -> [u8] {
+  if number > image.size / size { return [] }
+  image[number * size..].first_items(size)
+}
+
 // What each block of the flash holds, and what each block of the new image needs.
 pub data Contents { held: List<Content?>, wanted: List<Content> }
 

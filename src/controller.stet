@@ -94,7 +94,12 @@ fn Controller.progress_in(self, caller: Caller, patch: Patch) -> Progress fails 
 }
 
 // Only a session's first BEGIN counts, since a late copy of it describes a flash that has changed.
-pub fn Controller.begin(edit self, caller: Caller, patch: Patch) -> Progress fails Refusal {
+pub fn Controller.begin(
+  edit self,
+  caller: Caller,
+  patch: Patch,
+  is_reflashed: Bool = false,
+) -> Progress fails Refusal {
   spec is_first = caller == old @session.caller and old @stage is :opened
   spec is_safe = not old @is_damaged or patch.route.from is none
 
@@ -106,11 +111,12 @@ pub fn Controller.begin(edit self, caller: Caller, patch: Patch) -> Progress fai
   claim if succeeds { result == @progress }
 
   // **Resuming.** A new session carries on with the same patch at its first unconfirmed step, and
-  // with its count of wrong checksums. It starts any other patch from the beginning.
+  // with its count of wrong checksums. It starts from the beginning if it's any other patch, or if
+  // the controller has been reflashed.
   claim if is_first and is_safe {
     succeeds
       and result == match old @progress {
-        some(saved) if saved.patch == patch => saved
+        some(saved) if saved.patch == patch and not is_reflashed => saved
         else => Progress { patch, next_step: 0, failures: 0 }
       }
   }
@@ -118,7 +124,7 @@ pub fn Controller.begin(edit self, caller: Caller, patch: Patch) -> Progress fai
   @check_caller(caller)
   if @stage is :opened {
     if @is_damaged and patch.route.from is not none { fail :out_of_turn }
-    if @progress?.patch != patch { @progress = Progress { patch } }
+    if is_reflashed or @progress?.patch != patch { @progress = Progress { patch } }
     @stage = :patching
     @is_damaged = false
   }

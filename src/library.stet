@@ -7,7 +7,9 @@ import lru { Lru }
 import sha256 { sha256, sha256_of }
 import server/config
 import ./blocks { Image, Layout }
+import ./flash { holds_image }
 import ./plan { Digest, Plan }
+import ./resuming { is_ready_for }
 
 const max_cached_plans = 4096
 const max_cached_steps = 2_000_000
@@ -96,10 +98,10 @@ fn Library.plan(self, route: Route) -> Frozen<PlannedPatch>? {
     == (@has_image_for(route.to, route.layout)
       and if route.from is some(digest) { @has_image_for(digest, route.layout) } else { true })
 
-  old_image: [u8] = if route.from is some(digest) {
-    (try @images.get(digest)).value[..]
+  old_image = if route.from is some(digest) {
+    try @images.get(digest)
   } else {
-    []
+    Frozen.of<Image>([])
   }
 
   new_image = try @images.get(route.to)
@@ -131,6 +133,40 @@ pub fn Library.plan_of(self, patch: Patch) -> Frozen<PlannedPatch>? {
 
   found = try @plan(patch.route)
   if found.patch == patch { found } else { none }
+}
+
+// Whether `installed` is a known image that the patch's first `done` steps can't have left, as when
+// a technician has restored the controller by cable. The other steps would wreck it.
+pub fn Library.is_reflashed(self, begun: Patch, done: u32, installed: Digest) -> Bool {
+  require done <= begun.step_count
+
+  // **A patch isn't dropped for a flash that's as it left it.**
+  claim if result {
+    any Library.plan_of(_, patch) returned some(planned) {
+      patch == begun
+        and @images.get(installed) is some(image)
+        and not could_have_left(planned.plan, done, image)
+    }
+  }
+
+  found = @images.get(installed) else return false
+  planned = @plan_of(begun) else return false
+
+  // A controller's image keeps its old size until the last step is confirmed.
+  is_resized = done == begun.step_count and found.size == begun.image_size
+  is_cut_short = found.size < planned.plan.old_image.size and not is_resized
+  is_cut_short or not planned.plan.could_hold(found, done)
+}
+
+// What a controller that follows PROTOCOL.md could report as its image, after `done` steps.
+spec fn could_have_left(plan: Plan, done: Int, image: [u8]) -> Bool {
+  has_its_size = plan.old_image.size == 0
+    or image.size == plan.old_image.size
+    or (done == plan.steps.size and image.size == plan.new_image.size)
+
+  has_its_size and any start: [[u8]], now: [[u8]] {
+    is_ready_for(now, plan, start, done) and holds_image(now, plan.layout, image)
+  }
 }
 
 // An unfinished patch is resumed if it can be, even if there's a newer image by now, because the

@@ -636,6 +636,16 @@ test "a controller that's given another image by cable is patched from that one"
   })
 }
 
+test "a shorter image by cable isn't taken for the old one that begins with it" {
+  with_server(() => {
+    scenarios.write_file("images/v0", "bootpump")
+    restart_with("v2")
+    _ = patch_up_to(0)
+    token = token_for("pump", 2)
+    expect send("pump", begin(token, "bootpump")) == progress(0, 5)
+  })
+}
+
 // With two letters, images often share blocks, or begin with one another.
 type Sketch = List<Bool> where 1 <= it.size <= 9
 type SmallBlock = Int where 1 <= it <= 3

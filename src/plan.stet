@@ -5,14 +5,15 @@ import crc
 import sha256
 import ./blocks { Image, Layout }
 import ./flash { after_step, after_steps, holds_image, reads_intact_blocks, stays_within }
-import ./schedule { Step }
+import ./resuming { is_ready_for }
+import ./schedule { Content, Step }
 
 // A SHA-256.
 pub type Digest = [u8; 32]
 
 // The rules are claims on the type, so they hold of a plan wherever it's been kept.
 pub type Plan {
-  pub readonly old_image: ProofOnly<List<u8>>,
+  pub readonly old_image: Frozen<Image>,
   pub readonly new_image: Frozen<Image>,
   pub readonly layout: Layout,
   pub readonly steps: List<Step>,
@@ -55,7 +56,7 @@ pub spec fn Plan.block_for(self, step: Step) -> [u8] {
   blocks.block_bytes(@new_image, @layout.block_size, step.content)
 }
 
-pub fn Plan.new(old_image: [u8], new_image: Frozen<Image>, layout: Layout) -> Plan {
+pub fn Plan.new(old_image: Frozen<Image>, new_image: Frozen<Image>, layout: Layout) -> Plan {
   require layout.has_room_for(old_image) and layout.has_room_for(new_image)
 
   claim result.old_image == old_image and result.new_image == new_image and result.layout == layout
@@ -64,7 +65,56 @@ pub fn Plan.new(old_image: [u8], new_image: Frozen<Image>, layout: Layout) -> Pl
   checksums =
     steps.map(step => crc.crc32(0, blocks.block_of(new_image, layout.block_size, step.content)))
   fingerprint = fingerprint_of(steps)
-  Plan { old_image: proof_only(old_image), new_image, layout, steps, checksums, fingerprint }
+  Plan { old_image, new_image, layout, steps, checksums, fingerprint }
+}
+
+// Whether the flash could begin with `image` once `done` steps are confirmed, if nothing but this
+// plan has written to it.
+pub fn Plan.could_hold(self, image: [u8], done: Size) -> Bool {
+  require done <= @steps.size
+
+  // **No power cut is taken for another image.**
+  claim every start: [[u8]], now: [[u8]] {
+    if is_ready_for(now, self, start, done) and holds_image(now, @layout, image) { result }
+  }
+
+  size = @layout.block_size
+  written = @written_by(done)
+  for number in 0..image.size.ceil_div(size) {
+    if @steps.get(done)?.target == number { continue }  // It may be torn.
+    found = blocks.unfilled_block(image, size, number)
+    is_expected = match written.get(number) {
+      some(content) => overlap_agrees(found, blocks.unfilled_block(@new_image, size, content))
+      none => overlap_agrees(found, blocks.unfilled_block(@old_image, size, number))
+    }
+
+    if not is_expected { return false }
+  }
+
+  true
+}
+
+fn overlap_agrees(a: [u8], b: [u8]) -> Bool { a.starts_with(b) or b.starts_with(a) }
+
+// What the first `done` steps leave in each block that they write.
+fn Plan.written_by(self, done: Size) -> Map<Size, Content> {
+  require done <= @steps.size
+
+  claim every start: [[u8]] {
+    if holds_image(start, @layout, @old_image) {
+      every number, block in after_steps(start, @steps[..done], @new_image, @layout.block_size) {
+        block == match result.get(number) {
+          some(content) => blocks.block_bytes(@new_image, @layout.block_size, content)
+          none => start[number]
+        }
+      }
+    }
+  }
+
+  var written = Map<Size, Content>()
+  for step in @steps[..done] { written[step.target] = step.content }
+
+  written
 }
 
 fn steps_between(old_image: [u8], new_image: [u8], layout: Layout) -> List<Step> {

@@ -9,7 +9,7 @@ fn layout_for(old_image: [u8], new_image: [u8], size: BlockSize, scratch_blocks:
 // each step, and again just after it, so each is tried three times.
 fn check(old_image: [u8], new_image: [u8], size: BlockSize, scratch_blocks: u16) -> Plan {
   layout = layout_for(old_image, new_image, size, scratch_blocks)
-  plan = Plan(old_image, Frozen.of<Image>(copy new_image), layout)
+  plan = Plan(Frozen.of<Image>(copy old_image), Frozen.of<Image>(copy new_image), layout)
   var flash = copy old_image
   flash.grow_to(layout.total_blocks() * size, '?')
   for number, step in plan.steps {

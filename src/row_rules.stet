@@ -17,12 +17,14 @@ pub fn session_advances(was: Controller?, now: Controller?) -> Bool {
 }
 
 // A patch starts at its first step, and only a session that's following it moves it on, by one.
+// Only a session that's just beginning may start it again.
 pub fn steps_in_order(was: Controller?, now: Controller?) -> Bool {
   after = now?.progress else return true
   if was?.progress is some(before) and before.patch == after.patch {
     is_following = was?.stage == :patching and now?.stage == :patching
+    is_beginning = was?.stage == :opened and now?.stage == :patching
     moved = Int(after.next_step) - before.next_step
-    return moved == 0 or (moved == 1 and is_following)
+    return moved == 0 or (moved == 1 and is_following) or (after.next_step == 0 and is_beginning)
   }
 
   after.next_step == 0

@@ -180,23 +180,26 @@ pub fn Run.hello_arrives(edit self, offered: Session, is_forgotten: Bool, is_hea
   }
 }
 
-// `chosen` may lead to any image, so this covers releases and rollbacks.
+// `chosen` may lead to any image, so this covers releases and rollbacks. It's safe even for the
+// server to be wrong about `is_reflashed`.
 pub fn Run.begin_arrives(
   edit self,
   sent: Begin,
   address: Str,
   chosen: Frozen<PlannedPatch>,
+  is_reflashed: Bool,
   is_heard: Bool,
 ) {
   proved require @begins.has(sent)
 
   // This is what `Library.choose_patch` claims, if a SHA-256 names only one image and one plan.
-  proved require chosen.patch == @row.progress?.patch
+  proved require (chosen.patch == @row.progress?.patch and not is_reflashed)
     or holds_image(sent.flash, chosen.plan.layout, chosen.plan.old_image)
 
-  unfinished = @row.progress?.patch
-  reported = @row.begin(Caller { token: sent.token, address }, chosen.patch) catch _ { return }
-  if reported.patch != unfinished { @begun = Begun { planned: chosen, start: @flash } }
+  starts_afresh = @row.stage is :opened and (is_reflashed or chosen.patch != @row.progress?.patch)
+  caller = Caller { token: sent.token, address }
+  reported = @row.begin(caller, chosen.patch, is_reflashed) catch _ { return }
+  if starts_afresh { @begun = Begun { planned: chosen, start: @flash } }
 
   if is_heard and @phase is :begin and sent.token == @token { @phase = phase_after(reported) }
 }

@@ -28,7 +28,13 @@ fn session(token: Size, greeting: u64) -> Session {
 fn Run.deliver_begin(edit self, images: Library, sent: Begin, is_heard: Bool) {
   installed = sha256(image_in(sent.flash))
   patch = images.choose_patch(@row.progress?.patch, installed, layout) else panic("it fits")
-  @begin_arrives(sent, address, images.plan_of(patch) else panic("it's planned"), is_heard)
+  @begin_arrives(
+    sent,
+    address,
+    images.plan_of(patch) else panic("it's planned"),
+    is_reflashed: false,
+    is_heard: is_heard,
+  )
 }
 
 // Does what comes next, and starts again if the server refuses it.

@@ -112,6 +112,11 @@ test "no step is skipped or undone" {
   expect broken_rule(at_step(1), at_step(0)) == rule
   expect broken_rule(each(opened(), at_step(1, "unknown")), at_step(1)) == rule
   expect broken_rule(at_step(0), restarted(at_step(1))) == rule
+
+  var reflashed = restarted(at_step(1))
+  expect reflashed.begin(caller, patch_from("ab").patch, is_reflashed: true) succeeds
+  expect reflashed.progress?.next_step == 0 and broken_rule(restarted(at_step(1)), reflashed) == ""
+  expect broken_rule(at_step(1), restarted(at_step(0))) == rule
 }
 
 test "a patch isn't dropped or replaced in passing" {

@@ -135,21 +135,37 @@ fn begin(
   claim before Library.choose_patch(_, unfinished, trusted, flash) {
     flash == layout
       and any State.controller returned saved {
-        unfinished == saved.progress?.patch
+        (unfinished == saved.progress?.patch
+            or (unfinished is none and Library.is_reflashed returned true))
           and trusted == if saved.is_damaged { none } else { some(installed) }
       }
   }
 
-  claim before Controller.begin(_, by, patch) {
-    by == caller and Library.choose_patch returned some(patch)
+  claim before Library.is_reflashed(_, begun, done, digest) {
+    digest == installed
+      and any State.controller returned saved {
+        begun == saved.progress?.patch and done == saved.progress?.next_step
+      }
+  }
+
+  // The saved step is dropped only if the controller was reflashed, and then its patch is too.
+  claim before Controller.begin(_, by, patch, is_reflashed) {
+    by == caller
+      and (not is_reflashed or Library.is_reflashed returned true)
+      and any Library.choose_patch(_, unfinished, _, _) returned chosen {
+        chosen == patch and (unfinished is none or not is_reflashed)
+      }
   }
 
   // Planning is costly, so it isn't done for a stranger.
   saved = database.state().controller(id)
   saved.check_caller(caller)
   trusted = if saved.is_damaged { none } else { installed }
-  patch = library.choose_patch(saved.progress?.patch, trusted, layout) else fail Refusal.no_room
-  report(change(id, known => known.begin(caller, patch)))
+  is_reflashed =
+    saved.progress is some(begun) and library.is_reflashed(begun.patch, begun.next_step, installed)
+  unfinished = if is_reflashed { none } else { saved.progress?.patch }
+  patch = library.choose_patch(unfinished, trusted, layout) else fail Refusal.no_room
+  report(change(id, known => known.begin(caller, patch, is_reflashed)))
 }
 
 fn fetch(library: Library, id: ControllerId, caller: Caller, number: u32, offset: u32) -> Reply {
