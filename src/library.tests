@@ -61,3 +61,29 @@ test "a patch is only resumed if its plan and the flash's layout are still the s
   expect library.choose_patch(begun, torn, no_scratch)
     == library.choose_patch(none, none, no_scratch)
 }
+
+// Each FETCH and CONFIRM looks up its controller's plan. This begins a patch from every image on
+// every layout, and returns how many of those plans would then have to be made again.
+fn lost_plans(library: Library, layouts: [Layout]) -> Int {
+  var patches = List<Patch>()
+  for digest in library.images.keys() {
+    for layout in layouts {
+      patches.push(library.choose_patch(none, digest, layout) else panic("it fits"))
+    }
+  }
+
+  patches.count(patch => Plans.get(patch.route) is none)
+}
+
+test "eight large old images on four layouts are patched together without planning again" {
+  set_time_limit(120s)
+  for version in u8(0)..=8 {
+    Fs.files["large/v{version}"] = List.filled(blocks.max_image_size, version)
+  }
+
+  layouts = [u16(0), 1, 2, 4].map(scratch_blocks => {
+    Layout { block_size: 256, image_blocks: 65_536, scratch_blocks }
+  })
+
+  expect lost_plans(load("large", "v8"), layouts) == 0
+}
