@@ -87,3 +87,25 @@ test "eight large old images on four layouts are patched together without planni
 
   expect lost_plans(load("large", "v8"), layouts) == 0
 }
+
+type Versions = Int where 1 <= it <= 12
+type ImageSize = Int where 1 <= it <= 5000
+type RealBlock = Int where 256 <= it <= 1024
+
+// The cache starts with no room, so small images show what large ones would.
+test "there's room for a plan from every image on four layouts" (
+  versions: Versions,
+  size: ImageSize,
+  flashes: [(RealBlock, u16); 4],
+) with Plans = PlanCache { plans: Lru(1, 0) } {
+  // The versions have much the same blocks in different orders, so plans have circles too.
+  for version in 0..versions {
+    Fs.files["fleet/v{version}"] = List.filled_by(size, at => u8((at / 256) ^ version))
+  }
+
+  layouts = flashes.map(((block_size, scratch_blocks)) => {
+    Layout { block_size, image_blocks: 20, scratch_blocks }
+  })
+
+  expect lost_plans(load("fleet", "v0"), layouts) == 0
+}
