@@ -11,8 +11,13 @@ import ./flash { holds_image }
 import ./plan { Digest, Plan }
 import ./resuming { is_ready_for }
 
-const max_cached_plans = 4096
-const max_cached_steps = 2_000_000
+// The cache has room for at least this much, and for more if the fleet needs it.
+const min_cached_plans = 4096
+const min_cached_steps = 2_000_000
+
+// The fleet that it's sized for. At most, that takes about the newest image's size for each image.
+const expected_layouts = 4
+const smallest_expected_block = 256
 
 // Names images by their SHA-256. With no `from`, nothing in the flash is trusted.
 pub data Route { from: Digest?, to: Digest, layout: Layout }
@@ -40,12 +45,13 @@ port Plans {
     claim if result is some(cached) { cached.patch.route == route }
 
   put(planned: Frozen<PlannedPatch>)
+  make_room(plans: Int, steps: Int)
 }
 
 default Plans = PlanCache {}
 
 shared type PlanCache {
-  plans: Lru<Route, Frozen<PlannedPatch>> = Lru(max_cached_plans, max_cached_steps),
+  plans: Lru<Route, Frozen<PlannedPatch>> = Lru(min_cached_plans, min_cached_steps),
 }
   claim lru.is_well_formed(@plans)
   claim every entry in @plans.entries { entry.value.patch.route == entry.key }
@@ -55,6 +61,10 @@ PlanCache is Plans {
 
   fn put(edit self, planned: Frozen<PlannedPatch>) {
     _ = @plans.put(planned.patch.route, planned, planned.plan.steps.size)
+  }
+
+  fn make_room(edit self, plans: Int, steps: Int) {
+    @plans.set_limits(max(plans, @plans.max_entries), max(steps, @plans.max_weight))
   }
 }
 
@@ -71,10 +81,22 @@ pub fn load(path: Path, newest_name: Str) -> Library {
     images[digest] = Frozen.of(image)
   }
 
-  Library {
+  library = Library {
     images,
     newest: newest else fail config.exit_error(2, "--images has no image named {newest_name}"),
   }
+
+  library.size_cache()
+  library
+}
+
+// Every FETCH and CONFIRM needs its plan, so plans that pushed each other out of the cache would be
+// made again for each request.
+fn Library.size_cache(self) {
+  newest = @images.get(@newest) else never
+  routes = (@images.size + 1) * expected_layouts  // One more starts from nothing.
+  most_steps = 2 * newest.size.ceil_div(smallest_expected_block)
+  Plans.make_room(routes, routes * most_steps)
 }
 
 fn Library.has_image_for(self, digest: Digest, layout: Layout) -> Bool {
