@@ -175,3 +175,16 @@ test "a controller in mid-patch is the last to be forgotten" {
   state.controllers.put(100_000, busy)
   expect rule_broken_by(state, after => { _ = after.greet(0, session(1)) }) == ""
 }
+
+// ## A server that's full of unfinished patches
+
+test "two controllers that start together both get to begin" {
+  set_time_limit(120s)
+  abandoned = at_step(1)
+  var state = State {}
+  for id in u64(1000)..101_000 { state.controllers.put(id, abandoned) }
+
+  for id in [u64(1), 2] { _ = state.greet(id, session(1)) }
+
+  for id in [u64(1), 2] { expect begin_patch(edit state, id) succeeds }
+}
