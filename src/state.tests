@@ -8,9 +8,10 @@ import ./library { Patch, Route }
 
 const caller = Caller { token: 1, address: "pump" }
 
-// The server has room for three controllers, and each says hello at a later time than the last.
-fn say_hello(edit state: State, id: ControllerId) {
-  _ = state.greet(id, Session { caller, greeting: 1, opened_at: Clock.now() }, capacity: 3)
+// Each HELLO opens a new session, at a later time than the last.
+fn say_hello(edit state: State, id: ControllerId, capacity: Size = 3) {
+  now = Clock.now()
+  _ = state.greet(id, Session { caller, greeting: u64(now.ms()), opened_at: now }, capacity)
   _ = tasks.sleep(1s)
 }
 
@@ -187,4 +188,34 @@ test "two controllers that start together both get to begin" {
   for id in [u64(1), 2] { _ = state.greet(id, session(1)) }
 
   for id in [u64(1), 2] { expect begin_patch(edit state, id) succeeds }
+}
+
+type Serial = u64 where it < 60
+type Abandoned = u64 where 25 <= it <= 30
+
+fn patches_in(state: State) -> Int {
+  state.controllers.all().values().count(known => known.progress is not none)
+}
+
+// This server is for 30 patches, so it should have room for a tenth as many newcomers.
+test "the latest callers are remembered, whatever the others have left unfinished" (
+  abandoned: Abandoned,
+  calls: [(Serial, Bool)],
+) {
+  var state = State {}, callers = List<ControllerId>()
+  for id in 100..100 + u64(abandoned) {
+    say_hello(edit state, id, capacity: 30)
+    begin_patch(edit state, id)
+  }
+
+  for (id, goes_on) in calls {
+    patches = patches_in(state)
+    say_hello(edit state, id, capacity: 30)
+    expect patches_in(state) >= min(patches, 29) and state.controllers.size() <= 33
+    if goes_on { begin_patch(edit state, id) }
+
+    callers.retain(earlier => earlier != id)
+    callers.push(id)
+    expect callers.last_items(3).all(latest => state.controllers.has(latest))
+  }
 }
