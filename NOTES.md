@@ -24,6 +24,6 @@
 - New contents are sent once, and copied to any other block that needs them.
 - Circles take turns with the scratch blocks, to spread the wear.
 - Plans are small, but not always the smallest. If the old image has several copies of a block, one is chosen as the source, and another might have avoided a circle.
-- The server remembers 100,000 controllers. Past that it forgets the one whose session is oldest, and picks one with an unfinished patch only if they all have one.
+- The server remembers 110,000 controllers. Past that it forgets the one whose session is oldest, among those with no unfinished patch. If 100,000 or more have one, it picks among those instead, so that 10,000 controllers can always be starting at once.
 - The server has room for a plan from every image on four layouts with blocks of 256 bytes or more, and always for 4,096 plans with 2,000,000 steps between them. If the patches in progress need more, it makes plans again as it goes, which is right but up to 200 times slower.
 - Images are read once, at the start. Hidden files and subfolders are ignored. The server doesn't start if an image is empty, too large or unreadable.

@@ -5,14 +5,22 @@ import ./controller { Controller, Session }
 import ./row_rules
 import ./wire { ControllerId, Refusal }
 
-const max_controllers = 100_000
+// No unfinished patch is forgotten until there are this many.
+const patch_capacity = 100_000
 
-data Indexes { first_to_forget: store.Index<(Int, Moment)> }
+// The first two order the controllers with no unfinished patch, and those with one, by their
+// sessions.
+data Indexes {
+  idle: store.Index<Moment>,
+  patching: store.Index<Moment>,
+  has_patch: store.Index<Bool>,
+}
 
 Indexes is store.Indexes<ControllerId, Controller> {
   fn add_keys(edit self, _id: ControllerId, known: Controller) {
-    has_progress = known.progress is not none
-    @first_to_forget.add((if has_progress { 1 } else { 0 }, known.session.opened_at))
+    opened_at = known.session.opened_at
+    if known.progress is none { @idle.add(opened_at) } else { @patching.add(opened_at) }
+    @has_patch.add(known.progress is not none)
   }
 }
 
@@ -50,7 +58,7 @@ pub State is saved_state.Stored {
     proved require kept_damage_lasts
 
     rows_last = rows.all_changes(earlier, (_, was, now) => {
-      now is not none or was?.progress is none or before.is_full_of_patches()
+      now is not none or was?.progress is none or before.patch_count() >= patch_capacity
     })
 
     kept_rows_last =
@@ -59,18 +67,16 @@ pub State is saved_state.Stored {
   }
 }
 
-fn State.is_full_of_patches(self) -> Bool {
-  // `greet` uses the same index, so only this claim would notice a mistake in its order.
+fn State.patch_count(self) -> Int {
+  spec counted = @controllers.rows_with(it => it.has_patch, true)
+
+  // `greet` and the rule both use this, so only these claims would notice a mistake in the index.
+  claim result == min(counted.size(), 1 << 50)
   claim every id: ControllerId {
-    if result and @controllers.row(id) is some(known) { known.progress is not none }
+    counted.has(id) == (@controllers.row(id)?.progress is not none)
   }
 
-  @controllers.size() >= max_controllers
-    and @controllers
-      .all_by(it => it.first_to_forget)
-      .limit(1)
-      .values()
-      .all(known => known.progress is not none)
+  @controllers.count_by(it => it.has_patch, true)
 }
 
 pub const database = saved_state.Database<State>.new()
@@ -80,14 +86,22 @@ pub fn State.greet(
   edit self,
   id: ControllerId,
   offered: Session,
-  capacity: Size = max_controllers,
+  capacity: Size = patch_capacity,
 ) -> u64 {
+  // Some rows are kept for controllers with no patch. Without them, a server that's full of patches
+  // would forget each newcomer at the next HELLO, before its BEGIN could arrive.
+  max_rows = capacity + capacity / 10
+
   // Forgetting a controller is safe, since its next BEGIN is planned from what its flash then
   // holds.
-  if not @controllers.has(id) and @controllers.size() >= capacity {
-    for stale in @controllers.all_by(it => it.first_to_forget).limit(1).keys() {
-      @controllers.remove(stale)
+  if not @controllers.has(id) and @controllers.size() >= max_rows {
+    oldest = if @patch_count() >= capacity {
+      @controllers.all_by(it => it.patching).limit(1).keys()
+    } else {
+      @controllers.all_by(it => it.idle).limit(1).keys()
     }
+
+    for stale in oldest { @controllers.remove(stale) }
   }
 
   var known = @controllers.get(id) else Controller(offered)

@@ -174,7 +174,12 @@ test "a controller in mid-patch is the last to be forgotten" {
   expect rule_broken_by(state, after => after.controllers.remove(100_000)) == ""
 
   state.controllers.put(100_000, busy)
-  expect rule_broken_by(state, after => { _ = after.greet(0, session(1)) }) == ""
+  for id in u64(100_001)..=110_000 { state.controllers.put(id, opened()) }
+
+  expect rule_broken_by(state, after => {
+    _ = after.greet(0, session(1))
+    expect not after.controllers.has(1)
+  }) == ""
 }
 
 // ## A server that's full of unfinished patches
