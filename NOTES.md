@@ -1,7 +1,11 @@
 # Notes
 
 ## Open questions
-- **Who may talk to the server?** SPEC.md has no keys or signatures, so the protocol has none. Its checksums catch accidents and not forgery, and anyone who can reach the port can speak for any controller. It's meant for a private network, or for a bootloader that checks the image's signature.
+- **Who may talk to the server?** SPEC.md has no keys or signatures, so the protocol has none. Its checksums catch accidents and not forgery, and anyone who can reach the port can speak for any controller. One HELLO ends that controller's session, and each BEGIN with a new layout holds up the server for about 30 ms on a 16 MiB image. It's meant for a private network. A bootloader that checks the image's signature would stop forged firmware, but not those.
+- **What should a half-patched controller get if the newest image doesn't fit it?** It finishes its patch if it can. But if that was dropped or given up, it's refused with reason 5 and has nothing to run, until the server is started with an image that fits. The server could offer it an older image instead, but doesn't know which are safe.
+- **Should a faulty release be finished?** A controller that has only sent BEGIN for it still installs it after a newer one is out, and runs it until its next check. Removing the image from the folder prevents that, but costs each controller that has it a whole download.
+- **May a controller run when it can't reach the server?** Only if it knows that it's not half patched, so it would have to record one flag from its first write until INSTALLED. PROTOCOL.md doesn't ask for that.
+- **How many layouts does the fleet have?** It's taken to be four at most, which only matters for speed (see the cache, below).
 - **Does "copied locally" include code that moved by part of a block?** It's taken to mean whole blocks, at block boundaries. Anything else is sent as fresh bytes.
 - **Who remembers how far a patch got?** The server does, since the controller has no room to spare.
 
@@ -24,6 +28,7 @@
 - New contents are sent once, and copied to any other block that needs them.
 - Circles take turns with the scratch blocks, to spread the wear.
 - Plans are small, but not always the smallest. If the old image has several copies of a block, one is chosen as the source, and another might have avoided a circle.
+- If the server's data is lost, or restored from an older copy, controllers in mid-patch end up being sent the whole image.
 - The server remembers 110,000 controllers. Past that it forgets the one whose session is oldest, among those with no unfinished patch. If 100,000 or more have one, it picks among those instead, so that 10,000 controllers can always be starting at once.
-- The server has room for a plan from every image on four layouts with blocks of 256 bytes or more, and always for 4,096 plans with 2,000,000 steps between them. If the patches in progress need more, it makes plans again as it goes, which is right but up to 200 times slower.
-- Images are read once, at the start. Hidden files and subfolders are ignored. The server doesn't start if an image is empty, too large or unreadable.
+- The server's cache has room for a plan from every image on four layouts with blocks of 256 bytes or more, and always for 4,096 plans with 2,000,000 steps between them. If the patches in progress need more, it makes plans again as it goes, which is right but up to 200 times slower.
+- Images are read once, at the start. Hidden files and subfolders are ignored. The server doesn't start if an image is empty, too large, unreadable or a symbolic link.
