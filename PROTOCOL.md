@@ -25,7 +25,7 @@ A controller sends one request at a time, and sends it again until a reply with 
 | ff | REFUSED | reason:1 |
 
 ## What a controller does
-Its flash is a row of blocks of one size. The image area comes first, from block 0, and the scratch blocks are numbered after it. It needs a boot loader outside those blocks, and a record of its image's size. It doesn't have to record its progress.
+Its flash is a row of blocks of one size. The image area comes first, from block 0, and the scratch blocks are numbered after it. It needs a boot loader outside those blocks, a record of its image's size, and a "half patched" flag that lasts through a power cut. It doesn't have to record its progress.
 
 Each time it starts, or checks for an update, it does this:
 
@@ -36,7 +36,9 @@ Each time it starts, or checks for an update, it does this:
    - For WRITE, it fetches further offsets until it has the whole block, and writes that over `target`.
    - It reads `target` back, and sends CONFIRM with the block's CRC-32.
 4. It records `image_size`, and sends VERIFY with the SHA-256 of that many bytes.
-5. On INSTALLED, it may run the image. Between its first write and then, it mustn't.
+5. On INSTALLED, it clears the flag.
+
+**It sets the flag just before its first write, and mustn't run the image while that's set.** While the flag is clear, it may run the image without reaching the server.
 
 **Once it has sent a step's CONFIRM, it mustn't write that step again in the same session.** The server may already have counted it.
 
