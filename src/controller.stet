@@ -6,6 +6,7 @@ import server/store
 import ./blocks
 import ./library { Patch, PlannedPatch }
 import ./plan { Digest }
+import ./splice
 import ./wire { Refusal, Reply }
 
 // How many wrong checksums in a row it takes to give up on a patch.
@@ -163,7 +164,7 @@ pub fn Controller.fetch(
   match step.source {
     :local(source) => :move(u32(step.target), u32(source))
     :fresh => {
-      end = min(Int(offset) + wire.max_piece_size, size)
+      end = min(Int(offset) + splice.max_piece_size, size)
       piece = blocks.part_of_block(planned.plan.new_image, size, step.content, offset, end)
       :write(u32(step.target), piece)
     }

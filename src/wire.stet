@@ -5,11 +5,11 @@ import crc
 import cursor { Cursor }
 import ./blocks { BlockSize, ImageBlocks, Layout }
 import ./plan { Digest }
+import ./splice { Part }
 
 const magic = "HPP1"
 const checksum_size = 4
 pub const max_request_size = 128
-pub const max_piece_size = 1024  // This keeps a reply within the smallest packet of IPv6.
 
 pub type ControllerId = u64
 
@@ -28,6 +28,7 @@ pub type Reply =
   | progress(next_step: u32, step_count: u32, image_size: u32)
   | move(target: u32, source: u32)
   | write(target: u32, piece: List<u8>)
+  | splice(target: u32, parts: List<Part>)
   | installed
   | refused(Refusal)
 
@@ -87,6 +88,7 @@ table kind_of(reply: Reply) -> u8 {
   :move(_, _)        => 0x83
   :write(_, _)       => 0x84
   :installed         => 0x85
+  :splice(_, _)      => 0x86
   :refused(_)        => 0xff
 }
 
@@ -103,7 +105,19 @@ spec fn spelling_of(reply: Reply) -> (u8, [u8]) {
     :move(target, source) => (0x83, big_endian_bytes(target, 4) + big_endian_bytes(source, 4))
     :write(target, piece) => (0x84, big_endian_bytes(target, 4) + piece)
     :installed => (0x85, [])
+    :splice(target, parts) => (0x86, big_endian_bytes(target, 4) + parts.flat_map(spelling_of_part))
     :refused(refusal) => (0xff, [refusal.code])
+  }
+}
+
+spec fn spelling_of_part(part: Part) -> [u8] {
+  match part {
+    :fresh(bytes) => [0x00] + big_endian_bytes(bytes.size, 2) + bytes
+    :copied(source, start, length) => [0x01]
+      + big_endian_bytes(source, 4)
+      + big_endian_bytes(start, 4)
+      + big_endian_bytes(length, 4)
+    :erased(length) => [0x02] + big_endian_bytes(length, 4)
   }
 }
 
@@ -129,9 +143,31 @@ pub fn encode(request_id: u64, reply: Reply) -> List<u8> {
       datagram.extend(piece)
     }
     :installed => {}
+    :splice(target, parts) => {
+      datagram.put_be32(target)
+      for part in parts { put_part(edit datagram, part) }
+    }
     :refused(refusal) => datagram.push(refusal.code)
   }
 
   datagram.put_be32(crc.crc32(0, datagram))
   datagram
+}
+
+fn put_part(edit datagram: List<u8>, part: Part) {
+  match part {
+    :fresh(bytes) => {
+      datagram.push(0x00)
+      datagram.put_be16(u16(bytes.size))
+      datagram.extend(bytes)
+    }
+    :copied(source, start, length) => {
+      datagram.push(0x01)
+      for number in [source, start, length] { datagram.put_be32(number) }
+    }
+    :erased(length) => {
+      datagram.push(0x02)
+      datagram.put_be32(length)
+    }
+  }
 }
