@@ -148,6 +148,7 @@ pub fn Controller.fetch(
   claim succeeds == (@is_at_step(caller, planned.patch, number) and offset < block_size)
 
   // **It's sent as it was planned.** A WRITE has the block's next 1,024 bytes, or all the rest.
+  // A SPLICE's parts give its next bytes.
   claim if succeeds {
     due = planned.plan.steps[number]
     match due.source {
@@ -155,6 +156,9 @@ pub fn Controller.fetch(
       :fresh => result is :write(target, piece)
         and target == due.target
         and piece == planned.plan.block_for(due)[offset..min(offset + 1024, block_size)]
+      :splice(spans) => result is :splice(target, parts)
+        and target == due.target
+        and splice.gives_next_bytes(parts, spans, planned.plan.block_for(due), offset)
     }
   }
 
@@ -167,6 +171,10 @@ pub fn Controller.fetch(
       end = min(Int(offset) + splice.max_piece_size, size)
       piece = blocks.part_of_block(planned.plan.new_image, size, step.content, offset, end)
       :write(u32(step.target), piece)
+    }
+    :splice(spans) => {
+      parts = splice.parts_from(spans, planned.plan.new_image, size, step.content, offset)
+      :splice(u32(step.target), parts)
     }
   }
 }

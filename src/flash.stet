@@ -17,14 +17,40 @@ pub spec fn holds_image(flash: [[u8]], layout: Layout, image: [u8]) -> Bool {
 
 pub spec fn stays_within(step: Step, layout: Layout) -> Bool {
   total = layout.image_blocks + layout.scratch_blocks
-  step.target < total and if step.source is :local(from) { from < total } else { true }
+  step.target < total and match step.source {
+    :local(from) => from < total
+    :fresh => true
+    :splice(spans) => every span in spans {
+      if span.origin is :copied(from, _) { from < total }
+    }
+  }
+}
+
+pub spec fn reads_its_target(step: Step) -> Bool {
+  match step.source {
+    :local(from) => from == step.target
+    :fresh => false
+    :splice(spans) => any span in spans { span.origin is :copied(from, _) and from == step.target }
+  }
+}
+
+pub spec fn is_well_formed(step: Step, layout: Layout, new_image: [u8]) -> Bool {
+  stays_within(step, layout)
+    and not reads_its_target(step)
+    and step.content * layout.block_size < new_image.size
 }
 
 // The bytes that the controller writes for a step, which it reads from its flash or downloads.
+// A splice is taken to be spoiled if any of its spans is. Otherwise its parts give the block, as
+// `splice.parts_from` claims.
 pub spec fn bytes_written(flash: [[u8]], step: Step, new_image: [u8], size: Int) -> [u8] {
   match step.source {
     :local(from) => if from < flash.size { flash[from] } else { [] }
     :fresh => block_bytes(new_image, size, step.content)
+    :splice(spans) => {
+      block = block_bytes(new_image, size, step.content)
+      if every span in spans { span.is_intact(flash, block) } { block } else { [] }
+    }
   }
 }
 

@@ -4,7 +4,11 @@ must not panic
 import crc
 import sha256
 import ./blocks { Image, Layout }
-import ./flash { after_step, after_steps, holds_image, reads_intact_blocks, stays_within }
+import ./checking
+import ./flash {
+  after_step, after_steps, holds_image, is_well_formed, reads_intact_blocks, reads_its_target,
+  stays_within,
+}
 import ./resuming { is_ready_for }
 import ./schedule { Content, Step }
 
@@ -36,7 +40,7 @@ pub type Plan {
       }
     }
   }
-  claim every step in @steps { step.source != :local(step.target) }
+  claim every step in @steps { not reads_its_target(step) }
   // **No spare room.** Steps read and write only the image area and the scratch blocks.
   claim every step in @steps { stays_within(step, @layout) }
   // **Exactly the new image.** That's what the flash holds after the last step.
@@ -60,13 +64,42 @@ pub fn Plan.new(old_image: Frozen<Image>, new_image: Frozen<Image>, layout: Layo
   require layout.has_room_for(old_image) and layout.has_room_for(new_image)
 
   claim result.old_image == old_image and result.new_image == new_image and result.layout == layout
+  claim not result.has_splice()
 
-  steps = steps_between(old_image, new_image, layout)
+  Plan.of_steps(old_image, new_image, layout, steps_between(old_image, new_image, layout))
+}
+
+// Returns none unless the steps keep a plan's rules.
+pub fn Plan.checked(
+  old_image: Frozen<Image>,
+  new_image: Frozen<Image>,
+  layout: Layout,
+  take steps: List<Step>,
+) -> Plan? {
+  require layout.has_room_for(old_image) and layout.has_room_for(new_image)
+
+  claim if result is some(plan) {
+    plan.old_image == old_image and plan.new_image == new_image and plan.layout == layout
+  }
+
+  if steps.size > 2 * blocks.max_image_blocks { return none }
+  if not checking.is_exact(steps, old_image, new_image, layout) { return none }
+  Plan.of_steps(old_image, new_image, layout, steps)
+}
+
+inline fn Plan.of_steps(
+  old_image: Frozen<Image>,
+  new_image: Frozen<Image>,
+  layout: Layout,
+  take steps: List<Step>,
+) -> Plan {
   checksums =
     steps.map(step => crc.crc32(0, blocks.block_of(new_image, layout.block_size, step.content)))
   fingerprint = fingerprint_of(steps)
   Plan { old_image, new_image, layout, steps, checksums, fingerprint }
 }
+
+pub fn Plan.has_splice(self) -> Bool { @steps.any(step => step.source is :splice(_)) }
 
 // Whether the flash could begin with `image` once `done` steps are confirmed, if nothing but this
 // plan has written to it.
@@ -124,9 +157,7 @@ fn steps_between(old_image: [u8], new_image: [u8], layout: Layout) -> List<Step>
 
   claim result.size <= 2 * blocks.max_image_blocks
   claim every step in result {
-    stays_within(step, layout)
-      and step.source != :local(step.target)
-      and step.content * size < new_image.size
+    is_well_formed(step, layout, new_image) and step.source is not :splice(_)
   }
 
   claim every start: [[u8]] {
@@ -157,8 +188,23 @@ fn steps_between(old_image: [u8], new_image: [u8], layout: Layout) -> List<Step>
 fn fingerprint_of(steps: [Step]) -> Digest {
   var hash = sha256.Sha256.new()
   for step in steps {
-    source = if step.source is :local(from) { from } else { step.target }
-    for number in [step.target, source, step.content] { hash.add(u64(number).be_bytes()) }
+    source = match step.source {
+      :local(from) => u64(from)
+      :fresh => u64(step.target)
+      :splice(spans) => ~u64(spans.size)  // No block has such a number.
+    }
+
+    for number in [u64(step.target), source, u64(step.content)] { hash.add(number.be_bytes()) }
+
+    :splice(spans) = step.source else continue
+    for span in spans {
+      (block, offset) = match span.origin {
+        :copied(from, offset) => (from, u32(offset))
+        :erased => (u32(0), u32.max_value())
+      }
+
+      for number in [u32(span.start), u32(span.end), block, offset] { hash.add(number.be_bytes()) }
+    }
   }
 
   hash.digest()

@@ -1,4 +1,6 @@
+import codec
 import ./blocks { BlockSize }
+import ./splice { Span }
 
 fn layout_for(old_image: [u8], new_image: [u8], size: BlockSize, scratch_blocks: u16) -> Layout {
   image_blocks = max(max(old_image.size, new_image.size), 1).ceil_div(size)
@@ -20,6 +22,7 @@ fn check(old_image: [u8], new_image: [u8], size: BlockSize, scratch_blocks: u16)
         flash[start + at] = match step.source {
           :local(from) => flash[from * size + at]
           :fresh => new_image.get(step.content * size + at) else 0xff
+          :splice(_) => panic("a plain plan has no splices")
         }
       }
     }
@@ -62,6 +65,29 @@ test "a fingerprint covers every field of every step, and their order" {
     [step],
   )
   expect fingerprint_of(others) != fingerprint_of([first, step])
+}
+
+test "a fingerprint covers every field of every span" {
+  span = Span { start: 1, end: 3, origin: :copied(0, 0) }
+  other = each<schedule.Source>(
+    :splice([Span { ..span, start: 2 }]),
+    :splice([Span { ..span, end: 2 }]),
+    :splice([Span { ..span, origin: :copied(1, 0) }]),
+    :splice([Span { ..span, origin: :copied(0, 1) }]),
+    :splice([Span { ..span, origin: :erased }]),
+    :splice([span, span]),
+    :splice([]),
+    :local(1),
+    :fresh,
+  )
+  step = Step { target: 2, source: :splice([span]), content: 2 }
+  expect fingerprint_of([Step { ..step, source: other }]) != fingerprint_of([step])
+}
+
+// Otherwise a patch that was saved before there were splices wouldn't be resumed.
+test "a plain plan keeps its fingerprint" {
+  expect codec.hex(check("abc", "bax", 1, 1).fingerprint)
+    == "8f8b5b53b4aeb11d0e45db5a4f5433e1e60098ba34754ec0c4448fa390b9acc3"
 }
 
 test "the old image's last block isn't trusted if it's short" {

@@ -16,6 +16,7 @@ import ./flash { holds_image }
 import ./library { PlannedPatch }
 import ./plan { Digest, Plan }
 import ./resuming { is_ready_for }
+import ./splice { Part }
 
 pub type Flash = List<List<u8>>
 
@@ -214,15 +215,28 @@ pub fn Run.fetch_arrives(edit self, address: Str) {
   }
 
   proof resuming.writes_its_block(@flash, begun.planned.plan, begun.start, step)
+  size = begun.planned.plan.layout.block_size
   @phase = match reply {
     :move(target, source) => :write(step, target, @flash[source])
-    :write(target, piece) => {
-      bytes = download + piece
-      is_whole = bytes.size >= begun.planned.plan.layout.block_size
-      if is_whole { :write(step, target, bytes) } else { :fetch(step, bytes) }
-    }
+    :write(target, piece) => phase_with(download + piece, step, target, size)
+    :splice(target, parts) => phase_with(download + spliced_from(@flash, parts), step, target, size)
     else => never
   }
+}
+
+fn phase_with(take bytes: List<u8>, step: u32, target: u32, block_size: Size) -> Phase {
+  if bytes.size >= block_size { :write(step, target, bytes) } else { :fetch(step, bytes) }
+}
+
+fn spliced_from(now: Flash, parts: [Part]) -> List<u8> {
+  claim result == splice.spliced(parts, now)
+
+  parts.flat_map(part => match part {
+    :fresh(bytes) => copy bytes
+    :copied(source, start, length) =>
+      copy (now.get(source)?.slice(start, Int(start) + length) else [])
+    :erased(length) => List.filled(length, 0xff)
+  })
 }
 
 pub fn Run.confirm_arrives(edit self, sent: Confirm, address: Str, is_heard: Bool) {

@@ -4,10 +4,12 @@
 // module never sees their bytes. It only knows which contents are the same.
 must not panic
 
+import ./splice { Span }
+
 // Names what a block holds, by the first block of the new image that has those bytes.
 pub type Content = Size
 
-pub type Source = local(block: Size) | fresh
+pub type Source = local(block: Size) | fresh | splice(spans: List<Span>)
 
 pub data Step { target: Size, source: Source, content: Content }
 
@@ -25,6 +27,7 @@ pub spec fn can_follow(held: [Content?], step: Step) -> Bool {
   step.target < held.size and match step.source {
     :local(from) => from < held.size and from != step.target and held[from] == step.content
     :fresh => true
+    :splice(_) => false  // That takes bytes, so it's for splicing.stet.
   }
 }
 

@@ -17,6 +17,7 @@ fn described(old_image: Str, new_image: Str, scratch_blocks: Size) -> Text {
     .map(step => match step.source {
       :local(from) => "{step.target}<{from}"
       :fresh => "{step.target}={Char(new_image[step.content])}"
+      :splice(_) => panic("a plain schedule has no splices")
     })
     .join(" ")
 }
@@ -62,6 +63,7 @@ fn check(old_image: [u8], new_image: [u8], scratch_blocks: Size) {
     flash[step.target] = match step.source {
       :local(from) => flash[from]
       :fresh => new_image[step.content]
+      :splice(_) => panic("a plain schedule has no splices")
     }
 
     expect flash[step.target] == new_image[step.content]

@@ -68,6 +68,24 @@ pub fn Part.size(self) -> Int {
   }
 }
 
+pub spec fn spliced(parts: [Part], flash: [[u8]]) -> [u8] {
+  parts.flat_map(part => part.bytes_in(flash))
+}
+
+// The parts fit in a reply, and none is empty. While the spans are intact, they give the block's
+// bytes from `offset` on, and don't pass its end.
+pub spec fn gives_next_bytes(parts: [Part], spans: [Span], block: [u8], offset: Int) -> Bool {
+  parts.size > 0
+    and (every part in parts { part.length() > 0 })
+    and parts.sum(part => part.size()) <= 1024
+    and 0 <= offset <= block.size
+    and every flash: [[u8]] {
+      if every span in spans { span.is_intact(flash, block) } {
+        spliced(parts, flash).is_prefix_of(block[offset..])
+      }
+    }
+}
+
 // As many parts as one reply has room for, which give the image's block from `offset` on.
 pub fn parts_from(
   spans: [Span],
@@ -77,6 +95,8 @@ pub fn parts_from(
   offset: Size,
 ) -> List<Part> {
   require number * size < image.size and offset < size
+
+  claim gives_next_bytes(result, spans, block_bytes(image, size, number), offset)
 
   var parts = List<Part>(), at = offset, room = max_piece_size
   var next = spans.partition_point(span => span.end <= offset)

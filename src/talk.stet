@@ -72,7 +72,7 @@ fn answer(library: Library, request: Request, address: Str) -> Reply {
   }
 
   // **Each step that's sent is the one that's due,** by that row and this request.
-  claim if succeeds and result is :move(_, _) | :write(_, _) {
+  claim if succeeds and result is :move(_, _) | :write(_, _) | :splice(_, _) {
     any Controller.fetch(known, caller, _, number, offset) returned reply {
       reply == result
         and request.command == :fetch(caller.token, number, offset)
