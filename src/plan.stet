@@ -5,6 +5,7 @@ import crc
 import sha256
 import ./blocks { Image, Layout }
 import ./checking
+import ./download
 import ./flash {
   after_step, after_steps, holds_image, is_well_formed, reads_intact_blocks, reads_its_target,
   stays_within,
@@ -23,6 +24,7 @@ pub type Plan {
   pub readonly steps: List<Step>,
   pub readonly checksums: List<u32>,  // of each step's target, once it's written
   pub readonly fingerprint: Digest,
+  pub readonly download: Size,  // in bytes
 } where checksums.size == steps.size and steps.size <= 2 * blocks.max_image_blocks
   // **Nothing is overwritten too soon.** No step reads a block whose needed contents are gone.
   claim every start: [[u8]] {
@@ -96,7 +98,8 @@ inline fn Plan.of_steps(
   checksums =
     steps.map(step => crc.crc32(0, blocks.block_of(new_image, layout.block_size, step.content)))
   fingerprint = fingerprint_of(steps)
-  Plan { old_image, new_image, layout, steps, checksums, fingerprint }
+  total = steps.sum(step => download.of_step(step, new_image, layout.block_size))
+  Plan { old_image, new_image, layout, steps, checksums, fingerprint, download: total }
 }
 
 pub fn Plan.has_splice(self) -> Bool { @steps.any(step => step.source is :splice(_)) }

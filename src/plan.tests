@@ -43,6 +43,10 @@ test "blocks that the controller has are copied, and only the others are sent" {
   expect fresh_steps(check("", "bootpump", 4, 0)) == 2
 }
 
+test "a plan's download is that of all its steps" {
+  expect check("bootpumpfans", "bootwifipumpfans", 4, 0).download == 25 + 25 + (21 + 4)
+}
+
 test "an image that's already there needs no steps, even if its last block is short" {
   expect check("bootfa", "bootfa", 4, 1).steps.is_empty()
 }

@@ -102,7 +102,7 @@ pub fn parts_from(
   var next = spans.partition_point(span => span.end <= offset)
   while at < size and room > fresh_header_size {
     part: Part = match spans.get(next) {
-      some(span) if span.start <= at < span.end => {
+      some(span) if span.start <= at < span.end <= size => {
         next += 1
         span.part_from(at)
       }
