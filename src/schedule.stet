@@ -108,7 +108,7 @@ pub fn order(held: [Content?], wanted: [Content], first_scratch: Size) -> List<S
 }
 
 // The best home is a block that the patch leaves alone, since no write has to wait for it.
-fn first_homes(held: [Content?], wanted: [Content]) -> List<Size?> {
+pub fn first_homes(held: [Content?], wanted: [Content]) -> List<Size?> {
   proved require are_below(held, wanted.size)
   claim result.size == wanted.size and are_homes(result, held)
 
