@@ -11,9 +11,10 @@ A controller sends one request at a time, and sends it again until a reply with 
 |-|-|-|-|
 | 01 | HELLO | | WELCOME |
 | 02 | BEGIN | token:8 block_size:4 image_blocks:4 scratch_blocks:2 sha256:32 | PROGRESS |
-| 03 | FETCH | token:8 step:4 offset:4 | MOVE or WRITE |
+| 03 | FETCH | token:8 step:4 offset:4 | MOVE, WRITE or SPLICE |
 | 04 | CONFIRM | token:8 step:4 block_crc:4 | PROGRESS |
 | 05 | VERIFY | token:8 sha256:32 | INSTALLED |
+| 06 | BEGIN_SPLICING | as for BEGIN | PROGRESS |
 
 | Kind | Reply | Fields |
 |-|-|-|
@@ -22,6 +23,7 @@ A controller sends one request at a time, and sends it again until a reply with 
 | 83 | MOVE | target:4 source:4 |
 | 84 | WRITE | target:4, and up to 1,024 bytes of the block, from `offset` on |
 | 85 | INSTALLED | |
+| 86 | SPLICE | target:4, and one or more parts, which take up at most 1,024 bytes together |
 | ff | REFUSED | reason:1 |
 
 ## What a controller does
@@ -30,10 +32,11 @@ Its flash is a row of blocks of one size. The image area comes first, from block
 Each time it starts, or checks for an update, it does this:
 
 1. It sends HELLO, and uses the token in every other request.
-2. It sends BEGIN, with its layout and the SHA-256 of its image as it is now, even if that's half patched.
+2. It sends BEGIN, with its layout and the SHA-256 of its image as it is now, even if that's half patched. If it can splice, it sends BEGIN_SPLICING instead.
 3. While `next_step` is less than `step_count`, it sends FETCH for that step, with an offset of 0.
    - For MOVE, it copies block `source` over block `target`.
    - For WRITE, it fetches further offsets until it has the whole block, and writes that over `target`.
+   - For SPLICE, it does the same with the bytes that the parts give.
    - It reads `target` back, and sends CONFIRM with the block's CRC-32.
 4. It records `image_size`, and sends VERIFY with the SHA-256 of that many bytes.
 5. On INSTALLED, it clears the flag.
@@ -43,6 +46,19 @@ Each time it starts, or checks for an update, it does this:
 **Once it has sent a step's CONFIRM, it mustn't write that step again in the same session.** The server may already have counted it.
 
 A controller that's up to date gets a plan with no steps.
+
+## Splices
+A SPLICE puts a block together from bytes in the flash and fresh ones. It's only sent in a session that began with BEGIN_SPLICING, which may be sent MOVE and WRITE too.
+
+| Part | Gives |
+|-|-|
+| `00 length:2 bytes` | These fresh bytes |
+| `01 source:4 start:4 length:4` | Bytes from within block `source`, which may be scratch, and is never the target |
+| `02 length:4` | That many bytes of 0xff |
+
+No length is 0. The parts give the block's bytes in order from `offset`, which may be anywhere inside it, and never pass its end. The controller's next `offset` is the number of the block's bytes that it has so far. All of a step's replies are of one kind.
+
+BEGIN_SPLICING never leads to a larger download than BEGIN would, and it's refused for the same reasons. Either of them resumes a patch that has no SPLICE in it. BEGIN drops one that has, and starts another from what the flash then holds.
 
 ## Refusals
 | Reason | Meaning | What the controller does |

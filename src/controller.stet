@@ -162,6 +162,9 @@ pub fn Controller.fetch(
     }
   }
 
+  // **Only a patch that may splice does.**
+  claim if succeeds and result is :splice(_, _) { planned.patch.route.may_splice }
+
   size = planned.plan.layout.block_size
   if number != @progress_in(caller, planned.patch).next_step or offset >= size { fail :out_of_turn }
   step = planned.plan.steps.get(number) else fail :out_of_turn

@@ -19,8 +19,9 @@ const min_cached_steps = 2_000_000
 const expected_layouts = 4
 const smallest_expected_block = 256
 
-// Names images by their SHA-256. With no `from`, nothing in the flash is trusted.
-pub data Route { from: Digest?, to: Digest, layout: Layout }
+// Names images by their SHA-256. With no `from`, nothing in the flash is trusted. A patch whose
+// route may splice is only begun if it has a SPLICE in it.
+pub data Route { from: Digest?, to: Digest, layout: Layout, may_splice: Bool = false }
 
 // Everything that has to be saved about a plan, to know it again.
 pub data Patch { route: Route, fingerprint: Digest, step_count: u32, image_size: u32 }
@@ -35,6 +36,7 @@ pub type PlannedPatch { pub readonly patch: Patch, pub readonly plan: Plan }
   claim sha256_of(@plan.new_image) == @patch.route.to[..]
   claim @plan.layout == @patch.route.layout and @plan.fingerprint == @patch.fingerprint
   claim @plan.steps.size == @patch.step_count and @plan.new_image.size == @patch.image_size
+  claim @patch.route.may_splice or not @plan.has_splice()
 
 pub type Library { images: Map<Digest, Frozen<Image>>, pub readonly newest: Digest }
   claim every digest, image in @images { sha256_of(image) == digest[..] }
@@ -133,7 +135,7 @@ fn Library.plan(self, route: Route) -> Frozen<PlannedPatch>? {
 
   // Planning doesn't wait, so a crowd of controllers that need the same plan only makes it once.
   if Plans.get(route) is some(cached) { return cached }
-  made = Plan(old_image, new_image, route.layout)
+  made = make_plan(old_image, new_image, route)
   patch = Patch {
     route,
     fingerprint: made.fingerprint,
@@ -144,6 +146,17 @@ fn Library.plan(self, route: Route) -> Frozen<PlannedPatch>? {
   planned = Frozen.of(PlannedPatch { patch, plan: made })
   Plans.put(planned)
   planned
+}
+
+fn make_plan(old_image: Frozen<Image>, new_image: Frozen<Image>, route: Route) -> Plan {
+  require route.layout.has_room_for(old_image) and route.layout.has_room_for(new_image)
+
+  if route.may_splice {
+    if Plan.spliced(old_image, new_image, route.layout) is some(spliced) { return spliced }
+    Log.line("a spliced plan failed its check, so the plain one is used")
+  }
+
+  Plan(old_image, new_image, route.layout)
 }
 
 // Returns none if the patch's images are gone, or if they now give another plan.
@@ -198,10 +211,14 @@ pub fn Library.choose_patch(
   unfinished: Patch?,
   installed: Digest?,
   layout: Layout,
+  can_splice: Bool = false,
 ) -> Patch? {
   // **The right patch.** It's the unfinished one, or else it leads to the newest image: from the
   // installed one if that's here, and from nothing if it isn't.
-  claim if unfinished is some(begun) and installed != @newest and begun.route.layout == layout {
+  claim if unfinished is some(begun)
+      and installed != @newest
+      and begun.route.layout == layout
+      and (can_splice or not begun.route.may_splice) {
     any Library.plan_of(_, patch) returned found {
       patch == begun and (found is none or result == begun)
     }
@@ -222,9 +239,33 @@ pub fn Library.choose_patch(
     any Library.plan returned found { found?.patch == chosen }
   }
 
-  if unfinished is some(begun) and installed != @newest {
-    if begun.route.layout == layout and @plan_of(begun) is not none { return begun }
+  // **Splices only go to those who ask,** and who have an image to splice from.
+  claim if result is some(chosen) and chosen.route.may_splice {
+    can_splice and (chosen == unfinished or chosen.route.from is not none)
   }
 
-  @plan(@route_from(installed, layout))?.patch
+  // **They never make a download larger.** A new patch is the plain one, unless it has a SPLICE and
+  // is smaller.
+  claim if result is some(chosen) and chosen.route.may_splice and chosen != unfinished {
+    any Library.plan returned some(spliced) {
+      spliced.patch == chosen
+        and spliced.plan.has_splice()
+        and any Library.plan returned some(plain) {
+          plain.patch.route == Route { ..chosen.route, may_splice: false }
+            and spliced.plan.download < plain.plan.download
+        }
+    }
+  }
+
+  if unfinished is some(begun) and installed != @newest {
+    can_follow = begun.route.layout == layout and (can_splice or not begun.route.may_splice)
+    if can_follow and @plan_of(begun) is not none { return begun }
+  }
+
+  route = @route_from(installed, layout)
+  plain = try @plan(route)
+  if not can_splice or route.from is none or route.from == route.to { return plain.patch }
+  spliced = try @plan(Route { ..route, may_splice: true })
+  is_better = spliced.plan.has_splice() and spliced.plan.download < plain.plan.download
+  if is_better { spliced.patch } else { plain.patch }
 }

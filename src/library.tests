@@ -1,4 +1,5 @@
 import system { FakeDisk }
+import ./noise { noise, with_inserted }
 
 fn disk_with_images() -> FakeDisk {
   var disk = FakeDisk.new()
@@ -60,6 +61,44 @@ test "a patch is only resumed if its plan and the flash's layout are still the s
   no_scratch = Layout { ..roomy, scratch_blocks: 0 }
   expect library.choose_patch(begun, torn, no_scratch)
     == library.choose_patch(none, none, no_scratch)
+}
+
+const large_blocks = Layout { block_size: 200, image_blocks: 4, scratch_blocks: 1 }
+
+fn library_of(old_image: [u8], new_image: [u8]) -> Library {
+  Fs.files["pair/old"] = copy old_image
+  Fs.files["pair/new"] = copy new_image
+  load("pair", "new")
+}
+
+test "a controller that asks for splices gets the plain patch, unless one with a SPLICE is smaller" {
+  image = noise(600, 1)
+  shifted = with_inserted(image, 0, "ten bytes!")
+  unrelated = noise(600, 2)
+  swapped = concat([image[200..400], image[..200], image[400..]])
+
+  // A MOVE gives this block in one byte less than a SPLICE.
+  erased = List.filled(200, u8(0xff))
+  pairs = [
+    (image, shifted),
+    (image, unrelated),
+    (image, swapped),
+    (image + erased, erased),
+    (image, image),
+  ]
+  for (old_image, new_image) in pairs {
+    library = library_of(old_image, new_image)
+    plain = library.choose_patch(none, sha256(old_image), large_blocks)
+    asked = library.choose_patch(none, sha256(old_image), large_blocks, can_splice: true)
+    expect (asked != plain) == (new_image == shifted)
+  }
+}
+
+test "an image that's unknown or given up on is sent whole, even where it's erased" {
+  library = library_of("boot", List.filled(600, u8(0xff)))
+  installed = each<Digest?>(none, sha256("other"))
+  expect library.choose_patch(none, installed, large_blocks, can_splice: true)
+    == library.choose_patch(none, none, large_blocks)
 }
 
 // Each FETCH and CONFIRM looks up its controller's plan. This begins a patch from every image on

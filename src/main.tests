@@ -52,9 +52,10 @@ fn begin(
   block_size: u32 = 4,
   blocks: u32 = 6,
   scratch: u16 = 1,
+  kind: u8 = 2,
 ) -> List<u8> {
   layout = concat([block_size.be_bytes(), blocks.be_bytes(), scratch.be_bytes()])
-  request(2, 9, 7, concat([token.be_bytes(), layout, sha256(image)]))
+  request(kind, 9, 7, concat([token.be_bytes(), layout, sha256(image)]))
 }
 
 fn fetch(token: u64, step: u32, offset: u32 = 0) -> List<u8> {
@@ -146,15 +147,16 @@ test "BEGIN plans from the controller's image, for its flash" {
   })
 }
 
-test "BEGIN is refused for a flash that's too small, or out of range" {
+test "either kind of BEGIN is refused for a flash that's too small, or out of range" {
   with_server(() => {
     token = token_for("pump", 1)
-    expect send("pump", begin(token, v1, blocks: 5)) == refusal(5)
-    expect send("pump", begin(token, v1, blocks: 0)) == refusal(4)
-    expect send("pump", begin(token, v1, blocks: 65_537)) == refusal(4)
-    expect send("pump", begin(token, v1, block_size: 0)) == refusal(4)
-    expect send("pump", begin(token, v1, block_size: 1_048_577)) == refusal(4)
-    expect send("pump", begin(token, v1, 1_048_576, 65_536, 65_535)) == progress(0, 1)
+    kind = each(u8(2), 6)
+    expect send("pump", begin(token, v1, blocks: 5, kind: kind)) == refusal(5)
+    expect send("pump", begin(token, v1, blocks: 0, kind: kind)) == refusal(4)
+    expect send("pump", begin(token, v1, blocks: 65_537, kind: kind)) == refusal(4)
+    expect send("pump", begin(token, v1, block_size: 0, kind: kind)) == refusal(4)
+    expect send("pump", begin(token, v1, block_size: 1_048_577, kind: kind)) == refusal(4)
+    expect send("pump", begin(token, v1, 1_048_576, 65_536, 65_535, kind)) == progress(0, 1)
   })
 }
 
@@ -385,10 +387,14 @@ fn Shape.pump(self, serial: u64, scratch_blocks: u16) -> Pump {
   Pump(serial, @images().0, @block_size, 6, scratch_blocks)
 }
 
-// Runs a server that has the shape's images, which are named old and new.
 fn with_server_for(shape: Shape, scenario: fn()) {
+  (old_image, new_image) = shape.images()
+  with_images(old_image, new_image, scenario)
+}
+
+// Runs a server that has these images, which are named old and new.
+fn with_images(old_image: [u8], new_image: [u8], scenario: fn()) {
   scenarios.run(main, autostart: false, files: [("images/old", "")], () => {
-    (old_image, new_image) = shape.images()
     scenarios.write_file("images/old", old_image)
     scenarios.write_file("images/new", new_image)
     start(arguments("new"))
@@ -720,5 +726,29 @@ test "a half-patched flash that happens to match a known image still resumes" (
     finish(edit pump)
     expect pump.image() == spelled(job.new_image) and pump.mismatches == 0
     expect pump.steps_done == undisturbed.steps_done + repeated_steps
+  })
+}
+
+// ## Splices
+
+test "a SPLICE is only sent if the session's first BEGIN asked for splices" {
+  code = "the code that a release has moved to the front"
+  old_image = "{"-".repeat(128)}{code}"
+  new_image = "v2{code}"
+  with_images(old_image, new_image, () => {
+    token = token_for("pump", 1)
+    kinds = each([u8(6), 2], [u8(2), 6])
+    for kind in kinds {
+      expect send("pump", begin(token, old_image, 100, 2, kind: kind)) == progress(0, 1, new_image)
+    }
+
+    copied = concat([[1], u32(1).be_bytes(), u32(28).be_bytes(), u32(46).be_bytes()])
+    erased = concat([[2], u32(52).be_bytes()])
+    expect send("pump", fetch(token, 0))
+      == if kinds[0] == 6 {
+        reply_of(0x86, 9, concat([u32(0).be_bytes(), [0, 0, 2], "v2", copied, erased]))
+      } else {
+        write(0, concat([new_image, List.filled(52, u8(0xff))]))
+      }
   })
 }

@@ -12,6 +12,7 @@ import ./flash {
 }
 import ./resuming { is_ready_for }
 import ./schedule { Content, Step }
+import ./splicing
 
 // A SHA-256.
 pub type Digest = [u8; 32]
@@ -71,19 +72,15 @@ pub fn Plan.new(old_image: Frozen<Image>, new_image: Frozen<Image>, layout: Layo
   Plan.of_steps(old_image, new_image, layout, steps_between(old_image, new_image, layout))
 }
 
-// Returns none unless the steps keep a plan's rules.
-pub fn Plan.checked(
-  old_image: Frozen<Image>,
-  new_image: Frozen<Image>,
-  layout: Layout,
-  take steps: List<Step>,
-) -> Plan? {
+// Returns none if the steps that are proposed fail their check, which would be a bug.
+pub fn Plan.spliced(old_image: Frozen<Image>, new_image: Frozen<Image>, layout: Layout) -> Plan? {
   require layout.has_room_for(old_image) and layout.has_room_for(new_image)
 
   claim if result is some(plan) {
     plan.old_image == old_image and plan.new_image == new_image and plan.layout == layout
   }
 
+  steps = splicing.propose(old_image, new_image, layout)
   if steps.size > 2 * blocks.max_image_blocks { return none }
   if not checking.is_exact(steps, old_image, new_image, layout) { return none }
   Plan.of_steps(old_image, new_image, layout, steps)

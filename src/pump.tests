@@ -27,6 +27,7 @@ pub data Pump {
   flash: List<u8>,
   image_size: Size,
   stuck_block: Size? = none,  // Writes to it have no effect.
+  can_splice: Bool = false,
 
   // A power cut loses these.
   phase: Phase = :hello,
@@ -34,11 +35,13 @@ pub data Pump {
   token: u64 = 0,
   step: u32 = 0,
   download: List<u8> = [],
+  kind: u8 = 0,  // of the step's replies so far
 
   // These are for tests to look at.
   steps_done: Size = 0,
   bytes_downloaded: Size = 0,
   mismatches: Size = 0,
+  splices: Size = 0,
 }
 
 pub fn Pump.new(
@@ -69,7 +72,10 @@ pub fn Pump.next_request(edit self) -> List<u8> {
     :hello => return request(1, @id, @serial)
     :begin => {
       sizes = concat([u32(@block_size).be_bytes(), u32(@image_blocks).be_bytes()])
-      (2, concat([sizes, @scratch_blocks.be_bytes(), sha256(@image())]))
+      (
+        if @can_splice { 6 } else { 2 },
+        concat([sizes, @scratch_blocks.be_bytes(), sha256(@image())]),
+      )
     }
     :fetch => (3, concat([@step.be_bytes(), u32(@download.size).be_bytes()]))
     :confirm(checksum) => (4, concat([@step.be_bytes(), checksum.be_bytes()]))
@@ -103,9 +109,14 @@ fn Pump.obey(edit self, kind: u8, body: [u8]) {
     0x83 => @write(fields.be32(), copy @block(fields.be32()))
     0x84 => {
       target = fields.be32()
-      @download.extend(fields.rest)
       @bytes_downloaded += fields.rest.size
-      if @download.size < @block_size { @enter(:fetch) } else { @write(target, @download) }
+      @add_to_block(kind, target, fields.rest)
+    }
+    0x86 => {
+      expect @can_splice
+      target = fields.be32()
+      @splices += 1
+      @add_to_block(kind, target, @spliced(target, fields.rest))
     }
     0x85 => @enter(:done)
     0xff => match fields.u8() {
@@ -119,6 +130,36 @@ fn Pump.obey(edit self, kind: u8, body: [u8]) {
     }
     else => panic("that's no reply")
   }
+}
+
+// The bytes that a SPLICE's parts give.
+pub fn Pump.spliced(self, target: Size, parts: [u8]) -> List<u8> {
+  expect 0 < parts.size <= 1024
+  var fields = cursor.new(parts), bytes = List<u8>()
+  while not fields.is_at_end() {
+    part = match fields.u8() {
+      0 => copy fields.bytes(fields.be16())
+      1 => {
+        source = fields.be32()
+        expect source != target
+        copy @block(source)[fields.be32()..][..fields.be32()]
+      }
+      2 => List.filled(fields.be32(), u8(0xff))
+      else => panic("that's no part")
+    }
+
+    expect not part.is_empty()
+    bytes.append(part)
+  }
+
+  bytes
+}
+
+fn Pump.add_to_block(edit self, kind: u8, target: Size, bytes: [u8]) {
+  expect @download.is_empty() or kind == @kind
+  @kind = kind
+  @download.extend(bytes)
+  if @download.size < @block_size { @enter(:fetch) } else { @write(target, @download) }
 }
 
 fn Pump.write(edit self, target: Size, bytes: [u8]) {

@@ -8,7 +8,7 @@ fn planned(old_image: [u8], new_image: [u8], size: BlockSize, scratch_blocks: u1
   layout = Layout { block_size: size, image_blocks, scratch_blocks }
   from = Frozen.of<Image>(copy old_image)
   to = Frozen.of<Image>(copy new_image)
-  plan = Plan.checked(from, to, layout, propose(from, to, layout)) else panic("it failed its check")
+  plan = Plan.spliced(from, to, layout) else panic("it failed its check")
   changed = List.filled_by(new_image.size.ceil_div(size), block => block).filter(block => {
     blocks.block_of(new_image, size, block) != blocks.unfilled_block(old_image, size, block)
   })

@@ -82,8 +82,9 @@ fn answer(library: Library, request: Request, address: Str) -> Reply {
   }
 
   // What's begun or confirmed is what this request says.
-  claim before begin(_, _, caller, layout, installed) {
-    request.command == :begin(caller.token, layout, installed) and caller.address == address
+  claim before begin(_, _, caller, layout, installed, can_splice) {
+    request.command == :begin(caller.token, layout, installed, can_splice)
+      and caller.address == address
   }
 
   claim before Controller.confirm(_, caller, _, step, checksum) {
@@ -106,8 +107,9 @@ fn answer(library: Library, request: Request, address: Str) -> Reply {
   id = request.controller
   match request.command {
     :hello => hello(id, request.id, address)
-    :begin(token, layout, installed) => {
-      begin(library, id, Caller { token, address }, layout else fail Refusal.bad_layout, installed)
+    :begin(token, stated, installed, can_splice) => {
+      layout = stated else fail Refusal.bad_layout
+      begin(library, id, Caller { token, address }, layout, installed, can_splice)
     }
     :fetch(token, step, offset) => fetch(library, id, Caller { token, address }, step, offset)
     :confirm(token, step, checksum) =>
@@ -130,10 +132,12 @@ fn begin(
   caller: Caller,
   layout: Layout,
   installed: Digest,
+  can_splice: Bool,
 ) -> Reply {
   // The patch is chosen for this flash and this row. A flash that's been given up on isn't trusted.
-  claim before Library.choose_patch(_, unfinished, trusted, flash) {
+  claim before Library.choose_patch(_, unfinished, trusted, flash, wants_splices) {
     flash == layout
+      and wants_splices == can_splice
       and any State.controller returned saved {
         (unfinished == saved.progress?.patch
             or (unfinished is none and Library.is_reflashed returned true))
@@ -152,10 +156,13 @@ fn begin(
   claim before Controller.begin(_, by, patch, is_reflashed) {
     by == caller
       and (not is_reflashed or Library.is_reflashed returned true)
-      and any Library.choose_patch(_, unfinished, _, _) returned chosen {
+      and any Library.choose_patch(_, unfinished, _, _, _) returned chosen {
         chosen == patch and (unfinished is none or not is_reflashed)
       }
   }
+
+  // **Plain BEGIN never starts or resumes a patch that may splice.**
+  claim before Controller.begin(_, _, patch, _) { can_splice or not patch.route.may_splice }
 
   // Planning is costly, so it isn't done for a stranger.
   saved = database.state().controller(id)
@@ -164,7 +171,7 @@ fn begin(
   is_reflashed =
     saved.progress is some(begun) and library.is_reflashed(begun.patch, begun.next_step, installed)
   unfinished = if is_reflashed { none } else { saved.progress?.patch }
-  patch = library.choose_patch(unfinished, trusted, layout) else fail Refusal.no_room
+  patch = library.choose_patch(unfinished, trusted, layout, can_splice) else fail Refusal.no_room
   report(change(id, known => known.begin(caller, patch, is_reflashed)))
 }
 

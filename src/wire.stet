@@ -16,9 +16,10 @@ pub type ControllerId = u64
 // The reply repeats `id`, so that the controller can tell it from a late reply to another request.
 pub data Request { id: u64, controller: ControllerId, command: Command }
 
+// A BEGIN has no layout if that's out of range.
 pub type Command =
   | hello
-  | begin(token: u64, layout: Layout?, installed: Digest)  // no layout if it's out of range
+  | begin(token: u64, layout: Layout?, installed: Digest, can_splice: Bool)
   | fetch(token: u64, step: u32, offset: u32)
   | confirm(token: u64, step: u32, checksum: u32)
   | verify(token: u64, digest: Digest)
@@ -58,7 +59,7 @@ fn read_request(edit fields: Cursor) -> Request {
   controller = fields.be64()
   command: Command = match kind {
     1 => :hello
-    2 => :begin(fields.be64(), read_layout(edit fields), read_digest(edit fields))
+    2 | 6 => :begin(fields.be64(), read_layout(edit fields), read_digest(edit fields), kind == 6)
     3 => :fetch(fields.be64(), fields.be32(), fields.be32())
     4 => :confirm(fields.be64(), fields.be32(), fields.be32())
     5 => :verify(fields.be64(), read_digest(edit fields))
