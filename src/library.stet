@@ -10,12 +10,13 @@ import ./blocks { Image, Layout }
 import ./flash { holds_image }
 import ./plan { Digest, Plan }
 import ./resuming { is_ready_for }
+import ./spans { span_cost }
 
 // The cache has room for at least this much, and for more if the fleet needs it.
 const min_cached_plans = 4096
 const min_cached_steps = 2_000_000
 
-// The fleet that it's sized for. At most, that takes about the newest image's size for each image.
+// The fleet that it's sized for. Each layout has both kinds of boot loader.
 const expected_layouts = 4
 const smallest_expected_block = 256
 
@@ -62,12 +63,17 @@ PlanCache is Plans {
   fn get(edit self, route: Route) -> Frozen<PlannedPatch>? { @plans.get(route) }
 
   fn put(edit self, planned: Frozen<PlannedPatch>) {
-    _ = @plans.put(planned.patch.route, planned, planned.plan.steps.size)
+    _ = @plans.put(planned.patch.route, planned, weight_of(planned.plan))
   }
 
   fn make_room(edit self, plans: Int, steps: Int) {
     @plans.set_limits(max(plans, @plans.max_entries), max(steps, @plans.max_weight))
   }
+}
+
+// A span takes about as much memory as a step.
+fn weight_of(plan: Plan) -> Int {
+  plan.steps.sum(step => if step.source is :splice(spans) { 1 + spans.size } else { 1 })
 }
 
 // Reads every file that's directly in the folder, apart from hidden ones.
@@ -98,7 +104,10 @@ fn Library.size_cache(self) {
   newest = @images.get(@newest) else never
   routes = (@images.size + 1) * expected_layouts  // One more starts from nothing.
   most_steps = 2 * newest.size.ceil_div(smallest_expected_block)
-  Plans.make_room(routes, routes * most_steps)
+  most_spans = newest.size.ceil_div(span_cost)
+
+  // Each has a plain plan and a spliced one.
+  Plans.make_room(2 * routes, routes * (2 * most_steps + most_spans))
 }
 
 fn Library.has_image_for(self, digest: Digest, layout: Layout) -> Bool {

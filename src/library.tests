@@ -104,14 +104,22 @@ test "an image that's unknown or given up on is sent whole, even where it's eras
 // Each FETCH and CONFIRM looks up its controller's plan. This begins a patch from every image on
 // every layout, and returns how many of those plans would then have to be made again.
 fn lost_plans(library: Library, layouts: [Layout]) -> Int {
-  var patches = List<Patch>()
+  var routes = List<Route>()
   for digest in library.images.keys() {
     for layout in layouts {
-      patches.push(library.choose_patch(none, digest, layout) else panic("it fits"))
+      for can_splice in [false, true] {
+        patch = library.choose_patch(none, digest, layout, can_splice) else panic("it fits")
+        routes.push(patch.route)
+      }
+
+      // Even a spliced plan that wasn't chosen is needed, to compare with at the next BEGIN.
+      if digest != library.newest {
+        routes.push(Route { ..library.route_from(digest, layout), may_splice: true })
+      }
     }
   }
 
-  patches.count(patch => Plans.get(patch.route) is none)
+  routes.count(route => Plans.get(route) is none)
 }
 
 test "eight large old images on four layouts are patched together without planning again" {
@@ -132,7 +140,7 @@ type ImageSize = Int where 1 <= it <= 5000
 type RealBlock = Int where 256 <= it <= 1024
 
 // The cache starts with no room, so small images show what large ones would.
-test "there's room for a plan from every image on four layouts" (
+test "there's room for both kinds of plan from every image on four layouts" (
   versions: Versions,
   size: ImageSize,
   flashes: [(RealBlock, u16); 4],
@@ -144,6 +152,18 @@ test "there's room for a plan from every image on four layouts" (
 
   layouts = flashes.map(((block_size, scratch_blocks)) => {
     Layout { block_size, image_blocks: 20, scratch_blocks }
+  })
+
+  expect lost_plans(load("fleet", "v0"), layouts) == 0
+}
+
+test "there's room for plans that are all short spans" with Plans = PlanCache { plans: Lru(1, 0) } {
+  Fs.files["fleet/v0"] =
+    List.filled_by(20_000, at => if at % 18 == 0 { u8(at / 18 % 251) } else { 0xff })
+  for version in u64(1)..=3 { Fs.files["fleet/v{version}"] = noise(100, version) }
+
+  layouts = [u16(0), 1, 2, 4].map(scratch_blocks => {
+    Layout { block_size: 4096, image_blocks: 5, scratch_blocks }
   })
 
   expect lost_plans(load("fleet", "v0"), layouts) == 0
