@@ -5,6 +5,7 @@ import random
 import sha256 { sha256 }
 import tasks
 import server/scenarios { checkpoint, power_loss, send_sigterm, set_disk_fault, start }
+import ./noise { noise, with_inserted }
 import ./pump { Pump, request, sealed }
 
 with scenarios
@@ -342,7 +343,7 @@ fn exchange(edit pump: Pump) {
 }
 
 fn finish(edit pump: Pump) {
-  for _ in 0..200 {
+  for _ in 0..1000 {
     if pump.phase is :done { return }
     exchange(edit pump)
   }
@@ -750,5 +751,175 @@ test "a SPLICE is only sent if the session's first BEGIN asked for splices" {
       } else {
         write(0, concat([new_image, List.filled(52, u8(0xff))]))
       }
+  })
+}
+
+fn image_a() -> List<u8> { noise(262_144, 1) }
+
+fn image_b() -> List<u8> { with_inserted(image_a(), 5000, noise(10, 2)) }
+
+fn with_new_addresses(take image: List<u8>) -> List<u8> {
+  for at in 5200..image.size by 200 { image[at] = ~image[at] }
+
+  image
+}
+
+// It has 65 image blocks of 4,096 bytes, and random bytes after its image.
+fn splicing_pump(image: [u8], scratch_blocks: u16 = 1, serial: u64 = 7) -> Pump {
+  pump = Pump(serial, image, 4096, 65, scratch_blocks)
+  Pump { ..pump, flash: concat([image, noise(pump.flash.size - image.size, 3)]), can_splice: true }
+}
+
+// Patches a pump with no mishap, and returns it.
+fn patched(take pump: Pump, new_image: [u8]) -> Pump {
+  finish(edit pump)
+  expect pump.image() == new_image and pump.mismatches == 0
+  pump
+}
+
+fn confirm_steps(edit pump: Pump, steps: u32) {
+  while pump.step < steps { exchange(edit pump) }
+}
+
+// Starts a new session, and returns the next step and the step count that it's told.
+fn begin_again(edit pump: Pump) -> (u32?, u32?) {
+  pump.lose_power()
+  exchange(edit pump)
+  reply = send("pump-{pump.serial}", pump.next_request())
+  pump.receive(reply)
+  expect reply[4] == 0x82
+  (reply.be32(13), reply.be32(17))
+}
+
+test "ten inserted bytes take a small download, and each changed block is written once" {
+  with_images(image_a(), image_b(), () => {
+    spliced = patched(splicing_pump(image_a()), image_b())
+    expect spliced.fetched_size < 8000
+    expect spliced.targets.filter(target => target < 65).sorted() == List.filled_by(64, n => n + 1)
+
+    plain = patched(Pump { ..splicing_pump(image_a(), serial: 8), can_splice: false }, image_b())
+    expect plain.steps_done == 64 and plain.bytes_downloaded == 64 * 4096
+    expect plain.fetched_size == 267_520
+  })
+}
+
+test "so do ten bytes that are removed" {
+  a = image_a()
+  (old_image, new_image) = if each(true, false) {
+    (copy a, concat([a[..5000], a[5010..]]))
+  } else {
+    (image_b(), copy a)
+  }
+
+  with_images(old_image, new_image, () => {
+    expect patched(splicing_pump(old_image), new_image).fetched_size < 8000
+  })
+}
+
+test "shifted code whose addresses have changed is still mostly copied" {
+  new_image = with_new_addresses(image_b())
+  with_images(image_a(), new_image, () => {
+    expect patched(splicing_pump(image_a()), new_image).fetched_size < 40_000
+  })
+}
+
+test "a rotated image is saved in scratch, or partly sent if there's too little" {
+  a = image_a()
+  new_image = concat([a[100_001..], a[..100_001]])
+  with_images(a, new_image, () => {
+    scratch_blocks = each(u16(0), 1, 2, 16)
+    limit = if scratch_blocks == 16 { 8000 } else { 80_000 }
+    expect patched(splicing_pump(a, scratch_blocks), new_image).fetched_size < limit
+  })
+}
+
+test "with no scratch, asking for splices costs nothing" {
+  with_images(image_a(), image_b(), () => {
+    pump = patched(splicing_pump(image_a(), 0), image_b())
+    expect pump.fetched_size <= 267_520 and pump.targets.all(target => target <= 64)
+  })
+}
+
+test "a spliced patch resumes after a power cut in every step, and restarts of the server" {
+  new_image = with_new_addresses(image_b())
+  with_images(image_a(), new_image, () => {
+    var pump = splicing_pump(image_a())
+    (_, stated) = begin_again(edit pump)
+    step_count = stated else panic("the reply is too short")
+    for step in 0..step_count {
+      run_until_written(edit pump, 2 * Int(step) + 1)
+      :written(target) = pump.phase else panic("it has just written a block")
+      pump.lose_power()
+      pump.flash[target * 4096..][..4096].copy_from(noise(4096, step))
+      expect begin_again(edit pump) == (some(step), stated)
+      while pump.phase is not :written(_) { exchange(edit pump) }
+
+      exchange(edit pump)
+      if step % 20 == 19 { restart_with("new") }
+    }
+
+    // A refusal would have led to one more session.
+    expect patched(pump, new_image).sessions == 1 + step_count
+  })
+}
+
+test "BEGIN_SPLICING resumes a plain patch" {
+  with_images(image_a(), image_b(), () => {
+    var pump = Pump { ..splicing_pump(image_a()), can_splice: false }
+    confirm_steps(edit pump, 10)
+    pump.can_splice = true
+    expect begin_again(edit pump) == (some(10), some(64))
+    expect patched(pump, image_b()).splices == 0
+  })
+}
+
+test "plain BEGIN drops a patch that has a SPLICE in it" {
+  with_images(image_a(), image_b(), () => {
+    var pump = splicing_pump(image_a())
+    confirm_steps(edit pump, 10)
+    pump = Pump { ..pump, can_splice: false, bytes_downloaded: 0 }
+    expect begin_again(edit pump) == (some(0), some(65))
+    expect patched(pump, image_b()).bytes_downloaded == 65 * 4096
+  })
+}
+
+test "plain BEGIN resumes a patch that asked for splices and got none" {
+  with_images(image_a(), image_b(), () => {
+    var pump = Pump { ..Pump(7, image_a(), 8, 33_000, 1), can_splice: true }
+    confirm_steps(edit pump, 10)
+    pump.can_splice = false
+    expect begin_again(edit pump).0 == 10
+  })
+}
+
+test "a controller that's restored by cable starts its spliced patch again" {
+  with_images(image_a(), image_b(), () => {
+    var pump = splicing_pump(image_a())
+    confirm_steps(edit pump, 10)
+    pump.reflash(image_a())
+    pump.fetched_size = 0
+    expect begin_again(edit pump).0 == 0
+    expect patched(pump, image_b()).fetched_size < 8000
+  })
+}
+
+test "a SPLICE can be fetched from anywhere inside its block" {
+  with_images(image_a(), image_b(), () => {
+    var pump = splicing_pump(image_a())
+    while pump.phase is not :done {
+      splices = pump.splices
+      exchange(edit pump)
+      :written(target) = pump.phase else continue
+      if pump.splices == splices { continue }
+      for offset in [u32(1), 2000, 4095] {
+        reply = send("pump-7", fetch(pump.token, pump.step, offset))
+        expect reply[4] == 0x86 and reply.be32(13) == u32(target)
+        expect pump.spliced(target, reply[17..reply.size - 4]) == pump.block(target)[offset..]
+      }
+
+      expect send("pump-7", fetch(pump.token, pump.step, 4096)) == refusal(3)
+    }
+
+    expect pump.splices == 64 and pump.image() == image_b()
   })
 }

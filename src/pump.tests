@@ -42,6 +42,9 @@ pub data Pump {
   bytes_downloaded: Size = 0,
   mismatches: Size = 0,
   splices: Size = 0,
+  sessions: Size = 0,
+  targets: List<Size> = [],  // of every write
+  fetched_size: Size = 0,    // of the datagrams that answered its FETCHes
 }
 
 pub fn Pump.new(
@@ -58,7 +61,7 @@ pub fn Pump.new(
 
 pub fn Pump.image(self) -> [u8] { @flash[..@image_size] }
 
-fn Pump.block(self, number: Size) -> [u8] { @flash[number * @block_size..][..@block_size] }
+pub fn Pump.block(self, number: Size) -> [u8] { @flash[number * @block_size..][..@block_size] }
 
 fn Pump.enter(edit self, phase: Phase) {
   @phase = phase
@@ -89,6 +92,7 @@ pub fn Pump.next_request(edit self) -> List<u8> {
 pub fn Pump.receive(edit self, datagram: [u8]) {
   if datagram.be64(5) != @id { return }
   expect datagram == sealed(datagram[..datagram.size - 4])
+  if @phase is :fetch { @fetched_size += datagram.size }
   @obey(datagram[4], datagram[13..datagram.size - 4]) catch _ { panic("the reply is too short") }
 }
 
@@ -97,6 +101,7 @@ fn Pump.obey(edit self, kind: u8, body: [u8]) {
   match kind {
     0x81 => {
       @token = fields.be64()
+      @sessions += 1
       @enter(:begin)
     }
     0x82 => {
@@ -169,6 +174,7 @@ fn Pump.write(edit self, target: Size, bytes: [u8]) {
   }
 
   @steps_done += 1
+  @targets.push(target)
   @enter(:written(target))
 }
 
