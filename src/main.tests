@@ -5,7 +5,9 @@ import random
 import sha256 { sha256 }
 import tasks
 import server/scenarios { checkpoint, power_loss, send_sigterm, set_disk_fault, start }
+import ./blocks { Image, Layout }
 import ./noise { noise, with_inserted }
+import ./plan { Plan }
 import ./pump { Pump, request, sealed }
 
 with scenarios
@@ -355,12 +357,13 @@ fn run_until_written(edit pump: Pump, steps: Size) {
   while pump.steps_done < steps { exchange(edit pump) }
 }
 
-// Patches of different shapes. The last two have blocks of three datagrams, and of exactly two.
+// Patches of different shapes. The large ones have blocks of three datagrams, and of exactly two.
 table Shape       | block_size: Size | steps_without_scratch: Size {
   growing         | 4                | 5
   shrinking       | 7                | 4
   large_growing   | 2500             | 5
   large_shrinking | 2048             | 4
+  spliced         | 2500             | 5
 }
 
 // Each letter stands for a block of noise, and the last of them is cut short.
@@ -375,17 +378,21 @@ fn Shape.image(self, letters: Str) -> List<u8> {
   image
 }
 
-// The old image and the new. Each patch has a move, a circle and fresh bytes.
+// The old image and the new. Each patch has a copy, a circle and fresh bytes.
 fn Shape.images(self) -> (List<u8>, List<u8>) {
   match self {
     :growing => (concat([v1]), concat([v2]))
     :large_growing => (@image("abcde"), @image("acbxdy"))
     :shrinking | :large_shrinking => (@image("abcdef"), @image("baex"))
+    :spliced => {
+      image = @image("abcd")
+      (copy image, concat([image[8000..], noise(1100, 1), image[..8000]]))
+    }
   }
 }
 
 fn Shape.pump(self, serial: u64, scratch_blocks: u16) -> Pump {
-  Pump(serial, @images().0, @block_size, 6, scratch_blocks)
+  Pump { ..Pump(serial, @images().0, @block_size, 6, scratch_blocks), can_splice: self is :spliced }
 }
 
 fn with_server_for(shape: Shape, scenario: fn()) {
@@ -531,10 +538,12 @@ test "whatever fails on the server, a confirmed step is kept and none is skipped
 }
 
 test "whatever fails on the server between a block's pieces, they make up the right block" {
-  shape = Shape.large_shrinking
+  shape = each(Shape.large_shrinking, :spliced)
   with_server_for(shape, () => {
     var pump = shape.pump(7, 0)
-    while pump.download.is_empty() { exchange(edit pump) }
+    while pump.download.is_empty() or (pump.can_splice and pump.kind != 0x86) {
+      exchange(edit pump)
+    }
 
     simulate(() => {
       for _ in 0..2 { exchange(edit pump) }
@@ -921,5 +930,73 @@ test "a SPLICE can be fetched from anywhere inside its block" {
     }
 
     expect pump.splices == 64 and pump.image() == image_b()
+  })
+}
+
+test "both kinds of boot loader are patched at the same time" {
+  with_server_for(:spliced, () => {
+    var pumps = List.filled_by(4, n => Pump {
+      ..Shape.spliced.pump(u64(n), u16(n / 2)),
+      can_splice: n % 2 == 0,
+    })
+
+    simulate(only: [], () => tasks.each(edit pumps, (_, pump) => finish(edit pump)))
+    expect pumps.all(pump => pump.image() == Shape.spliced.images().1 and pump.mismatches == 0)
+    expect pumps.all(pump => pump.can_splice == (pump.splices > 0))
+  })
+}
+
+test "a spliced patch that meets a worn-out scratch block ends in the right image" {
+  with_server_for(:spliced, () => {
+    var pump = Pump { ..Shape.spliced.pump(7, 1), stuck_block: 6 }
+    finish(edit pump)
+    expect pump.image() == Shape.spliced.images().1 and pump.mismatches == 3
+  })
+}
+
+test "no step goes wrong when a controller keeps changing its kind of BEGIN" {
+  with_server_for(:spliced, () => {
+    var rng = random.new(u64(each(0..30))), pump = Shape.spliced.pump(7, u16(rng.below(2)))
+    var network = BadNetwork {}
+    while pump.phase is not :done {
+      if pump.phase is :hello { pump.can_splice = rng.below(8) > 0 }
+      network.advance(edit pump, edit rng, "new")
+    }
+
+    expect pump.image() == Shape.spliced.images().1 and pump.mismatches == 0
+  })
+}
+
+type Length = Int where 0 <= it <= 1500
+type Edit = kept(from: u16, length: Length) | added(length: Length) | erased(length: Length)
+type Edits = List<Edit> where it.size <= 6
+type AnyBlock = Int where 50 <= it <= 3000
+type FewBlocks = u16 where it <= 2
+
+test "asking for splices never makes a download larger, and the server counts both rightly" (
+  edits: Edits,
+  block_size: AnyBlock,
+  scratch_blocks: FewBlocks,
+) {
+  old_image = noise(4000, 1)
+  new_image = concat([
+    "v2",
+    edits.flat_map(change => match change {
+      :kept(from, length) => copy old_image[Int(from) % 4000..].first_items(length)
+      :added(length) => noise(length, 2)
+      :erased(length) => List.filled(length, u8(0xff))
+    }),
+  ])
+
+  layout = Layout { block_size, image_blocks: 200, scratch_blocks }
+  from = Frozen.of<Image>(copy old_image)
+  to = Frozen.of<Image>(copy new_image)
+  with_images(old_image, new_image, () => {
+    plain = patched(Pump(1, old_image, block_size, 200, scratch_blocks), new_image)
+    asking = Pump { ..Pump(2, old_image, block_size, 200, scratch_blocks), can_splice: true }
+    spliced = patched(asking, new_image)
+    expect spliced.fetched_size <= plain.fetched_size
+    expect plain.fetched_size == Plan(from, to, layout).download
+    expect spliced.splices == 0 or spliced.fetched_size == Plan.spliced(from, to, layout)?.download
   })
 }
