@@ -2,7 +2,8 @@
 """Plays a heat pump's controller, as PROTOCOL.md describes, and patches a file in place.
 
 The file is the image area, and its length is the image's size. The scratch blocks are in a second
-file beside it. Nothing else is kept from one run to the next.
+file beside it. Nothing else is kept from one run to the next. It never runs the image, so it has
+no use for the "half patched" flag.
 """
 import argparse
 import hashlib
@@ -15,8 +16,10 @@ import time
 import zlib
 
 MAGIC = b"HPP1"
-HELLO, BEGIN, FETCH, CONFIRM, VERIFY = 1, 2, 3, 4, 5
-MOVE, REFUSED = 0x83, 0xFF
+HELLO, BEGIN, FETCH, CONFIRM, VERIFY, BEGIN_SPLICING = 1, 2, 3, 4, 5, 6
+MOVE, WRITE, SPLICE, REFUSED = 0x83, 0x84, 0x86, 0xFF
+FRESH, COPIED, ERASED = 0, 1, 2
+FRAME_SIZE = 17  # of a reply, apart from its fields
 TRY_LATER, BAD_LAYOUT, NO_ROOM = 1, 4, 5
 MAX_TRIES = 20
 MAX_SESSIONS = 10
@@ -83,9 +86,9 @@ class Flash:
             return self.scratch, (block - self.image_blocks) * self.block_size
         sys.exit(f"there's no block {block}")
 
-    def read(self, block):
+    def read(self, block, start=0, length=None):
         file, offset = self.locate(block)
-        return os.pread(file, self.block_size, offset)
+        return os.pread(file, length or self.block_size, offset + start)
 
     def write(self, block, data):
         file, offset = self.locate(block)
@@ -95,25 +98,52 @@ class Flash:
         return hashlib.sha256(os.pread(self.image, os.fstat(self.image).st_size, 0)).digest()
 
 
-def run_session(link, flash, cut_at):
+def spliced(flash, parts):
+    """The bytes that a SPLICE's parts give."""
+    data = b""
+    while parts:
+        if parts[0] == FRESH:
+            size = 3 + int.from_bytes(parts[1:3], "big")
+            data += parts[3:size]
+        elif parts[0] == COPIED:
+            size = 13
+            source, start, length = struct.unpack(">III", parts[1:size])
+            data += flash.read(source, start, length)
+        elif parts[0] == ERASED:
+            size = 5
+            data += b"\xff" * int.from_bytes(parts[1:size], "big")
+        else:
+            sys.exit(f"there's no part {parts[0]}")
+        parts = parts[size:]
+
+    return data
+
+
+def fetch_block(link, flash, token, step):
+    """Returns the step's kind, its target, the block to write there and the size of the replies."""
+    block, download = bytearray(), 0
+    while len(block) < flash.block_size:
+        kind, fields = link.ask(FETCH, token + struct.pack(">II", step, len(block)))
+        target, rest = int.from_bytes(fields[:4], "big"), fields[4:]
+        download += FRAME_SIZE + len(fields)
+        if kind == MOVE:
+            return kind, target, flash.read(int.from_bytes(rest, "big")), download
+        block += spliced(flash, rest) if kind == SPLICE else rest
+
+    return kind, target, block, download
+
+
+def run_session(link, flash, cut_at, can_splice):
     _, token = link.ask(HELLO)
     layout = struct.pack(">IIH", flash.block_size, flash.image_blocks, flash.scratch_blocks)
-    _, progress = link.ask(BEGIN, token + layout + flash.digest())
+    _, progress = link.ask(BEGIN_SPLICING if can_splice else BEGIN, token + layout + flash.digest())
     step, step_count, image_size = struct.unpack(">III", progress)
     print(f"{step} of {step_count} steps are done")
-    copied = downloaded = 0
+    counts, download = {MOVE: 0, WRITE: 0, SPLICE: 0}, 0
     while step < step_count:
-        kind, fields = link.ask(FETCH, token + struct.pack(">II", step, 0))
-        target = int.from_bytes(fields[:4], "big")
-        if kind == MOVE:
-            block = flash.read(int.from_bytes(fields[4:], "big"))
-            copied += 1
-        else:
-            block = fields[4:]
-            while len(block) < flash.block_size:
-                block += link.ask(FETCH, token + struct.pack(">II", step, len(block)))[1][4:]
-            downloaded += 1
-
+        kind, target, block, size = fetch_block(link, flash, token, step)
+        counts[kind] += 1
+        download += size
         if step == cut_at:
             flash.write(target, block[: len(block) // 2].ljust(len(block), b"\xff"))
             print(f"the power failed halfway through step {step}")
@@ -125,7 +155,9 @@ def run_session(link, flash, cut_at):
 
     os.ftruncate(flash.image, image_size)
     link.ask(VERIFY, token + flash.digest())
-    print(f"verified, with {copied} blocks copied and {downloaded} downloaded")
+    print(f"verified, with {counts[MOVE]} blocks copied and {counts[WRITE]} downloaded")
+    if can_splice:
+        print(f"{counts[SPLICE]} blocks were spliced, and the download was {download} bytes")
 
 
 def main():
@@ -137,11 +169,12 @@ def main():
     parser.add_argument("--image-blocks", type=int, default=256)
     parser.add_argument("--scratch-blocks", type=int, default=2)
     parser.add_argument("--cut-at", type=int, metavar="STEP", help="lose power while writing this step")
+    parser.add_argument("--splice", action="store_true", help="ask for splices, as a newer boot loader does")
     options = parser.parse_args()
     link, flash = Link(options.server, options.serial), Flash(options)
     for _ in range(MAX_SESSIONS):
         try:
-            return run_session(link, flash, options.cut_at)
+            return run_session(link, flash, options.cut_at, options.splice)
         except StartAgain:
             print("starting a new session")
 
