@@ -24,15 +24,16 @@ pub fn shared_runs(old_image: Image, new_image: Image) -> List<Run> {
   var runs = List<Run>(), at = 0, covered = 0, shift = 0
   while at + window <= new_image.size {
     key = key_at(new_image, at)
-    if not index.may_have(key) {
+    expected = at + shift
+    candidates = index.entries_near(key, expected)
+    if candidates.is_empty() {
       at += 1
       continue
     }
 
     // If the bytes have shifted as far as the last ones did, that wins any tie.
-    expected = at + shift
     var from = expected, ahead = match_length(old_image, expected, new_image[at..])
-    for entry in index.entries_near(key, expected) {
+    for entry in candidates {
       if entry.key != key { continue }
       length = match_length(old_image, entry.position, new_image[at..])
       if length > ahead { (from, ahead) = (entry.position, length) }
@@ -71,41 +72,49 @@ fn key_at(image: [u8], at: Size) -> u32 {
 
 data Entry { key: u32, position: u32 }
 
-// The entries are in order of key, and then of position. The filter has a bit set for each key, so
-// that most of the windows which the old image lacks need no search.
-type Index { entries: List<Entry>, filter: List<u32> } where 1 <= filter.size <= 1 << 24
+// The keys in one range. `filter` has a bit set for each of them, so most of the windows that the
+// old image lacks need no search.
+data Bucket { filter: u32 = 0, first: u32 = 0, end: u32 = 0 }
+
+// The entries are in order of key, and then of position.
+type Index { entries: List<Entry>, buckets: List<Bucket> } where 1 <= buckets.size <= 1 << 24
 
 fn Index.new(image: Image) -> Index {
-  var entries = List<Entry>(), filter = List.filled(image.size / stride + 1, u32(0))
+  var entries = List<Entry>()
   for position in 0..=image.size - window by stride {
     key = key_at(image, position)
 
     // In a stretch of padding, the first window gives the longest run.
-    if entries.last()?.key == key { continue }
-    entries.push(Entry { key, position: u32(position) })
-    filter[word_for(key, filter.size)] |= bit_for(key)
+    if entries.last()?.key != key { entries.push(Entry { key, position: u32(position) }) }
   }
 
   entries.sort_by_int(entry => entry.key)
-  Index { entries, filter }
+  var buckets = List.filled(entries.size + 1, Bucket {})
+  for number, entry in entries {
+    edit bucket = buckets[bucket_for(entry.key, buckets.size)]
+    if bucket.filter == 0 { bucket.first = u32(number) }
+    bucket.end = u32(number + 1)
+    bucket.filter |= bit_for(entry.key)
+  }
+
+  Index { entries, buckets }
 }
 
-fn word_for(key: u32, words: Size) -> Size {
-  require 1 <= words <= 1 << 24
+fn bucket_for(key: u32, buckets: Size) -> Size {
+  require 1 <= buckets <= 1 << 24
 
-  claim result < words
+  claim result < buckets
 
-  (Int(key) * words) >> 32
+  (Int(key) * buckets) >> 32
 }
 
 fn bit_for(key: u32) -> u32 { 1 << (key & 31) }
 
-fn Index.may_have(self, key: u32) -> Bool {
-  (@filter[word_for(key, @filter.size)] & bit_for(key)) != 0
-}
-
 // Some of them may have other keys.
 fn Index.entries_near(self, key: u32, position: Int) -> [Entry] {
-  middle = @entries.partition_point(entry => (entry.key, Int(entry.position)) < (key, position))
-  @entries[max(middle - neighbors, 0)..min(middle + neighbors, @entries.size)]
+  bucket = @buckets[bucket_for(key, @buckets.size)]
+  if (bucket.filter & bit_for(key)) == 0 { return [] }
+  found = @entries[bucket.first..bucket.end]
+  middle = found.partition_point(entry => (entry.key, Int(entry.position)) < (key, position))
+  found[max(middle - neighbors, 0)..min(middle + neighbors, found.size)]
 }
