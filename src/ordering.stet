@@ -2,7 +2,7 @@
 //
 // A spliced block can read from many others, so circles overlap, and the best order is too hard to
 // find. This takes any block that nothing waits for. When there's none, it takes the one that puts
-// the fewest bytes at risk for each byte that it rescues.
+// the fewest bytes at risk for each byte that it reads.
 must not panic
 
 import ./ranking { Ranking }
@@ -23,19 +23,20 @@ pub spec fn are_within(links: [List<Link>]) -> Bool {
 type Standing {
   readers: List<Link> = [],
   loss: Worth = 0.0,  // what blocks that aren't ordered yet read from it
-  gain: Worth = 0.0,  // what it reads from blocks that may still be on a circle
+  reads: Worth = 0.0,  // what it reads, even from blocks that are ordered, since that frees scratch
+  open_reads: Worth = 0.0,  // what it reads from blocks that may still be on a circle
   is_off_circles: Bool = false,
   is_ordered: Bool = false,
 }
 
-// It's just been found to be on no circle. That's noted first, so that its readers aren't hurried
-// for its sake.
-fn Standing.can_wait(self) -> Bool { @loss > 0.0 and @gain == 0.0 and not @is_off_circles }
+// It's just been found to be on no circle. That's noted first, since its readers may then be on
+// none either.
+fn Standing.can_wait(self) -> Bool { @loss > 0.0 and @open_reads == 0.0 and not @is_off_circles }
 
 fn Standing.rank(self) -> F64? {
   if @is_ordered { return none }
   if @loss == 0.0 or @can_wait() { return 0.0 }
-  @loss / (@loss + @gain)
+  if @is_off_circles { 1.0 } else { @loss / (@loss + @reads) }
 }
 
 // `sources` lists the other blocks that each block reads. The result has every block once.
@@ -47,7 +48,8 @@ pub fn order(sources: [List<Link>]) -> List<Size> {
   var standings = List.filled(sources.size, Standing {})
   for block, links in sources {
     for link in links {
-      standings[block].gain += link.worth
+      standings[block].reads += link.worth
+      standings[block].open_reads += link.worth
       standings[link.block].loss += link.worth
       standings[link.block].readers.push(Link { block, worth: link.worth })
     }
@@ -60,7 +62,7 @@ pub fn order(sources: [List<Link>]) -> List<Size> {
     can_wait = standings[block].can_wait()
     standings[block].is_off_circles = true
     for reader in replace(edit standings[block].readers, []) {
-      standings[reader.block].gain -= reader.worth
+      standings[reader.block].open_reads -= reader.worth
       queue.set(reader.block, standings[reader.block].rank())
     }
 

@@ -52,6 +52,11 @@ test "a block that waits in the only scratch block gives way to the many that ne
   expect planned(image, rotated(image, 3000), 4096, 1).download < 12_000
 }
 
+test "two halves that swap, and shift a little, need only one scratch block" {
+  image = noise(64 * 4096, 1)
+  expect planned(image, rotated(image, 32 * 4096 + 77), 4096, 1).download < 5000
+}
+
 test "with enough scratch, shuffled code is never sent" (seed: u64) {
   var rng = random.new(seed), pieces = List.filled_by(30, piece => noise(300, u64(piece)))
   image = pieces.flatten()
