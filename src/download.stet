@@ -13,6 +13,10 @@ pub const move_size = frame_size + 4
 // Every reply gives at least one of the block's bytes.
 pub type StepDownload = Int where 0 <= it <= blocks.max_block_size * (frame_size + max_piece_size)
 
+pub fn of_steps(steps: [Step], image: [u8], size: BlockSize) -> Size {
+  steps.sum(step => of_step(step, image, size))
+}
+
 pub fn of_step(step: Step, image: [u8], size: BlockSize) -> StepDownload {
   require step.content * size < image.size
 

@@ -5,6 +5,7 @@
 // the fewest bytes at risk for each byte that it reads.
 must not panic
 
+import ./blocks { max_image_blocks }
 import ./ranking { Ranking }
 
 // A number of bytes of download. It's a float so that it can be weighed in ratios, and whole
@@ -79,4 +80,14 @@ pub fn order(sources: [List<Link>]) -> List<Size> {
   }
 
   ordered
+}
+
+// When a piece of code moves far, all that it passes shifts a little. Sending that one piece breaks
+// every circle, though a shifted block may look cheaper each time. These weights lead `order`
+// there.
+pub fn favoring_near(sources: [List<Link>]) -> List<List<Link>> {
+  List.filled_by(sources.size, block => sources[block].map(link => {
+    nearness = max_image_blocks / max((link.block - block).abs(), 1)
+    Link { ..link, worth: link.worth * F64(nearness) }
+  }))
 }

@@ -95,7 +95,7 @@ inline fn Plan.of_steps(
   checksums =
     steps.map(step => crc.crc32(0, blocks.block_of(new_image, layout.block_size, step.content)))
   fingerprint = fingerprint_of(steps)
-  total = steps.sum(step => download.of_step(step, new_image, layout.block_size))
+  total = download.of_steps(steps, new_image, layout.block_size)
   Plan { old_image, new_image, layout, steps, checksums, fingerprint, download: total }
 }
 

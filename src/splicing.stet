@@ -33,16 +33,14 @@ pub fn propose(old_image: Image, new_image: Image, layout: Layout) -> List<Step>
   }
 
   sources = List.filled_by(wanted.size, block => links_of(block, copies[block], is_built))
-  var builder = Builder(layout, sources)
-  for block in ordering.order(sources) {
-    if not is_built[block] { continue }
-    own = copies[block].filter(span => span.source() == block).sum(worth_of)
-    target = builder.choose_target(block, own)
-    intact = copies[block].filter(span => builder.can_read(span, target))
-    builder.add(cheapest_step(target, block, intact, new_image, size), sources[block])
-  }
+  by_size = steps_in(ordering.order(sources), copies, sources, is_built, new_image, layout)
+  near_first = ordering.order(ordering.favoring_near(sources))
+  by_distance = steps_in(near_first, copies, sources, is_built, new_image, layout)
 
-  var steps = take builder.steps
+  // Each order is several times smaller for some patches, so both are tried.
+  is_smaller =
+    download.of_steps(by_distance, new_image, size) < download.of_steps(by_size, new_image, size)
+  var steps = if is_smaller { by_distance } else { by_size }
   for block, content in wanted {
     if content != block and held[block] != content {
       steps.push(Step { target: block, source: :local(content), content })
@@ -50,6 +48,26 @@ pub fn propose(old_image: Image, new_image: Image, layout: Layout) -> List<Step>
   }
 
   steps
+}
+
+fn steps_in(
+  order: [Size],
+  copies: [List<Span>],
+  sources: [List<Link>],
+  is_built: [Bool],
+  new_image: Image,
+  layout: Layout,
+) -> List<Step> {
+  var builder = Builder(layout, sources)
+  for block in order {
+    if not is_built[block] { continue }
+    own = copies[block].filter(span => span.source() == block).sum(worth_of)
+    target = builder.choose_target(block, own)
+    intact = copies[block].filter(span => builder.can_read(span, target))
+    builder.add(cheapest_step(target, block, intact, new_image, layout.block_size), sources[block])
+  }
+
+  builder.steps
 }
 
 // The download that a span saves.

@@ -57,6 +57,12 @@ test "two halves that swap, and shift a little, need only one scratch block" {
   expect planned(image, rotated(image, 32 * 4096 + 77), 4096, 1).download < 5000
 }
 
+test "code that moves far is saved or sent, and not the blocks that it passes" {
+  image = noise(64 * 4096, 1)
+  expect planned(image, rotated(image, 14_000), 4096, 0).download < 14_000 + 4000
+  expect planned(image, rotated(image, 14_000), 4096, 4).download < 4000
+}
+
 test "with enough scratch, shuffled code is never sent" (seed: u64) {
   var rng = random.new(seed), pieces = List.filled_by(30, piece => noise(300, u64(piece)))
   image = pieces.flatten()
