@@ -3,37 +3,47 @@ must not panic
 
 data Entry { rank: F64, block: Size }
 
-// A block's earlier entries stay in the heap until they come to the top.
-pub type Ranking { pub readonly ranks: List<F64?>, heap: Heap<Entry> = Heap() }
+// A tournament. The second half of `nodes` has an entry for each block in the queue, and node n has
+// the winner of nodes 2n and 2n + 1.
+pub type Ranking { pub readonly blocks: Size, nodes: List<Entry?> }
+  claim @nodes.size == 2 * @blocks
+  claim every node in @nodes {
+    if node is some(entry) { entry.block < @blocks }
+  }
 
 pub fn Ranking.new(blocks: Size) -> Ranking {
-  claim result.ranks.size == blocks
+  require blocks <= 1 << 32
 
-  Ranking { ranks: List.filled(blocks, none) }
+  claim result.blocks == blocks
+
+  Ranking { blocks, nodes: List.filled(2 * blocks, none) }
 }
 
-fn comes_before(a: Entry, b: Entry) -> Bool {
-  a.rank < b.rank or (a.rank == b.rank and a.block < b.block)
+fn winner(first: Entry?, second: Entry?) -> Entry? {
+  a = first else return second
+  b = second else return first
+  if a.rank < b.rank or (a.rank == b.rank and a.block < b.block) { a } else { b }
 }
 
 // A block with no rank isn't in the queue.
 pub fn Ranking.set(edit self, block: Size, rank: F64?) {
-  require block < @ranks.size
+  require block < @blocks
 
-  claim @ranks.size == old @ranks.size
+  claim @blocks == old @blocks
 
-  @ranks[block] = rank
-  if rank is some(value) { @heap.push(Entry { rank: value, block }, comes_before) }
+  var node = @blocks + block
+  @nodes[node] = rank.map(value => Entry { rank: value, block })
+  while node > 1 {
+    node /= 2
+    best = winner(@nodes[2 * node], @nodes[2 * node + 1])
+    if best == @nodes[node] { return }
+    @nodes[node] = best
+  }
 }
 
 // The first of the blocks with the lowest rank. It stays in the queue.
-pub fn Ranking.lowest(edit self) -> Size? {
-  claim @ranks.size == old @ranks.size
-  claim if result is some(block) { block < @ranks.size }
+pub fn Ranking.lowest(self) -> Size? {
+  claim if result is some(block) { block < @blocks }
 
-  loop {
-    top = try @heap.peek()
-    if @ranks.get(top.block) is some(some(rank)) and rank == top.rank { return top.block }
-    @heap.pop(comes_before)
-  }
+  (try @nodes.get(1))?.block
 }

@@ -120,7 +120,7 @@ type Builder {
   missed: Worth = 0.0,        // what has been lost for want of scratch since some was last freed
   steps: List<Step> = [],
 }
-  claim @needs.size == @places.size and @staged.ranks.size == @places.size
+  claim @needs.size == @places.size and @staged.blocks == @places.size
 
 fn Builder.new(layout: Layout, sources: [List<Link>]) -> Builder {
   var needs = List.filled(sources.size, 0.0), free_scratch = Deque<Size>()
