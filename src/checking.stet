@@ -2,33 +2,128 @@
 // they should write. So the code that proposes a spliced patch doesn't have to be trusted.
 must not panic
 
-import ./blocks { BlockSize, Layout, block_of, unfilled_block }
-import ./flash { after_steps, holds_image, is_well_formed, reads_intact_blocks }
+import ./blocks { BlockSize, Layout, block_bytes, block_of, unfilled_block }
+import ./flash { after_steps, bytes_written, holds_image, is_well_formed, reads_intact_blocks }
 import ./schedule { Content, Step }
 import ./splice { Span }
 
 pub fn is_exact(steps: [Step], old_image: [u8], new_image: [u8], layout: Layout) -> Bool {
   require layout.has_room_for(old_image) and layout.has_room_for(new_image)
 
-  claim if result {
-    every step in steps { is_well_formed(step, layout, new_image) }
+  claim if result { flash.is_patch(steps, old_image, new_image, layout) }
+
+  var written: List<Content?> = List.filled(layout.total_blocks(), none)
+  for number, step in steps {
+    invariant written.size == layout.total_blocks()
+    invariant every earlier in steps[..number] { is_well_formed(earlier, layout, new_image) }
+    invariant leads_to(steps[..number], written, old_image, new_image, layout)
+
+    if not can_follow(step, written, old_image, new_image, layout) { return false }
+    proof one_more_step(steps[..number], step, written, old_image, new_image, layout)
+    prove steps[..number + 1] == steps[..number] + [step]
+    written[step.target] = step.content
   }
 
-  claim every start: [[u8]] {
-    if result and holds_image(start, layout, old_image) {
-      reads_intact_blocks(start, steps, new_image, layout.block_size)
-        and holds_image(after_steps(start, steps, new_image, layout.block_size), layout, new_image)
+  prove steps[..steps.size] == steps
+  is_finished(written, old_image, new_image, layout)
+}
+
+// A block is as the old image has it, unless `written` names the contents that a step left there.
+spec fn is_described_by(
+  now: [[u8]],
+  written: [Content?],
+  old_image: [u8],
+  new_image: [u8],
+  size: BlockSize,
+) -> Bool {
+  now.size == written.size and every number, block in now {
+    block.size == size and match written[number] {
+      some(content) => block == block_bytes(new_image, size, content)
+      none => begins_as(block, old_image, size, number)
+    }
+  }
+}
+
+// The block has as much of the image as belongs there.
+spec fn begins_as(block: [u8], image: [u8], size: Int, number: Size) -> Bool {
+  every offset, byte in block {
+    if 0 <= number * size + offset < image.size { byte == image[number * size + offset] }
+  }
+}
+
+spec fn leads_to(
+  steps: [Step],
+  written: [Content?],
+  old_image: [u8],
+  new_image: [u8],
+  layout: Layout,
+) -> Bool {
+  size = layout.block_size
+  every start: [[u8]] {
+    if holds_image(start, layout, old_image) {
+      reads_intact_blocks(start, steps, new_image, size)
+        and is_described_by(
+          after_steps(start, steps, new_image, size),
+          written,
+          old_image,
+          new_image,
+          size,
+        )
+    }
+  }
+}
+
+spec fn writes_its_block(
+  step: Step,
+  written: [Content?],
+  old_image: [u8],
+  new_image: [u8],
+  size: BlockSize,
+) -> Bool {
+  every now: [[u8]] {
+    if is_described_by(now, written, old_image, new_image, size) {
+      bytes_written(now, step, new_image, size) == block_bytes(new_image, size, step.content)
+    }
+  }
+}
+
+proof fn one_more_step(
+  steps: [Step],
+  step: Step,
+  written: [Content?],
+  old_image: [u8],
+  new_image: [u8],
+  layout: Layout,
+) {
+  require leads_to(steps, written, old_image, new_image, layout) and step.target < written.size
+  require writes_its_block(step, written, old_image, new_image, layout.block_size)
+
+  claim leads_to(
+    steps + [step],
+    written.with_item_at(step.target, step.content),
+    old_image,
+    new_image,
+    layout,
+  )
+}
+
+fn is_finished(written: [Content?], old_image: [u8], new_image: [u8], layout: Layout) -> Bool {
+  require written.size == layout.total_blocks() and layout.has_room_for(new_image)
+
+  claim every now: [[u8]] {
+    if result and is_described_by(now, written, old_image, new_image, layout.block_size) {
+      holds_image(now, layout, new_image)
     }
   }
 
   size = layout.block_size
-  var written: List<Content?> = List.filled(layout.total_blocks(), none)
-  for step in steps {
-    if not can_follow(step, written, old_image, new_image, size) { return false }
-    written[step.target] = step.content
-  }
-
   for number in 0..new_image.size.ceil_div(size) {
+    invariant every now: [[u8]] {
+      if is_described_by(now, written, old_image, new_image, size) {
+        every done in 0..number { begins_as(now[done], new_image, size, done) }
+      }
+    }
+
     found = match written[number] {
       some(content) => unfilled_block(new_image, size, content)
       none => unfilled_block(old_image, size, number)
@@ -40,14 +135,21 @@ pub fn is_exact(steps: [Step], old_image: [u8], new_image: [u8], layout: Layout)
   true
 }
 
-// `written` says what earlier steps left in each block. The others are as the old image has them.
 fn can_follow(
   step: Step,
   written: [Content?],
   old_image: [u8],
   new_image: [u8],
-  size: BlockSize,
+  layout: Layout,
 ) -> Bool {
+  require written.size == layout.total_blocks()
+
+  claim if result { is_well_formed(step, layout, new_image) }
+  claim if result {
+    writes_its_block(step, written, old_image, new_image, layout.block_size)
+  }
+
+  size = layout.block_size
   if step.target >= written.size or step.content >= new_image.size.ceil_div(size) { return false }
   block = block_of(new_image, size, step.content)
   match step.source {
@@ -56,7 +158,7 @@ fn can_follow(
       some(content) => content == step.content
       none => unfilled_block(old_image, size, from) == block
     }
-    :splice(spans) => spans.all(span => {
+    :splice(spans) => spans.size <= size and spans.all(span => {
       span.source() != step.target and is_intact(span, block, written, old_image, size)
     })
   }
@@ -70,6 +172,13 @@ fn is_intact(
   old_image: [u8],
   size: BlockSize,
 ) -> Bool {
+  claim if result and span.origin is :copied(source, _) { source < written.size }
+  claim every now: [[u8]], new_image: [u8] {
+    if result and is_described_by(now, written, old_image, new_image, size) {
+      span.is_intact(now, block)
+    }
+  }
+
   wanted = block.slice(span.start, span.end) else return false
   match span.origin {
     :copied(source, offset) => source < written.size

@@ -13,10 +13,6 @@ pub const move_size = frame_size + 4
 // Every reply gives at least one of the block's bytes.
 pub type StepDownload = Int where 0 <= it <= blocks.max_block_size * (frame_size + max_piece_size)
 
-pub fn of_steps(steps: [Step], image: [u8], size: BlockSize) -> Size {
-  steps.sum(step => of_step(step, image, size))
-}
-
 pub fn of_step(step: Step, image: [u8], size: BlockSize) -> StepDownload {
   require step.content * size < image.size
 
@@ -26,6 +22,8 @@ pub fn of_step(step: Step, image: [u8], size: BlockSize) -> StepDownload {
     :splice(spans) => {
       var total = 0, offset = 0
       while offset < size {
+        invariant 0 <= offset <= size and 0 <= total <= offset * (frame_size + max_piece_size)
+
         parts = splice.parts_from(spans, image, size, step.content, offset)
         total += frame_size + parts.sum(part => part.size())
         offset += parts.sum(part => part.length())

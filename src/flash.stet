@@ -38,6 +38,7 @@ pub spec fn is_well_formed(step: Step, layout: Layout, new_image: [u8]) -> Bool 
   stays_within(step, layout)
     and not reads_its_target(step)
     and step.content * layout.block_size < new_image.size
+    and if step.source is :splice(spans) { spans.size <= layout.block_size } else { true }
 }
 
 // The bytes that the controller writes for a step, which it reads from its flash or downloads.
@@ -71,6 +72,17 @@ pub spec fn reads_intact_blocks(flash: [[u8]], steps: [Step], new_image: [u8], s
   every number, step in steps {
     bytes_written(after_steps(flash, steps[..number], new_image, size), step, new_image, size)
       == block_bytes(new_image, size, step.content)
+  }
+}
+
+// On any flash that begins with the old image, the steps are right and leave the new one.
+pub spec fn is_patch(steps: [Step], old_image: [u8], new_image: [u8], layout: Layout) -> Bool {
+  size = layout.block_size
+  (every step in steps { is_well_formed(step, layout, new_image) }) and every start: [[u8]] {
+    if holds_image(start, layout, old_image) {
+      reads_intact_blocks(start, steps, new_image, size)
+        and holds_image(after_steps(start, steps, new_image, size), layout, new_image)
+    }
   }
 }
 

@@ -20,6 +20,10 @@ pub data Run { to: Size, from: Size, length: Size }
 
 // The runs are in order, and don't overlap in the new image.
 pub fn shared_runs(old_image: Image, new_image: Image) -> List<Run> {
+  claim every run in result {
+    run.to + run.length <= new_image.size and run.from + run.length <= old_image.size
+  }
+
   index = Index(old_image)
   var runs = List<Run>(), at = 0, covered = 0, shift = 0
   while at + window <= new_image.size {
@@ -78,6 +82,7 @@ data Bucket { filter: u32 = 0, first: u32 = 0, end: u32 = 0 }
 
 // The entries are in order of key, and then of position.
 type Index { entries: List<Entry>, buckets: List<Bucket> } where 1 <= buckets.size <= 1 << 24
+  claim every bucket in @buckets { bucket.first <= bucket.end <= @entries.size }
 
 fn Index.new(image: Image) -> Index {
   var entries = List<Entry>()
@@ -91,6 +96,8 @@ fn Index.new(image: Image) -> Index {
   entries.sort_by_int(entry => entry.key)
   var buckets = List.filled(entries.size + 1, Bucket {})
   for number, entry in entries {
+    invariant every bucket in buckets { bucket.first <= bucket.end <= number }
+
     edit bucket = buckets[bucket_for(entry.key, buckets.size)]
     if bucket.filter == 0 { bucket.first = u32(number) }
     bucket.end = u32(number + 1)

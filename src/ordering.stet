@@ -30,6 +30,12 @@ type Standing {
   is_ordered: Bool = false,
 }
 
+spec fn has_readers_within(standings: [Standing]) -> Bool {
+  every standing in standings {
+    every link in standing.readers { link.block < standings.size }
+  }
+}
+
 // It's just been found to be on no circle. That's noted first, since its readers may then be on
 // none either.
 fn Standing.can_wait(self) -> Bool { @loss > 0.0 and @open_reads == 0.0 and not @is_off_circles }
@@ -42,13 +48,18 @@ fn Standing.rank(self) -> F64? {
 
 // `sources` lists the other blocks that each block reads. The result has every block once.
 pub fn order(sources: [List<Link>]) -> List<Size> {
+  require sources.size <= max_image_blocks
   proved require are_within(sources)
 
   claim every block in result { block < sources.size }
 
   var standings = List.filled(sources.size, Standing {})
   for block, links in sources {
+    invariant standings.size == sources.size and has_readers_within(standings)
+
     for link in links {
+      invariant standings.size == sources.size and has_readers_within(standings)
+
       standings[block].reads += link.worth
       standings[block].open_reads += link.worth
       standings[link.block].loss += link.worth
@@ -60,6 +71,8 @@ pub fn order(sources: [List<Link>]) -> List<Size> {
   for block, standing in standings { queue.set(block, standing.rank()) }
 
   while queue.lowest() is some(block) {
+    invariant standings.size == sources.size and has_readers_within(standings)
+
     can_wait = standings[block].can_wait()
     standings[block].is_off_circles = true
     for reader in replace(edit standings[block].readers, []) {
@@ -86,6 +99,9 @@ pub fn order(sources: [List<Link>]) -> List<Size> {
 // every circle, though a shifted block may look cheaper each time. These weights lead `order`
 // there.
 pub fn favoring_near(sources: [List<Link>]) -> List<List<Link>> {
+  claim result.size == sources.size
+  claim if are_within(sources) { are_within(result) }
+
   List.filled_by(sources.size, block => sources[block].map(link => {
     nearness = max_image_blocks / max((link.block - block).abs(), 1)
     Link { ..link, worth: link.worth * F64(nearness) }

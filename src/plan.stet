@@ -53,7 +53,7 @@ pub type Plan {
     }
   }
   claim every number, step in @steps {
-    step.content * @layout.block_size < @new_image.size
+    is_well_formed(step, @layout, @new_image)
       and @checksums[number]
         == crc.crc32_of(0, blocks.block_bytes(@new_image, @layout.block_size, step.content))
   }
@@ -86,16 +86,22 @@ pub fn Plan.spliced(old_image: Frozen<Image>, new_image: Frozen<Image>, layout: 
   Plan.of_steps(old_image, new_image, layout, steps)
 }
 
-inline fn Plan.of_steps(
+fn Plan.of_steps(
   old_image: Frozen<Image>,
   new_image: Frozen<Image>,
   layout: Layout,
   take steps: List<Step>,
 ) -> Plan {
+  require steps.size <= 2 * blocks.max_image_blocks
+  proved require flash.is_patch(steps, old_image, new_image, layout)
+
+  claim result.old_image == old_image and result.new_image == new_image and result.layout == layout
+  claim result.steps == old steps
+
   checksums =
     steps.map(step => crc.crc32(0, blocks.block_of(new_image, layout.block_size, step.content)))
   fingerprint = fingerprint_of(steps)
-  total = download.of_steps(steps, new_image, layout.block_size)
+  total = steps.sum(step => download.of_step(step, new_image, layout.block_size))
   Plan { old_image, new_image, layout, steps, checksums, fingerprint, download: total }
 }
 
@@ -156,16 +162,8 @@ fn steps_between(old_image: [u8], new_image: [u8], layout: Layout) -> List<Step>
   spec size = layout.block_size
 
   claim result.size <= 2 * blocks.max_image_blocks
-  claim every step in result {
-    is_well_formed(step, layout, new_image) and step.source is not :splice(_)
-  }
-
-  claim every start: [[u8]] {
-    if holds_image(start, layout, old_image) {
-      reads_intact_blocks(start, result, new_image, size)
-        and holds_image(after_steps(start, result, new_image, size), layout, new_image)
-    }
-  }
+  claim flash.is_patch(result, old_image, new_image, layout)
+  claim every step in result { step.source is not :splice(_) }
 
   if old_image == new_image { return [] }
   contents = blocks.compare(old_image, new_image, layout)

@@ -72,18 +72,22 @@ pub spec fn spliced(parts: [Part], flash: [[u8]]) -> [u8] {
   parts.flat_map(part => part.bytes_in(flash))
 }
 
-// The parts fit in a reply, and none is empty. While the spans are intact, they give the block's
-// bytes from `offset` on, and don't pass its end.
+// While the spans are intact, the parts give these bytes of the block.
+spec fn give(parts: [Part], spans: [Span], block: [u8], from: Int, to: Int) -> Bool {
+  0 <= from <= to <= block.size and every flash: [[u8]] {
+    if every span in spans { span.is_intact(flash, block) } {
+      spliced(parts, flash) == block[from..to]
+    }
+  }
+}
+
+// The parts fit in a reply, and none is empty. They give the block's bytes from `offset` on, and
+// don't pass its end.
 pub spec fn gives_next_bytes(parts: [Part], spans: [Span], block: [u8], offset: Int) -> Bool {
   parts.size > 0
     and (every part in parts { part.length() > 0 })
     and parts.sum(part => part.size()) <= 1024
-    and 0 <= offset <= block.size
-    and every flash: [[u8]] {
-      if every span in spans { span.is_intact(flash, block) } {
-        spliced(parts, flash).is_prefix_of(block[offset..])
-      }
-    }
+    and give(parts, spans, block, offset, offset + parts.sum(part => part.length()))
 }
 
 // As many parts as one reply has room for, which give the image's block from `offset` on.
@@ -96,24 +100,25 @@ pub fn parts_from(
 ) -> List<Part> {
   require number * size < image.size and offset < size
 
-  claim gives_next_bytes(result, spans, block_bytes(image, size, number), offset)
+  spec block = block_bytes(image, size, number)
+
+  claim gives_next_bytes(result, spans, block, offset)
+  claim 0 < result.sum(part => part.length()) <= size - offset
 
   var parts = List<Part>(), at = offset, room = max_piece_size
   var next = spans.partition_point(span => span.end <= offset)
   while at < size and room > fresh_header_size {
-    part: Part = match spans.get(next) {
-      some(span) if span.start <= at < span.end <= size => {
-        next += 1
-        span.part_from(at)
-      }
-      upcoming => {
-        gap_end = if upcoming is some(span) and at < span.start < size { span.start } else { size }
-        end = min(gap_end, at + room - fresh_header_size)
-        :fresh(blocks.part_of_block(image, size, number, at, end))
-      }
-    }
+    invariant at == offset + parts.sum(part => part.length()) and offset <= at <= size
+    invariant room == max_piece_size - parts.sum(part => part.size())
+      and 0 <= room <= max_piece_size
+    invariant every part in parts { part.length() > 0 }
+    invariant if parts.size == 0 { at == offset and room == max_piece_size } else { at > offset }
+    invariant give(parts, spans, block, offset, at)
 
+    part = part_at(spans, next, image, size, number, at, room)
     if part.size() > room { break }
+    if part is not :fresh(_) { next += 1 }
+    proof gives_more(parts, part, spans, block, offset, at)
     room -= part.size()
     at += part.length()
     parts.push(part)
@@ -122,11 +127,56 @@ pub fn parts_from(
   parts
 }
 
+// The rest of span `next` if that has begun, or else as many of the bytes before it as will fit.
+fn part_at(
+  spans: [Span],
+  next: Int,
+  image: [u8],
+  size: BlockSize,
+  number: Size,
+  at: Size,
+  room: Size,
+) -> Part {
+  require number * size < image.size and at < size and fresh_header_size < room <= max_piece_size
+
+  claim 0 < result.length() <= size - at and result.size() <= max(room, copied_size)
+  claim result is :fresh(_) or 0 <= next < spans.size
+  claim every flash: [[u8]] {
+    if every span in spans { span.is_intact(flash, block_bytes(image, size, number)) } {
+      result.bytes_in(flash) == block_bytes(image, size, number)[at..at + result.length()]
+    }
+  }
+
+  var end = min(size, at + room - fresh_header_size)
+  if spans.get(next) is some(span) {
+    if span.start <= at < span.end <= size { return span.part_from(at) }
+    if at < span.start { end = min(end, span.start) }
+  }
+
+  :fresh(blocks.part_of_block(image, size, number, at, end))
+}
+
 fn Span.part_from(self, at: Size) -> Part {
   require @start <= at < @end
+
+  claim result is not :fresh(_) and result.length() == @end - at
+  claim every flash: [[u8]], block: [u8] {
+    if @is_intact(flash, block) { result.bytes_in(flash) == block[at..@end] }
+  }
 
   match @origin {
     :copied(source, offset) => :copied(source, u32(offset + at - @start), u32(@end - at))
     :erased => :erased(u32(@end - at))
   }
+}
+
+proof fn gives_more(parts: [Part], part: Part, spans: [Span], block: [u8], from: Int, to: Int) {
+  require give(parts, spans, block, from, to) and to + part.length() <= block.size
+  require every flash: [[u8]] {
+    if every span in spans { span.is_intact(flash, block) } {
+      part.bytes_in(flash) == block[to..to + part.length()]
+    }
+  }
+
+  claim give(parts + [part], spans, block, from, to + part.length())
 }

@@ -22,24 +22,14 @@ pub fn propose(old_image: Image, new_image: Image, layout: Layout) -> List<Step>
   // Only the first block with each content is put together. The others are copied from it at the
   // end, so until then their old bytes are as safe as those of a block that doesn't change.
   is_built = List.filled_by(wanted.size, block => wanted[block] == block and held[block] != block)
-  var copies = copied_spans(old_image, new_image, size)
-  for block, home in schedule.first_homes(held, wanted) {
-    if not is_built[block] {
-      copies[block] = []
-    } else if home is some(from) and size > span_cost {
-      if is_erased(blocks.unfilled_block(new_image, size, block)) { continue }
-      copies[block] = [Span { start: 0, end: size, origin: :copied(u32(from), 0) }]
-    }
-  }
-
+  copies = copies_for(is_built, schedule.first_homes(held, wanted), old_image, new_image, size)
   sources = List.filled_by(wanted.size, block => links_of(block, copies[block], is_built))
   by_size = steps_in(ordering.order(sources), copies, sources, is_built, new_image, layout)
   near_first = ordering.order(ordering.favoring_near(sources))
   by_distance = steps_in(near_first, copies, sources, is_built, new_image, layout)
 
   // Each order is several times smaller for some patches, so both are tried.
-  is_smaller =
-    download.of_steps(by_distance, new_image, size) < download.of_steps(by_size, new_image, size)
+  is_smaller = download_of(by_distance, new_image, size) < download_of(by_size, new_image, size)
   var steps = if is_smaller { by_distance } else { by_size }
   for block, content in wanted {
     if content != block and held[block] != content {
@@ -50,6 +40,40 @@ pub fn propose(old_image: Image, new_image: Image, layout: Layout) -> List<Step>
   steps
 }
 
+// The spans that each block could copy. A block that the old image has whole is simply moved.
+fn copies_for(
+  is_built: [Bool],
+  homes: [Size?],
+  old_image: Image,
+  new_image: Image,
+  size: BlockSize,
+) -> List<List<Span>> {
+  require is_built.size == new_image.size.ceil_div(size) and homes.size == is_built.size
+  proved require every home in homes {
+    if home is some(from) { from <= u32.max_value() }
+  }
+
+  claim result.size == is_built.size
+
+  var copies = copied_spans(old_image, new_image, size)
+  for block, home in homes {
+    if not is_built[block] {
+      copies[block] = []
+    } else if home is some(from) and size > span_cost {
+      if is_erased(blocks.unfilled_block(new_image, size, block)) { continue }
+      copies[block] = [Span { start: 0, end: size, origin: :copied(u32(from), 0) }]
+    }
+  }
+
+  copies
+}
+
+fn download_of(steps: [Step], image: [u8], size: BlockSize) -> Worth {
+  proved require every step in steps { step.content * size < image.size }
+
+  steps.sum(step => F64(download.of_step(step, image, size)))
+}
+
 fn steps_in(
   order: [Size],
   copies: [List<Span>],
@@ -58,8 +82,16 @@ fn steps_in(
   new_image: Image,
   layout: Layout,
 ) -> List<Step> {
+  require copies.size == is_built.size and sources.size == is_built.size
+  require is_built.size == new_image.size.ceil_div(layout.block_size)
+  proved require ordering.are_within(sources) and every block in order { block < sources.size }
+
+  claim every step in result { step.content < is_built.size }
+
   var builder = Builder(layout, sources)
   for block in order {
+    invariant builder.places.size == is_built.size
+
     if not is_built[block] { continue }
     own = copies[block].filter(span => span.source() == block).sum(worth_of)
     target = builder.choose_target(block, own)
@@ -75,6 +107,8 @@ fn worth_of(span: Span) -> Worth { F64(span.length() - span_cost) }
 
 // What a block reads from the others that are about to be overwritten.
 fn links_of(block: Size, copies: [Span], is_built: [Bool]) -> List<Link> {
+  claim every link in result { link.block < is_built.size }
+
   var links = List<Link>()
   for span in copies {
     source = span.source() else continue
@@ -97,6 +131,8 @@ fn cheapest_step(
   size: BlockSize,
 ) -> Step {
   require content * size < image.size
+
+  claim result.content == content
 
   fresh = Step { target, source: :fresh, content }
   if copies is [whole] and whole.length() == size and whole.source() is some(from) {
@@ -121,8 +157,15 @@ type Builder {
   steps: List<Step> = [],
 }
   claim @needs.size == @places.size and @staged.blocks == @places.size
+  claim every step in @steps { step.content < @places.size }
+  claim every method { @places.size == old @places.size }
 
 fn Builder.new(layout: Layout, sources: [List<Link>]) -> Builder {
+  require sources.size <= blocks.max_image_size
+  proved require ordering.are_within(sources)
+
+  claim result.places.size == sources.size
+
   var needs = List.filled(sources.size, 0.0), free_scratch = Deque<Size>()
   for links in sources {
     for link in links { needs[link.block] += link.worth }
@@ -159,6 +202,9 @@ fn Builder.can_read(self, span: Span, target: Size) -> Bool {
 
 // Adds the step that puts a block together, and then moves those that were only waiting for it.
 fn Builder.add(edit self, take step: Step, sources: [Link]) {
+  require step.content < @places.size
+  proved require every source in sources { source.block < @places.size }
+
   block = step.content
   @places[block] = if step.target == block { :in_place } else { :staged(step.target) }
   @steps.push(step)

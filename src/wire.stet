@@ -106,9 +106,15 @@ spec fn spelling_of(reply: Reply) -> (u8, [u8]) {
     :move(target, source) => (0x83, big_endian_bytes(target, 4) + big_endian_bytes(source, 4))
     :write(target, piece) => (0x84, big_endian_bytes(target, 4) + piece)
     :installed => (0x85, [])
-    :splice(target, parts) => (0x86, big_endian_bytes(target, 4) + parts.flat_map(spelling_of_part))
+    :splice(target, parts) => (0x86, big_endian_bytes(target, 4) + spelling_of_parts(parts))
     :refused(refusal) => (0xff, [refusal.code])
   }
+}
+
+spec fn spelling_of_parts(parts: [Part]) -> [u8] {
+  opaque
+
+  parts.flat_map(part => spelling_of_part(part))
 }
 
 spec fn spelling_of_part(part: Part) -> [u8] {
@@ -146,7 +152,7 @@ pub fn encode(request_id: u64, reply: Reply) -> List<u8> {
     :installed => {}
     :splice(target, parts) => {
       datagram.put_be32(target)
-      for part in parts { put_part(edit datagram, part) }
+      put_parts(edit datagram, parts)
     }
     :refused(refusal) => datagram.push(refusal.code)
   }
@@ -155,7 +161,20 @@ pub fn encode(request_id: u64, reply: Reply) -> List<u8> {
   datagram
 }
 
+fn put_parts(edit datagram: List<u8>, parts: [Part]) {
+  claim datagram == old datagram + spelling_of_parts(parts)
+
+  for number, part in parts {
+    invariant datagram == old datagram + spelling_of_parts(parts[..number])
+
+    put_part(edit datagram, part)
+  }
+}
+
 fn put_part(edit datagram: List<u8>, part: Part) {
+  claim datagram == old datagram + spelling_of_part(part)
+  claim datagram.size == old datagram.size + part.size()
+
   match part {
     :fresh(bytes) => {
       datagram.push(0x00)
