@@ -30,7 +30,7 @@ pub type Phase =
   | verify
 
 // BEGIN describes the flash as it was then.
-pub data Begin { token: u64, flash: Flash }
+pub data Begin { token: u64, flash: Flash, can_splice: Bool }
 pub data Confirm { token: u64, step: u32, checksum: u32 }
 
 // The latest patch, and the flash that it began with.
@@ -43,6 +43,7 @@ pub type Run {
   greeting: u64,
   token: u64,
   begun: Begun? = none,
+  began_splicing: Bool = false,  // by the first BEGIN that arrived in the row's session
 
   // All that have been sent so far.
   pub readonly tokens: List<u64>,
@@ -61,6 +62,10 @@ pub type Run {
       and digest == begun.planned.patch.route.to
       and holds_image(@flash, begun.planned.plan.layout, begun.planned.plan.new_image)
       and not is_in_a_step(@phase)
+  }
+  // A session that began with plain BEGIN follows a patch with no SPLICE.
+  claim if @row.stage is :patching and @row.progress is some(saved) {
+    @began_splicing or not saved.patch.route.may_splice
   }
   // The other claims say why those stay true. A step in hand is the saved one.
   claim if @row.progress is some(saved) and @begun is some(begun) {
@@ -166,8 +171,15 @@ fn phase_after(reported: Progress) -> Phase {
 
 // ## At the server
 
-// A full server may have forgotten the controller since its last request.
-pub fn Run.hello_arrives(edit self, offered: Session, is_forgotten: Bool, is_heard: Bool) {
+// A full server may have forgotten the controller since its last request. The controller may
+// choose either kind of BEGIN in each session.
+pub fn Run.hello_arrives(
+  edit self,
+  offered: Session,
+  is_forgotten: Bool,
+  is_heard: Bool,
+  can_splice: Bool = false,
+) {
   // A random token is taken to be one that hasn't been given out before.
   proved require offered.greeting <= @greeting and not @tokens.has(offered.caller.token)
 
@@ -176,7 +188,7 @@ pub fn Run.hello_arrives(edit self, offered: Session, is_forgotten: Bool, is_hea
   @row.greet(offered)
   if is_heard and @phase is :hello and offered.greeting == @greeting {
     @token = @row.session.caller.token
-    @begins.push(Begin { token: @token, flash: @flash })
+    @begins.push(Begin { token: @token, flash: @flash, can_splice })
     @phase = :begin
   }
 }
@@ -196,10 +208,13 @@ pub fn Run.begin_arrives(
   // This is what `Library.choose_patch` claims, if a SHA-256 names only one image and one plan.
   proved require (chosen.patch == @row.progress?.patch and not is_reflashed)
     or holds_image(sent.flash, chosen.plan.layout, chosen.plan.old_image)
+  proved require sent.can_splice or not chosen.patch.route.may_splice
 
-  starts_afresh = @row.stage is :opened and (is_reflashed or chosen.patch != @row.progress?.patch)
+  is_first = @row.stage is :opened
+  starts_afresh = is_first and (is_reflashed or chosen.patch != @row.progress?.patch)
   caller = Caller { token: sent.token, address }
   reported = @row.begin(caller, chosen.patch, is_reflashed) catch _ { return }
+  if is_first { @began_splicing = sent.can_splice }
   if starts_afresh { @begun = Begun { planned: chosen, start: @flash } }
 
   if is_heard and @phase is :begin and sent.token == @token { @phase = phase_after(reported) }
@@ -207,6 +222,9 @@ pub fn Run.begin_arrives(
 
 // A FETCH changes nothing on the server, so only one whose reply is heard matters.
 pub fn Run.fetch_arrives(edit self, address: Str) {
+  // **A SPLICE only reaches a session that began by asking for splices.**
+  claim before spliced_from(_, _) { old @began_splicing }
+
   :fetch(step, download) = @phase else return
   begun = @begun else return
   offset = u32.of(download.size) else return

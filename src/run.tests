@@ -4,6 +4,7 @@ import sha256 { sha256 }
 import system { FakeDisk }
 import ./blocks { Layout }
 import ./library { Library }
+import ./noise { noise, with_inserted }
 
 // Each block takes two datagrams.
 const layout = Layout { block_size: 1025, image_blocks: 3, scratch_blocks: 1 }
@@ -27,7 +28,8 @@ fn session(token: Size, greeting: u64) -> Session {
 
 fn Run.deliver_begin(edit self, images: Library, sent: Begin, is_heard: Bool) {
   installed = sha256(image_in(sent.flash))
-  patch = images.choose_patch(@row.progress?.patch, installed, layout) else panic("it fits")
+  patch = images.choose_patch(@row.progress?.patch, installed, layout, sent.can_splice)
+    else panic("it fits")
   @begin_arrives(
     sent,
     address,
@@ -38,10 +40,10 @@ fn Run.deliver_begin(edit self, images: Library, sent: Begin, is_heard: Bool) {
 }
 
 // Does what comes next, and starts again if the server refuses it.
-fn Run.advance(edit self, images: Library) {
+fn Run.advance(edit self, images: Library, can_splice: Bool = false) {
   before = copy @phase
   match before {
-    :hello => @hello_arrives(session(@tokens.size, @greeting), false, true)
+    :hello => @hello_arrives(session(@tokens.size, @greeting), false, true, can_splice)
     :begin => @deliver_begin(images, @begins[@begins.size - 1], true)
     :fetch(_, _) => @fetch_arrives(address)
     :write(_, _, _) => @finish_write()
@@ -64,10 +66,10 @@ fn Run.suffer(edit self, images: Library, mishap: Mishap) {
   }
 }
 
-fn Run.finish(edit self, images: Library) {
+fn Run.finish(edit self, images: Library, can_splice: Bool = false) {
   for _ in 0..30 {
     if @row.stage is :verified(_) { return }
-    @advance(images)
+    @advance(images, can_splice)
   }
 
   panic("the patch never ended")
@@ -93,4 +95,26 @@ test "after any mishaps, a run still gets to the new image" (mishaps: [(Pause, M
 
   run.finish(images)
   expect run.flash[..3] == blocks_of("bax")
+}
+
+test "so does one that asks for splices in some of its sessions" (
+  mishaps: [(Pause, Mishap, Bool)],
+) {
+  start = List.filled_by(4, block => noise(1025, u64(block)))
+  shifted = with_inserted(image_in(start), 0, "ten bytes!").first_items(3 * 1025).list()
+  Fs.files["shift/old"] = image_in(start)
+  Fs.files["shift/new"] = shifted
+  images = library.load("shift", "new")
+  var run = Run(start, session(0, 1))
+  for (pause, mishap, can_splice) in mishaps {
+    for _ in 0..pause { run.advance(images, can_splice) }
+
+    run.suffer(images, mishap)
+  }
+
+  run.finish(images, can_splice: true)
+  expect image_in(run.flash) == shifted
+
+  // Only a spliced patch uses the scratch block here.
+  if mishaps.is_empty() { expect run.flash[3] != start[3] }
 }
