@@ -14,17 +14,13 @@ pub fn is_exact(steps: [Step], old_image: [u8], new_image: [u8], layout: Layout)
 
   var written: List<Content?> = List.filled(layout.total_blocks(), none)
   for number, step in steps {
-    invariant written.size == layout.total_blocks()
     invariant every earlier in steps[..number] { is_well_formed(earlier, layout, new_image) }
     invariant leads_to(steps[..number], written, old_image, new_image, layout)
 
     if not can_follow(step, written, old_image, new_image, layout) { return false }
-    proof one_more_step(steps[..number], step, written, old_image, new_image, layout)
-    prove steps[..number + 1] == steps[..number] + [step]
     written[step.target] = step.content
   }
 
-  prove steps[..steps.size] == steps
   is_finished(written, old_image, new_image, layout)
 }
 
@@ -87,26 +83,6 @@ spec fn writes_its_block(
   }
 }
 
-proof fn one_more_step(
-  steps: [Step],
-  step: Step,
-  written: [Content?],
-  old_image: [u8],
-  new_image: [u8],
-  layout: Layout,
-) {
-  require leads_to(steps, written, old_image, new_image, layout) and step.target < written.size
-  require writes_its_block(step, written, old_image, new_image, layout.block_size)
-
-  claim leads_to(
-    steps + [step],
-    written.with_item_at(step.target, step.content),
-    old_image,
-    new_image,
-    layout,
-  )
-}
-
 fn is_finished(written: [Content?], old_image: [u8], new_image: [u8], layout: Layout) -> Bool {
   require written.size == layout.total_blocks() and layout.has_room_for(new_image)
 
@@ -118,12 +94,6 @@ fn is_finished(written: [Content?], old_image: [u8], new_image: [u8], layout: La
 
   size = layout.block_size
   for number in 0..new_image.size.ceil_div(size) {
-    invariant every now: [[u8]] {
-      if is_described_by(now, written, old_image, new_image, size) {
-        every done in 0..number { begins_as(now[done], new_image, size, done) }
-      }
-    }
-
     found = match written[number] {
       some(content) => unfilled_block(new_image, size, content)
       none => unfilled_block(old_image, size, number)

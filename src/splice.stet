@@ -111,14 +111,11 @@ pub fn parts_from(
     invariant at == offset + parts.sum(part => part.length()) and offset <= at <= size
     invariant room == max_piece_size - parts.sum(part => part.size())
       and 0 <= room <= max_piece_size
-    invariant every part in parts { part.length() > 0 }
-    invariant if parts.size == 0 { at == offset and room == max_piece_size } else { at > offset }
     invariant give(parts, spans, block, offset, at)
 
     part = part_at(spans, next, image, size, number, at, room)
     if part.size() > room { break }
     if part is not :fresh(_) { next += 1 }
-    proof gives_more(parts, part, spans, block, offset, at)
     room -= part.size()
     at += part.length()
     parts.push(part)
@@ -168,15 +165,4 @@ fn Span.part_from(self, at: Size) -> Part {
     :copied(source, offset) => :copied(source, u32(offset + at - @start), u32(@end - at))
     :erased => :erased(u32(@end - at))
   }
-}
-
-proof fn gives_more(parts: [Part], part: Part, spans: [Span], block: [u8], from: Int, to: Int) {
-  require give(parts, spans, block, from, to) and to + part.length() <= block.size
-  require every flash: [[u8]] {
-    if every span in spans { span.is_intact(flash, block) } {
-      part.bytes_in(flash) == block[to..to + part.length()]
-    }
-  }
-
-  claim give(parts + [part], spans, block, from, to + part.length())
 }

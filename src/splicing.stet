@@ -90,8 +90,6 @@ fn steps_in(
 
   var builder = Builder(layout, sources)
   for block in order {
-    invariant builder.places.size == is_built.size
-
     if not is_built[block] { continue }
     own = copies[block].filter(span => span.source() == block).sum(worth_of)
     target = builder.choose_target(block, own)

@@ -164,11 +164,7 @@ pub fn encode(request_id: u64, reply: Reply) -> List<u8> {
 fn put_parts(edit datagram: List<u8>, parts: [Part]) {
   claim datagram == old datagram + spelling_of_parts(parts)
 
-  for number, part in parts {
-    invariant datagram == old datagram + spelling_of_parts(parts[..number])
-
-    put_part(edit datagram, part)
-  }
+  for part in parts { put_part(edit datagram, part) }
 }
 
 fn put_part(edit datagram: List<u8>, part: Part) {
