@@ -35,12 +35,13 @@ The first six hold for plain and spliced patches alike.
 - The old image's last block is never moved or kept if it's short, unless the two images are the same. A SPLICE may copy the bytes that it has.
 - Each changed block of the new image is written once, and no other block of the image area is written.
 - A spliced plan looks for shared runs of 32 bytes or more anywhere in the old image. It uses scratch to save bytes that are still needed, and sends fresh bytes where there's too little.
+- A shared run isn't copied where that would cost as much as sending it. If the old image has it in many places, only the nearest few are tried, and part of it may be sent.
 - A controller that asks for splices gets the plain patch, unless one with a SPLICE in it is a smaller download.
-- Either kind of BEGIN is answered within 5 seconds on the largest images, however repetitive.
+- Either kind of BEGIN is answered within 5 seconds on the largest images, however repetitive. Other requests wait while a plan is made.
 - New contents are sent once, and copied to any other block that needs them.
 - Scratch blocks take turns, to spread the wear.
 - Plans are small, but not always the smallest. If the old image has several copies of a block, one is chosen as the source, and another might have avoided a circle.
 - If the server's data is lost, or restored from an older copy, controllers in mid-patch end up being sent the whole image.
 - The server remembers 110,000 controllers. Past that it forgets the one whose session is oldest, among those with no unfinished patch. If 100,000 or more have one, it picks among those instead, so that 10,000 controllers can always be starting at once.
-- The server's cache has room for both kinds of plan from every image on four layouts with blocks of 256 bytes or more, and always for 4,096 plans with 2,000,000 steps between them, where each copied or erased part of a SPLICE counts as one more step. If the patches in progress need more, it makes plans again as it goes, which is right but up to 200 times slower.
+- The server's cache has room for both kinds of plan from every image on four layouts with blocks of 256 bytes or more, and always for 4,096 plans with 2,000,000 steps between them, where each copied or erased part of a SPLICE counts as one more step. If the patches in progress need more, it makes plans again as it goes, which is right but up to 200 times slower, or about a second for each request on the hardest spliced plans.
 - Images are read once, at the start. Hidden files and subfolders are ignored. The server doesn't start if an image is empty, too large, unreadable or a symbolic link.
