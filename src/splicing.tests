@@ -101,6 +101,9 @@ test "every proposal passes its check" (
   size: SmallBlock,
   scratch: Scratch,
 ) {
+  // The server refuses a flash with more blocks than this takes.
+  room = blocks.max_image_blocks * size - 1
   old_image = image_of(before, noise(500, 1000))
-  _ = planned(old_image, image_of(after, old_image), size, scratch)
+  new_image = image_of(after, old_image)
+  _ = planned(old_image.first_items(room), new_image.first_items(room), size, scratch)
 }
