@@ -1,14 +1,15 @@
 # Notes
 
 ## Open questions
-- **Is a short last block "changed" if both images end with the same bytes?** It's taken to be, with or without splices, since nobody knows whether the flash has 0xff after them. So it's written once.
+- **What does a recall do to a patch that sends the whole image, and has no step confirmed?** The server has no record of that controller's old image, so it can't tell whether that has changed. The patch is dropped either way, since finishing it would save nothing. The newest image is then sent whole too, so a flash that was given up on still isn't trusted.
 
 The owner has settled these:
 - The network is private, so there's no authentication.
 - The server keeps the progress.
 - The fleet has four layouts at most, each with both kinds of boot loader.
 - A controller that the newest image doesn't fit is never offered an older one.
-- A begun patch is still finished first, for now.
+- A begun patch to an image that isn't recalled is finished first.
+- A short last block is written once, even if both images end with the same bytes.
 - A controller keeps a lasting "half patched" flag, from just before its first write until INSTALLED. While that's clear, it may run without reaching the server.
 - Code that has shifted by part of a block is copied locally, if the controller asks for splices.
 
@@ -23,14 +24,20 @@ The first six hold for plain and spliced patches alike.
 6. A controller is never told that it's finished unless its whole image has been verified.
 7. Asking for splices never makes a download larger than plain BEGIN's, for the same images and layout. A download is the total size of the datagrams that answer a patch's FETCHes, when nothing is lost or repeated.
 8. A session that began with plain BEGIN is never sent a SPLICE.
+9. While an image is recalled, no controller is sent INSTALLED for it.
+10. With no `--recall`, recalls play no part in any answer.
 
 ## Other rules
 - A controller whose image isn't in the folder is sent the whole new image, with no splices.
 - So is one that gets a step's checksum wrong three times in a row, or whose final SHA-256 is wrong. The server never stops offering that, so a controller with dead flash has to limit its own tries.
-- An unfinished patch is finished first, even if there's a newer image by then. The controller gets that one at its next check.
+- An unfinished patch is finished first, even if there's a newer image by then. The controller gets that one at its next check, or at once if the patch's image is recalled.
 - An unfinished patch is dropped if one of its images has left the folder, the controller's layout has changed, the server now orders it differently, or the controller already has the newest image. The next one starts from what the flash then holds.
 - So is one that has a SPLICE in it, even a confirmed one, if the controller sends plain BEGIN. Either kind of BEGIN resumes a patch that has none.
 - So is one whose controller has been reflashed, as by cable: that is, it reports an image from the folder that the confirmed steps can't have left. The server can't see a reflash to an unknown image, or a change to the blocks past the image's end. Then the patch resumes, a checksum or the SHA-256 fails, and the whole image is sent.
+- A patch to a recalled image is dropped at a new session's BEGIN, if no step is confirmed and the controller still reports its old image. It's finished if any step is confirmed, even one that only wrote scratch, or if the controller goes on in its old session.
+- A BEGIN that's refused with reason 5 leaves the saved patch as it is. So one that a recall would have dropped is resumed if the recall is lifted.
+- A VERIFY that would be answered INSTALLED for a recalled image is refused with reason 2, and logged as recalled. So is a copy of one that was answered before the recall.
+- An image is recalled by its bytes, under every name that it has, and only while `--recall` names it. Patches may still start from it.
 - The new image's last block is filled up with 0xff. Blocks after it aren't erased.
 - The old image's last block is never moved or kept if it's short, unless the two images are the same. A SPLICE may copy the bytes that it has.
 - Each changed block of the new image is written once, and no other block of the image area is written.
@@ -44,4 +51,4 @@ The first six hold for plain and spliced patches alike.
 - If the server's data is lost, or restored from an older copy, controllers in mid-patch end up being sent the whole image.
 - The server remembers 110,000 controllers. Past that it forgets the one whose session is oldest, among those with no unfinished patch. If 100,000 or more have one, it picks among those instead, so that 10,000 controllers can always be starting at once.
 - The server's cache has room for both kinds of plan from every image on four layouts with blocks of 256 bytes or more, and always for 4,096 plans with 2,000,000 steps between them, where each copied or erased part of a SPLICE counts as one more step. If the patches in progress need more, it makes plans again as it goes, which is right but up to 200 times slower, or about a second for each request on the hardest spliced plans.
-- Images are read once, at the start. Hidden files and subfolders are ignored. The server doesn't start if an image is empty, too large, unreadable or a symbolic link.
+- Images are read once, at the start. Hidden files and subfolders are ignored. The server doesn't start if an image is empty, too large, unreadable or a symbolic link, or if a recalled one isn't there or has the newest one's bytes.
