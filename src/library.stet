@@ -39,9 +39,15 @@ pub type PlannedPatch { pub readonly patch: Patch, pub readonly plan: Plan }
   claim @plan.steps.size == @patch.step_count and @plan.new_image.size == @patch.image_size
   claim @patch.route.may_splice or not @plan.has_splice()
 
-pub type Library { images: Map<Digest, Frozen<Image>>, pub readonly newest: Digest }
+pub type Library {
+  images: Map<Digest, Frozen<Image>>,
+  pub readonly newest: Digest,
+  pub readonly recalled: Set<Digest>,
+}
   claim every digest, image in @images { sha256_of(image) == digest[..] }
   claim @images.has(@newest)
+  // **The newest image is never a recalled one,** or controllers would be patched to it forever.
+  claim not @recalled.has(@newest)
 
 port Plans {
   get(route: Route) -> Frozen<PlannedPatch>?
@@ -77,25 +83,36 @@ fn weight_of(plan: Plan) -> Int {
 }
 
 // Reads every file that's directly in the folder, apart from hidden ones.
-pub fn load(path: Path, newest_name: Str) -> Library {
+pub fn load(path: Path, newest_name: Str, recalled_names: [Text] = []) -> Library {
   folder = io.Folder.open_to_read(path)
-  var images = Map<Digest, Frozen<Image>>(), newest: Digest? = none
+  var images = Map<Digest, Frozen<Image>>(), digests = Map<Text, Digest>()
   for entry in folder.list() {
     if entry.name.starts_with(".") or entry.stat.kind is :folder { continue }
     image: Image = folder.read(entry.name, blocks.max_image_size)
     if image.is_empty() { fail config.exit_error(2, "the image {entry.name} is empty") }
     digest = sha256(image)
-    if entry.name == newest_name { newest = digest }
+    digests[entry.name] = digest
     images[digest] = Frozen.of(image)
   }
 
-  library = Library {
-    images,
-    newest: newest else fail config.exit_error(2, "--images has no image named {newest_name}"),
+  newest = digest_named(digests, newest_name)
+  var recalled = Set<Digest>()
+  for name in recalled_names {
+    digest = digest_named(digests, name)
+    if digest == newest {
+      fail config.exit_error(2, "can't recall {name}, which has the same bytes as the new image")
+    }
+
+    recalled.add(digest)
   }
 
+  library = Library { images, newest, recalled }
   library.size_cache()
   library
+}
+
+fn digest_named(digests: Map<Text, Digest>, name: Str) -> Digest {
+  digests.get(name) else fail config.exit_error(2, "--images has no image named {name}")
 }
 
 // Every FETCH and CONFIRM needs its plan, so plans that pushed each other out of the cache would be

@@ -20,6 +20,14 @@ test "the folder's files are images, and hidden ones and subfolders aren't" {
   expect library.images.keys() == [sha256("bootpumpfans"), sha256("bootfans")]
 }
 
+test "each image that's named is recalled, by its bytes" {
+  Fs.files["images/v0"] = copy "boot".bytes
+  Fs.files["images/copy"] = copy "bootpumpfans".bytes
+  expect load("images", "v2").recalled.is_empty()
+  expect load("images", "v2", ["copy", "v0", "v0"]).recalled.keys()
+    == [sha256("bootpumpfans"), sha256("boot")]
+}
+
 test "a route starts from nothing unless the controller's image is known and fits its flash" {
   library = load("images", "v2")
   v1 = sha256("bootpumpfans")

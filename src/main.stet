@@ -18,6 +18,7 @@ data Options is cli.Cli {
   listen: net.Address,  // where controllers send their requests
   images: cli.File,     // the folder of firmware images, old and new
   new: Text,            // the name of the image in it that controllers should have
+  recall: List<Text>,   // the name of an image in it that they mustn't install
   data: cli.File?,      // the folder that keeps their progress (data by default)
 }
 
@@ -42,7 +43,7 @@ fn run_server(address: net.Address, images: Library) {
 fn main() {
   system.private_file_modes()
   options = cli.read<Options>("patchd")
-  images = library.load(options.images.path(), options.new)
+  images = library.load(options.images.path(), options.new, options.recall)
   _serving = serving.begin()
   with saved_state.Store = database.open_in(options.data?.path() else "data") {
     database.upkeep().run(() => run_server(options.listen, images))

@@ -16,8 +16,11 @@ with scenarios
 const v1 = "bootpumpfansheat"
 const v2 = "bootfanspumpwifiheatok"
 
-fn arguments(new: Str) -> List<Text> {
-  ["--listen", "127.0.0.1:8090", "--images", "images", "--new", new]
+fn arguments(new: Str, recalled: [Text] = []) -> List<Text> {
+  var words: List<Text> = ["--listen", "127.0.0.1:8090", "--images", "images", "--new", new]
+  for name in recalled { words.extend(["--recall", name]) }
+
+  words
 }
 
 fn with_server(scenario: fn()) {
@@ -998,5 +1001,25 @@ test "asking for splices never makes a download larger, and the server counts bo
     expect spliced.fetched_size <= plain.fetched_size
     expect plain.fetched_size == Plan(from, to, layout).download
     expect spliced.splices == 0 or spliced.fetched_size == Plan.spliced(from, to, layout)?.download
+  })
+}
+
+// ## Recalls
+
+test "the server doesn't start if a recalled image is missing, or has the newest one's bytes" {
+  scenarios.run(main, autostart: false, files: [("images/v1", v1), ("images/v2", v2)], () => {
+    scenarios.write_file("images/copy", v2)
+    scenarios.write_file("images/.hidden", "boot")
+    (newest, name, reason) = each(
+      ("v2", "v9", "has no image named"),
+      ("v2", ".hidden", "has no image named"),
+      ("v2", "v2", "same bytes"),
+      ("copy", "v2", "same bytes"),
+    )
+
+    recalled = each<List<Text>>([name], ["v1", name], [name, "v1"])
+    refused = scenarios.run_command(arguments(newest, recalled).join(" "))
+    expect refused.exit_code == 2
+    expect refused.stderr.contains(name) and refused.stderr.contains(reason)
   })
 }
