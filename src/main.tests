@@ -4,7 +4,7 @@ import crc
 import random
 import sha256 { sha256 }
 import tasks
-import server/scenarios { checkpoint, power_loss, send_sigterm, set_disk_fault, start }
+import server/scenarios { checkpoint, kill, power_loss, send_sigterm, set_disk_fault, start }
 import ./blocks { Image, Layout }
 import ./noise { noise, with_inserted }
 import ./plan { Plan }
@@ -445,9 +445,9 @@ test "a power cut at either end between a block's pieces costs at most that down
   })
 }
 
-fn restart_with(newest: Str) {
+fn restart_with(newest: Str, recalled: [Text] = []) {
   power_loss()
-  start(arguments(newest))
+  start(arguments(newest, recalled))
 }
 
 // Every datagram so far. Any of them may still arrive, or arrive again.
@@ -1021,5 +1021,164 @@ test "the server doesn't start if a recalled image is missing, or has the newest
     refused = scenarios.run_command(arguments(newest, recalled).join(" "))
     expect refused.exit_code == 2
     expect refused.stderr.contains(name) and refused.stderr.contains(reason)
+  })
+}
+
+// Each letter stands for a block of 4,096 bytes.
+fn lettered(letters: Str) -> List<u8> { letters.bytes.flat_map(letter => noise(4096, letter)) }
+
+// Runs a server whose newest image is v2, which will turn out to be a bad one.
+fn with_bad_release(scenario: fn()) {
+  scenarios.run(main, autostart: false, files: [("images/v1", "")], () => {
+    for (name, letters) in [("v1", "ABCD"), ("v2", "AEFG"), ("v3", "ABCH")] {
+      scenarios.write_file("images/{name}", lettered(letters))
+    }
+
+    start(arguments("v2"))
+    scenario()
+  })
+}
+
+fn recall() { restart_with("v3", ["v2"]) }
+
+fn lettered_pump(letters: Str = "ABCD", serial: u64 = 7) -> Pump {
+  Pump(serial, lettered(letters), 4096, 4, 1)
+}
+
+fn run_until_verify(edit pump: Pump) {
+  while pump.phase is not :verify { exchange(edit pump) }
+}
+
+// Sends the pump's next request, and returns the reason if it's refused.
+fn refusal_of(edit pump: Pump) -> u8? {
+  reply = send("pump-{pump.serial}", pump.next_request())
+  pump.receive(reply)
+  if reply[4] == 0xff { reply[13] } else { none }
+}
+
+test "a patch that's under way is finished, and its recalled image is then patched to the newest" {
+  with_bad_release(() => {
+    var pump = lettered_pump()
+    confirm_steps(edit pump, 2)
+    recall()
+    expect begin_again(edit pump) == (some(2), some(3))
+    run_until_verify(edit pump)
+    since = checkpoint()
+    expect pump.image() == lettered("AEFG") and refusal_of(edit pump) == 2
+    expect since.was_logged("recalled") and not since.was_logged("verified")
+
+    expect begin_again(edit pump) == (some(0), some(3))
+    expect patched(pump, lettered("ABCH")).targets[3..] == [1, 2, 3]
+  })
+}
+
+test "a session from before the recall is refused INSTALLED too, even across a restart" {
+  with_bad_release(() => {
+    var pump = lettered_pump()
+    confirm_steps(edit pump, 2)
+    recall()
+    run_until_verify(edit pump)
+    late = pump.next_request()
+    refused = reply_of(0xff, pump.id, [2])
+    expect pump.sessions == 1 and send("pump-7", late) == refused
+
+    kill()
+    start(arguments("v3", ["v2"]))
+    expect send("pump-7", late) == refused
+    expect begin_again(edit pump) == (some(0), some(3))
+    _ = patched(pump, lettered("ABCH"))
+  })
+}
+
+test "so is a controller whose INSTALLED was lost just before the recall" {
+  with_bad_release(() => {
+    var pump = lettered_pump()
+    run_until_verify(edit pump)
+    expect send("pump-7", pump.next_request()) == reply_of(0x85, pump.id, [])
+    recall()
+    since = checkpoint()
+    expect refusal_of(edit pump) == 2 and since.was_logged("recalled")
+    expect patched(pump, lettered("ABCH")).steps_done == 6
+  })
+}
+
+test "a wrong SHA-256 leads to the whole of the newest image, though the patch's was recalled" {
+  with_bad_release(() => {
+    var pump = lettered_pump()
+    confirm_steps(edit pump, 2)
+    recall()
+    expect begin_again(edit pump) == (some(2), some(3))
+    run_until_verify(edit pump)
+    pump.flash[0] ^= 1
+    expect refusal_of(edit pump) == 6
+    expect begin_again(edit pump) == (some(0), some(4))
+    finish(edit pump)
+    expect pump.image() == lettered("ABCH") and pump.mismatches == 1
+  })
+}
+
+test "a VERIFY that's early or wrong keeps its own refusal, though it names a recalled image" {
+  with_server(() => {
+    token = patch_up_to(5)
+    scenarios.write_file("images/v3", "boot")
+    restart_with("v3", ["v1", "v2"])
+    expect send("pump", verify(token, v2)) == refusal(3)
+    expect send("pump", confirm(token, 5, "pump")) == progress(6, 6)
+    expect send("pump", verify(token, v1)) == refusal(6)
+  })
+}
+
+test "a controller that installed an image before its recall is patched from it" {
+  with_bad_release(() => {
+    var pump = patched(lettered_pump(), lettered("AEFG"))
+    recall()
+    expect begin_again(edit pump) == (some(0), some(3))
+    _ = patched(pump, lettered("ABCH"))
+  })
+}
+
+test "several images can be recalled together" {
+  with_bad_release(() => {
+    restart_with("v1", ["v2", "v3"])
+    expect patched(lettered_pump("AEFG", 1), lettered("ABCD")).steps_done == 3
+    expect patched(lettered_pump("ABCH", 2), lettered("ABCD")).steps_done == 1
+  })
+}
+
+test "a recall goes by an image's bytes, and ends when the option is left out" {
+  with_bad_release(() => {
+    var pump = lettered_pump()
+    confirm_steps(edit pump, 2)
+    scenarios.write_file("images/copy", lettered("AEFG"))
+    restart_with("v3", ["copy"])
+    is_lifted = each(true, false)
+    if is_lifted { restart_with("v3") }
+    _ = patched(pump, lettered(if is_lifted { "AEFG" } else { "ABCH" }))
+  })
+}
+
+test "a controller that the newest image doesn't fit is refused, once its recalled one is whole" {
+  with_bad_release(() => {
+    var pump = lettered_pump()
+    confirm_steps(edit pump, 2)
+    scenarios.write_file("images/large", lettered("ABCDH"))
+    restart_with("large", ["v2"])
+    expect begin_again(edit pump) == (some(2), some(3))
+    run_until_verify(edit pump)
+    expect refusal_of(edit pump) == 2
+    exchange(edit pump)
+    expect send("pump-7", pump.next_request()) == reply_of(0xff, pump.id, [5])
+  })
+}
+
+test "a spliced patch to a recalled image is finished and undone in two small downloads" {
+  with_images(image_a(), image_b(), () => {
+    var pump = splicing_pump(image_a())
+    confirm_steps(edit pump, 10)
+    restart_with("old", ["new"])
+    expect begin_again(edit pump).0 == 10
+    run_until_verify(edit pump)
+    expect pump.image() == image_b() and refusal_of(edit pump) == 2
+    expect patched(pump, image_a()).fetched_size < 16_000
   })
 }

@@ -97,10 +97,12 @@ fn answer(library: Library, request: Request, address: Str) -> Reply {
       or any Controller.confirm returned some(saved) { reports(result, saved) }
   }
 
-  // **INSTALLED is only sent for a digest that was verified.**
+  // **INSTALLED is only sent for a digest that was verified,** and never for a recalled one.
   claim if succeeds and result is :installed {
     any Controller.verify(_, caller, digest) returned true {
-      request.command == :verify(caller.token, digest) and caller.address == address
+      request.command == :verify(caller.token, digest)
+        and caller.address == address
+        and not library.recalled.has(digest)
     }
   }
 
@@ -114,7 +116,7 @@ fn answer(library: Library, request: Request, address: Str) -> Reply {
     :fetch(token, step, offset) => fetch(library, id, Caller { token, address }, step, offset)
     :confirm(token, step, checksum) =>
       confirm(library, id, Caller { token, address }, step, checksum)
-    :verify(token, digest) => verify(id, Caller { token, address }, digest)
+    :verify(token, digest) => verify(library, id, Caller { token, address }, digest)
   }
 }
 
@@ -191,10 +193,17 @@ fn confirm(library: Library, id: ControllerId, caller: Caller, step: u32, checks
   report(progress)
 }
 
-fn verify(id: ControllerId, caller: Caller, digest: Digest) -> Reply {
+fn verify(library: Library, id: ControllerId, caller: Caller, digest: Digest) -> Reply {
   if not change(id, known => known.verify(caller, digest)) {
     Log.line("controller {id}: the image has the wrong digest, so it will be sent whole")
     fail Refusal.mismatch
+  }
+
+  // The patch is over, so the next one starts from this image. Without INSTALLED, the controller
+  // keeps its "half patched" flag, and asks for that patch at once.
+  if library.recalled.has(digest) {
+    Log.line("controller {id}: {codec.hex(digest)} is recalled, so it's told to start again")
+    fail Refusal.no_session
   }
 
   Log.line("controller {id}: verified {codec.hex(digest)}")
