@@ -231,18 +231,29 @@ spec fn could_have_left(plan: Plan, done: Int, image: [u8]) -> Bool {
 }
 
 // An unfinished patch is resumed if it can be, even if there's a newer image by now, because the
-// flash holds a mix that only its plan knows.
+// flash holds a mix that only its plan knows. `is_at_start` means that none of its steps is
+// confirmed.
 pub fn Library.choose_patch(
   self,
   unfinished: Patch?,
   installed: Digest?,
   layout: Layout,
   can_splice: Bool = false,
+  is_at_start: Bool = false,
 ) -> Patch? {
+  // A recall drops a patch that has done nothing yet. One that starts from nothing has no old image
+  // to compare with, and the next starts from nothing too, since the flash may have been damaged.
+  spec is_called_off = unfinished is some(begun)
+    and @recalled.has(begun.route.to)
+    and is_at_start
+    and (begun.route.from == installed or begun.route.from is none)
+  spec is_distrusted = is_called_off and unfinished?.route.from is none and installed != @newest
+
   // **The right patch.** It's the unfinished one, or else it leads to the newest image: from the
   // installed one if that's here, and from nothing if it isn't.
   claim if unfinished is some(begun)
       and installed != @newest
+      and not is_called_off
       and begun.route.layout == layout
       and (can_splice or not begun.route.may_splice) {
     any Library.plan_of(_, patch) returned found {
@@ -254,15 +265,21 @@ pub fn Library.choose_patch(
     none => not @has_image_for(@newest, layout)
     some(chosen) => {
       is_known = installed is some(digest) and @has_image_for(digest, layout)
-      is_resumed = chosen == unfinished and installed != @newest
+      is_resumed = chosen == unfinished and installed != @newest and not is_called_off
       is_new = chosen.route.to == @newest
-        and chosen.route.from == if is_known { installed } else { none }
+        and chosen.route.from == if is_known and not is_distrusted { installed } else { none }
       chosen.route.layout == layout and (is_resumed or is_new)
     }
   }
 
   claim if result is some(chosen) {
     any Library.plan returned found { found?.patch == chosen }
+  }
+
+  // **Nobody is started on a recalled image.** A patch to one is only ever resumed, and not by a
+  // controller that has confirmed nothing and still has its old image.
+  claim if result is some(chosen) and @recalled.has(chosen.route.to) {
+    chosen == unfinished and not (is_at_start and chosen.route.from == installed)
   }
 
   // **Splices only go to those who ask,** and who have an image to splice from.
@@ -283,12 +300,18 @@ pub fn Library.choose_patch(
     }
   }
 
+  var from = installed
   if unfinished is some(begun) and installed != @newest {
+    is_untouched = is_at_start and (begun.route.from is none or begun.route.from == installed)
     can_follow = begun.route.layout == layout and (can_splice or not begun.route.may_splice)
-    if can_follow and @plan_of(begun) is not none { return begun }
+    if is_untouched and @recalled.has(begun.route.to) {
+      from = begun.route.from
+    } else if can_follow and @plan_of(begun) is not none {
+      return begun
+    }
   }
 
-  route = @route_from(installed, layout)
+  route = @route_from(from, layout)
   plain = try @plan(route)
   if not can_splice or route.from is none or route.from == route.to { return plain.patch }
   spliced = try @plan(Route { ..route, may_splice: true })

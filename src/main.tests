@@ -1182,3 +1182,124 @@ test "a spliced patch to a recalled image is finished and undone in two small do
     expect patched(pump, image_a()).fetched_size < 16_000
   })
 }
+
+test "a patch that has done nothing yet is dropped, if its image is recalled" {
+  with_bad_release(() => {
+    var pump = Pump { ..lettered_pump(), can_splice: each(true, false) }
+    expect begin_again(edit pump) == (some(0), some(3))
+    recall()
+    expect begin_again(edit pump) == (some(0), some(1))
+    expect send("pump-7", fetch(pump.token, 0)) == write(3, lettered("H")[..1024])
+    expect patched(pump, lettered("ABCH")).targets == [3]
+  })
+}
+
+test "it's kept if there's only a newer image, or if another one is recalled" {
+  with_bad_release(() => {
+    var pump = lettered_pump()
+    expect begin_again(edit pump) == (some(0), some(3))
+    restart_with("v3", each<List<Text>>([], ["v1"]))
+    expect begin_again(edit pump) == (some(0), some(3))
+    _ = patched(pump, lettered("AEFG"))
+  })
+}
+
+test "it's finished if its first step has changed the image, though that wasn't confirmed" {
+  with_bad_release(() => {
+    var pump = lettered_pump()
+    run_until_written(edit pump, 1)
+    recall()
+    expect begin_again(edit pump) == (some(0), some(3))
+    expect patched(pump, lettered("ABCH")).steps_done == 1 + 3 + 3
+  })
+}
+
+test "a step that only writes scratch keeps a recalled patch once it's confirmed, and not before" {
+  with_bad_release(() => {
+    scenarios.write_file("images/swapped", lettered("BACD"))
+    restart_with("swapped")
+    var pump = lettered_pump()
+    run_until_written(edit pump, 1)
+    is_confirmed = each(true, false)
+    if is_confirmed { confirm_steps(edit pump, 1) }
+    restart_with("v3", ["swapped"])
+    expect pump.image() == lettered("ABCD")
+    expect begin_again(edit pump)
+      == if is_confirmed { (some(1), some(3)) } else { (some(0), some(1)) }
+    _ = patched(pump, lettered("ABCH"))
+  })
+}
+
+test "a late copy of BEGIN doesn't swap the patch under a session that's following it" {
+  with_bad_release(() => {
+    var pump = lettered_pump()
+    exchange(edit pump)
+    late = pump.next_request()
+    run_until_written(edit pump, 1)
+    recall()
+    expect send("pump-7", late).be32(17) == 3
+    expect patched(pump, lettered("ABCH")).steps_done == 3 + 3
+  })
+}
+
+test "a spliced patch that has done nothing yet is dropped for another spliced one" {
+  with_images(image_a(), image_b(), () => {
+    var pump = splicing_pump(image_a())
+    _ = begin_again(edit pump)
+    mended = with_inserted(image_a(), 9000, "mended")
+    scenarios.write_file("images/mended", mended)
+    restart_with("mended", ["new"])
+    _ = begin_again(edit pump)
+    done = patched(pump, mended)
+    expect done.sessions == 2 and done.fetched_size < 8000
+  })
+}
+
+test "a patch with no steps is dropped too" {
+  with_bad_release(() => {
+    var pump = lettered_pump("AEFG")
+    expect begin_again(edit pump) == (some(0), some(0))
+    recall()
+    expect begin_again(edit pump) == (some(0), some(3))
+    _ = patched(pump, lettered("ABCH"))
+  })
+}
+
+test "so is one that sends the whole image, unless a step is confirmed" {
+  with_bad_release(() => {
+    var pump = lettered_pump("WXYZ")
+    expect begin_again(edit pump) == (some(0), some(4))
+    (written, steps_left) = each((0, 4), (1, 4), (2, 3 + 3))
+    run_until_written(edit pump, written)
+    recall()
+    _ = begin_again(edit pump)
+    expect patched(pump, lettered("ABCH")).steps_done == written + steps_left
+  })
+}
+
+test "a flash that was given up on is still sent a whole image, unless it has the newest" {
+  with_bad_release(() => {
+    var pump = Pump { ..lettered_pump(), stuck_block: 1 }
+    while pump.mismatches < 3 { exchange(edit pump) }
+
+    expect begin_again(edit pump) == (some(0), some(4)) and pump.image() == lettered("ABCD")
+    (newest, step_count) = each(("v3", u32(4)), ("v1", u32(0)))
+    restart_with(newest, ["v2"])
+    expect begin_again(edit pump) == (some(0), some(step_count))
+    finish(edit pump)
+    expect pump.image() == lettered(if newest == "v3" { "ABCH" } else { "ABCD" })
+  })
+}
+
+test "a controller that the newest image doesn't fit keeps its old one, if it has done nothing" {
+  with_bad_release(() => {
+    var pump = lettered_pump()
+    _ = begin_again(edit pump)
+    scenarios.write_file("images/large", lettered("ABCDH"))
+    restart_with("large", ["v2"])
+    pump.lose_power()
+    exchange(edit pump)
+    expect send("pump-7", pump.next_request()) == reply_of(0xff, pump.id, [5])
+    expect send("pump-7", fetch(pump.token, 0)) == refusal(3)
+  })
+}

@@ -137,12 +137,13 @@ fn begin(
   can_splice: Bool,
 ) -> Reply {
   // The patch is chosen for this flash and this row. A flash that's been given up on isn't trusted.
-  claim before Library.choose_patch(_, unfinished, trusted, flash, wants_splices) {
+  claim before Library.choose_patch(_, unfinished, trusted, flash, wants_splices, is_at_start) {
     flash == layout
       and wants_splices == can_splice
       and any State.controller returned saved {
         (unfinished == saved.progress?.patch
             or (unfinished is none and Library.is_reflashed returned true))
+          and is_at_start == (saved.progress?.next_step == 0)
           and trusted == if saved.is_damaged { none } else { some(installed) }
       }
   }
@@ -158,7 +159,7 @@ fn begin(
   claim before Controller.begin(_, by, patch, is_reflashed) {
     by == caller
       and (not is_reflashed or Library.is_reflashed returned true)
-      and any Library.choose_patch(_, unfinished, _, _, _) returned chosen {
+      and any Library.choose_patch(_, unfinished, _, _, _, _) returned chosen {
         chosen == patch and (unfinished is none or not is_reflashed)
       }
   }
@@ -173,7 +174,9 @@ fn begin(
   is_reflashed =
     saved.progress is some(begun) and library.is_reflashed(begun.patch, begun.next_step, installed)
   unfinished = if is_reflashed { none } else { saved.progress?.patch }
-  patch = library.choose_patch(unfinished, trusted, layout, can_splice) else fail Refusal.no_room
+  is_at_start = saved.progress?.next_step == 0
+  patch = library.choose_patch(unfinished, trusted, layout, can_splice, is_at_start)
+    else fail Refusal.no_room
   report(change(id, known => known.begin(caller, patch, is_reflashed)))
 }
 
