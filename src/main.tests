@@ -451,12 +451,16 @@ fn restart_with(newest: Str, recalled: [Text] = []) {
 }
 
 // Every datagram so far. Any of them may still arrive, or arrive again.
-data BadNetwork { requests: List<List<u8>> = [], replies: List<List<u8>> = [] }
+data BadNetwork {
+  requests: List<List<u8>> = [],
+  replies: List<List<u8>> = [],
+  recalled: List<Text> = [],  // when the server restarts
+}
 
 // Lets one thing happen, which is often a mishap.
 fn BadNetwork.advance(edit self, edit pump: Pump, edit rng: random.Rng, newest: Str) {
   match rng.below(40) {
-    0 => restart_with(newest)
+    0 => restart_with(newest, @recalled)
     1..=5 => pump.lose_power()
     6..=11 => @requests.push(pump.next_request())  // It's held up, perhaps forever.
     12..=19 => if rng.choice(@requests.last_items(6)) is some(late) {
@@ -1301,5 +1305,89 @@ test "a controller that the newest image doesn't fit keeps its old one, if it ha
     exchange(edit pump)
     expect send("pump-7", pump.next_request()) == reply_of(0xff, pump.id, [5])
     expect send("pump-7", fetch(pump.token, 0)) == refusal(3)
+  })
+}
+
+test "wherever a recall finds a patch, it's dropped or finished, and the newest is installed" (
+  job: Job,
+  count: Exchanges,
+  other: Sketch?,
+) {
+  old_image = spelled(job.old_image)
+  bad = spelled(job.new_image)
+  wanted = spelled(other else job.old_image)
+  newest = if wanted == bad { concat(["c"]) } else { wanted }
+  job.serve(() => {
+    var pump = job.pump(7)
+    _ = begin_again(edit pump)
+    exchange_up_to(edit pump, count)
+    pump.lose_power()
+    is_known = job.is_old_known or old_image == bad
+    is_untouched = pump.step == 0 and (pump.image() == old_image or not is_known)
+    is_dropped = is_untouched or pump.image() == newest
+
+    scenarios.write_file("images/newest", newest)
+    restart_with("newest", ["new"])
+    run_until_verify(edit pump)
+    expect pump.image() == if is_dropped { newest } else { bad }
+    expect refusal_of(edit pump) == if is_dropped { none } else { some(u8(2)) }
+    _ = patched(pump, newest)
+  })
+}
+
+test "a recalled image is never INSTALLED, while old datagrams arrive and both ends lose power" {
+  shape = each(Shape.all)
+  with_server_for(shape, () => {
+    steps_confirmed = each(0..=shape.steps_without_scratch)
+    var rng = random.new(u64(steps_confirmed)), pump = shape.pump(7, u16(rng.below(2)))
+    var network = BadNetwork {}
+    while pump.step < steps_confirmed or pump.phase is :hello | :begin {
+      network.advance(edit pump, edit rng, "new")
+    }
+
+    (old_image, new_image) = shape.images()
+    newer = concat([new_image[shape.block_size..], old_image[..shape.block_size]])
+    scenarios.write_file("images/newer", newer)
+    newest = each("newer", "old")
+    release = if newest == "old" { old_image } else { newer }
+    network.recalled = ["new"]
+    restart_with(newest, network.recalled)
+    while pump.phase is not :done {
+      network.advance(edit pump, edit rng, newest)
+      expect pump.image() == release or not network.replies.any(reply => reply[4] == 0x85)
+    }
+
+    expect pump.image() == release and pump.mismatches == 0
+  })
+}
+
+test "whatever fails on the server as it refuses a recalled image, the next patch is a small one" {
+  with_server(() => {
+    var pump = pump_with(v1)
+    run_until_verify(edit pump)
+    scenarios.write_file("images/v3", "{v2}!")
+    restart_with("v3", ["v2"])
+    simulate(() => {
+      for _ in 0..3 { exchange(edit pump) }
+    })
+
+    restart_with("v3", ["v2"])
+    expect patched(pump, "{v2}!").steps_done == 6 + 1
+  })
+}
+
+test "controllers that a recall finds at different steps are patched at the same time" {
+  with_bad_release(() => {
+    var pumps = List.filled_by(4, n => lettered_pump(serial: u64(n)))
+    for steps, edit pump in pumps {
+      _ = begin_again(edit pump)
+      confirm_steps(edit pump, u32(steps))
+      pump.lose_power()
+    }
+
+    recall()
+    simulate(only: [], () => tasks.each(edit pumps, (_, pump) => finish(edit pump)))
+    expect pumps.all(pump => pump.image() == lettered("ABCH") and pump.mismatches == 0)
+    expect pumps.map(pump => pump.steps_done) == [1, 6, 6, 6]
   })
 }

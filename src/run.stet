@@ -193,8 +193,8 @@ pub fn Run.hello_arrives(
   }
 }
 
-// `chosen` may lead to any image, so this covers releases and rollbacks. It's safe even for the
-// server to be wrong about `is_reflashed`.
+// `chosen` may lead to any image, so this covers releases, rollbacks and recalls. It's safe even
+// for the server to be wrong about `is_reflashed`.
 pub fn Run.begin_arrives(
   edit self,
   sent: Begin,
@@ -276,7 +276,8 @@ pub fn Run.confirm_arrives(edit self, sent: Confirm, address: Str, is_heard: Boo
   }
 }
 
-// Even a VERIFY that the controller never sent does no harm.
+// Even a VERIFY that the controller never sent does no harm. A recall changes only the reply, after
+// which the controller restarts.
 pub fn Run.verify_arrives(edit self, caller: Caller, digest: Digest) {
   _ = @row.verify(caller, digest) catch _ {}
 }
