@@ -41,7 +41,7 @@ fn handle_datagram(socket: net.Socket, library: Library, datagram: Datagram) {
     any wire.decode(bytes) returned request {
       bytes == datagram.bytes
         and id == request.id
-        and (reply is :refused(_) or answer(request: request) returned reply)
+        and (reply is :refused(_) or answer(library: library, request: request) returned reply)
     }
   }
 
@@ -197,6 +197,15 @@ fn confirm(library: Library, id: ControllerId, caller: Caller, step: u32, checks
 }
 
 fn verify(library: Library, id: ControllerId, caller: Caller, digest: Digest) -> Reply {
+  // **Only a recall keeps INSTALLED from a verified image,** and its refusal has reason 2.
+  claim if change<Bool> returned true {
+    if library.recalled.has(digest) {
+      fails Refusal.no_session
+    } else {
+      succeeds and result is :installed
+    }
+  }
+
   if not change(id, known => known.verify(caller, digest)) {
     Log.line("controller {id}: the image has the wrong digest, so it will be sent whole")
     fail Refusal.mismatch
