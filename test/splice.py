@@ -21,11 +21,12 @@ rng = random.Random(1)
 
 
 @contextmanager
-def server(old, new):
-    """Runs a server with these images, and kills it afterward."""
+def server(old, new, is_recalled=False):
+    """Runs a server with these images, and kills it afterward. A recall rolls back to the old one."""
     Path("images/old").write_bytes(old)
     Path("images/new").write_bytes(new)
-    command = [os.environ["PROGRAM"], "--listen", ADDRESS, "--images", "images", "--new", "new"]
+    command = [os.environ["PROGRAM"], "--listen", ADDRESS, "--images", "images"]
+    command += ["--new", "old", "--recall", "new"] if is_recalled else ["--new", "new"]
     with open("log", "w") as log:
         process = subprocess.Popen(command, stdout=subprocess.PIPE, stderr=log)
     try:
@@ -69,6 +70,24 @@ def largest_download():
         Path("flash").write_bytes(old)
         download = int(run_controller("--block-size", 1 << 20, "--image-blocks", 16)[-1].split()[-2])
         assert download < 2000 and Path("flash").read_bytes() == new, download
+
+
+def largest_recall():
+    old = rng.randbytes(LARGEST)
+    new = shifted(old)
+    layout = ["--image-blocks", 4096, "--scratch-blocks", 1]
+    with server(old, new):
+        Path("flash").write_bytes(old)
+        run_controller(*layout, "--cut-at", 7000, exit_code=9)
+
+    with server(old, new, is_recalled=True):
+        output = run_controller(*layout)
+        assert output[:2] == ["7000 of 8190 steps are done", "starting a new session"], output
+        assert int(output[-1].split()[-2]) < 500_000 and Path("flash").read_bytes() == old, output
+
+    log = Path("log").read_text()
+    digest = hashlib.sha256(new).hexdigest()
+    assert any(digest in line and "recalled" in line for line in log.splitlines()), log
 
 
 def hard_pairs():
@@ -115,4 +134,5 @@ def begin_is_quick():
 
 os.mkdir("images")
 largest_download()
+largest_recall()
 begin_is_quick()
