@@ -25,7 +25,7 @@ The first six hold for plain and spliced patches alike.
 7. Asking for splices never makes a download larger than plain BEGIN's, for the same images and layout. A download is the total size of the datagrams that answer a patch's FETCHes, when nothing is lost or repeated.
 8. A session that began with plain BEGIN is never sent a SPLICE.
 9. While an image is recalled, no controller is sent INSTALLED for it.
-10. With no `--recall`, recalls play no part in any answer.
+10. With no `--recall`, every answer is as it was before there were recalls.
 
 ## Other rules
 - A controller whose image isn't in the folder is sent the whole new image, with no splices.

@@ -60,11 +60,19 @@ No length is 0. The parts give the block's bytes in order from `offset`, which m
 
 BEGIN_SPLICING never leads to a larger download than BEGIN would, and it's refused for the same reasons. Either of them resumes a patch that has no SPLICE in it. BEGIN drops one that has, and starts another from what the flash then holds.
 
+## Recalls
+The operator can recall an image. INSTALLED is never sent for it while it's recalled, and a controller needs nothing new to follow that. A patch to that image, plain or spliced, ends in one of two ways:
+
+- If no step is confirmed, and the controller still has its old image, the next session's BEGIN drops the patch. It starts one from that image to the newest. A patch that sends the whole image is dropped whenever no step is confirmed, and the newest is sent whole.
+- Any other patch is finished. A VERIFY that would have been answered INSTALLED is refused with reason 2, and so is each copy of it. The controller keeps its "half patched" flag, and starts again from HELLO. That session's BEGIN patches from the recalled image to the newest.
+
+In both cases, BEGIN is refused with reason 5 if the newest image doesn't fit. A wrong checksum or SHA-256 is refused with reason 6, as in any patch.
+
 ## Refusals
 | Reason | Meaning | What the controller does |
 |-|-|-|
 | 1 | The server couldn't save a change | Waits, and sends the request again |
-| 2 | The session has ended, or is another address's | Starts again from HELLO |
+| 2 | The session has ended or is another address's, or the verified image is recalled | Starts again from HELLO |
 | 3 | The request is out of turn, or out of range | Starts again from HELLO |
 | 4 | `block_size` isn't from 1 to 1,048,576, or `image_blocks` isn't from 1 to 65,536 | Gives up |
 | 5 | The new image doesn't fit in the image area | Gives up |
