@@ -1391,3 +1391,26 @@ test "controllers that a recall finds at different steps are patched at the same
     expect pumps.map(pump => pump.steps_done) == [1, 6, 6, 6]
   })
 }
+
+test "when a recalled VERIFY races with a new session, the patch still ends with the newest" {
+  with_server(() => {
+    late = verify(patch_up_to(6), v2)
+    v3 = "{v2}!"
+    scenarios.write_file("images/v3", v3)
+    restart_with("v3", ["v2"])
+    (verified, token) = simulate(only: [], () => {
+      tasks.all(() => send("pump", late), () => token_for("restarted", 2))
+    })
+
+    // The reason is the same whichever came first, and only one order ends the patch.
+    expect verified == refusal(2)
+    begun = send("restarted", begin(token, v2))
+    if begun == progress(6, 6) {
+      expect send("restarted", verify(token, v2)) == refusal(2)
+    } else {
+      expect begun == progress(0, 1, v3)
+    }
+
+    expect patched(Pump { ..pump_with(v2), id: 10 }, v3).steps_done == 1
+  })
+}
