@@ -1034,7 +1034,7 @@ fn lettered(letters: Str) -> List<u8> { letters.bytes.flat_map(letter => noise(4
 // Runs a server whose newest image is v2, which will turn out to be a bad one.
 fn with_bad_release(scenario: fn()) {
   scenarios.run(main, autostart: false, files: [("images/v1", "")], () => {
-    for (name, letters) in [("v1", "ABCD"), ("v2", "AEFG"), ("v3", "ABCH")] {
+    for (name, letters) in [("v1", "ABCD"), ("v2", "AEFG"), ("v3", "ABCH"), ("big", "ABCDE")] {
       scenarios.write_file("images/{name}", lettered(letters))
     }
 
@@ -1412,5 +1412,72 @@ test "when a recalled VERIFY races with a new session, the patch still ends with
     }
 
     expect patched(Pump { ..pump_with(v2), id: 10 }, v3).steps_done == 1
+  })
+}
+
+// ## A controller that waits between BEGIN and its first step
+
+fn waiting_pump(serial: u64 = 7) -> Pump {
+  var pump = lettered_pump(serial: serial)
+  expect begin_again(edit pump) == (some(0), some(3))
+  pump
+}
+
+test "it keeps its image through a recall, and the log says so if the newest doesn't fit" {
+  with_bad_release(() => {
+    var pump = waiting_pump(serial: 90_417)
+    restart_with("big", ["v2"])
+    expect refusal_of(edit pump) == 2
+    exchange(edit pump)
+    since = checkpoint()
+    expect send("pump-90417", pump.next_request()) == reply_of(0xff, pump.id, [5])
+    expect since.was_logged("controller 90417: refused with reason 5")
+    expect pump.image() == lettered("ABCD")
+  })
+}
+
+test "it's patched straight to the newest image, if that fits" {
+  with_bad_release(() => {
+    var pump = waiting_pump()
+    recall()
+    expect refusal_of(edit pump) == 2
+    expect begin_again(edit pump) == (some(0), some(1))
+    expect patched(pump, lettered("ABCH")).targets == [3]
+  })
+}
+
+test "its session goes on if there's only a newer image, or if another one is recalled" {
+  with_bad_release(() => {
+    pump = waiting_pump()
+    restart_with("v3", each<List<Text>>([], ["v1"]))
+    expect patched(pump, lettered("AEFG")).sessions == 1
+  })
+}
+
+test "a first step that was written before the recall is confirmed, and a torn one is resumed" {
+  with_bad_release(() => {
+    var whole = waiting_pump(serial: 1), torn = waiting_pump(serial: 2)
+    run_until_written(edit whole, 1)
+    run_until_written(edit torn, 1)
+    torn.lose_power()
+    recall()
+
+    exchange(edit whole)
+    expect whole.step == 1
+    run_until_verify(edit whole)
+    expect whole.sessions == 1
+
+    torn.phase = :fetch  // It tries the step again, in its old session.
+    torn.download = []
+    expect refusal_of(edit torn) == 2
+    expect begin_again(edit torn) == (some(0), some(3))
+    run_until_verify(edit torn)
+    expect torn.sessions == 2
+
+    var pumps = [whole, torn]
+    for edit pump in pumps {
+      expect pump.image() == lettered("AEFG") and refusal_of(edit pump) == 2
+      _ = patched(pump, lettered("ABCH"))
+    }
   })
 }
