@@ -1481,3 +1481,58 @@ test "a first step that was written before the recall is confirmed, and a torn o
     }
   })
 }
+
+type Turn = asks | is_held_up | asks_again(back: u8) | reboots | server_restarts(clock_hours: i8)
+type Turns = List<Turn> where it.size <= 12
+
+// The recall comes after this many requests, before any FETCH has arrived.
+type Greetings = Int where 0 <= it <= 2
+
+test "whatever it does next, it's sent none of a recalled patch, and each reason 5 is logged" (
+  shape: Shape,
+  is_old_known: Bool,
+  greetings: Greetings,
+  does_newest_fit: Bool,
+  turns: Turns,
+) {
+  with_server_for(shape, () => {
+    var pump = shape.pump(7, 1), sent = List<List<u8>>()
+    if not is_old_known { pump.flash[0] ^= 1 }
+    for _ in 0..greetings {
+      sent.push(pump.next_request())
+      exchange(edit pump)
+    }
+
+    // No other image has a block of these.
+    newest = "!".repeat(shape.block_size * if does_newest_fit { 1 } else { 7 })
+    scenarios.write_file("images/newest", newest)
+    restart_with("newest", ["new"])
+    old_flash = copy pump.flash
+    for turn in turns + List.filled(10, Turn.asks) {
+      match turn {
+        :asks | :is_held_up => if pump.phase is not :done { sent.push(pump.next_request()) }
+        :asks_again(back) => if sent.last_items(Int(back) + 1).first() is some(late) {
+          sent.push(late)
+        }
+        :reboots => pump.lose_power()
+        :server_restarts(clock_hours) => {
+          scenarios.move_clock(1h * Int(clock_hours))
+          restart_with("newest", ["new"])
+        }
+      }
+
+      if turn is not :asks | :asks_again(_) { continue }
+      since = checkpoint()
+      reply = send("pump-7", sent.last() else continue)
+      if reply[4] is 0x83 | 0x84 | 0x86 {
+        expect reply[4] == 0x84 and newest.bytes.starts_with(reply[17..reply.size - 4])
+      }
+
+      has_no_room = reply[4] == 0xff and reply[13] == 5
+      expect since.was_logged("controller 7: refused with reason 5") == has_no_room
+      if not has_no_room { pump.receive(reply) }
+    }
+
+    expect if does_newest_fit { pump.image() == newest } else { pump.flash == old_flash }
+  })
+}
