@@ -1,7 +1,7 @@
 # Notes
 
 ## Open questions
-- **What does a recall do to a patch that sends the whole image, and has no step confirmed?** The server has no record of that controller's old image, so it can't tell whether that has changed. The patch is dropped either way, since finishing it would save nothing. The newest image is then sent whole too, so a flash that was given up on still isn't trusted.
+There are none.
 
 The owner has settled these:
 - The network is private, so there's no authentication.
@@ -12,6 +12,7 @@ The owner has settled these:
 - A short last block is written once, even if both images end with the same bytes.
 - A controller keeps a lasting "half patched" flag, from just before its first write until INSTALLED. While that's clear, it may run without reaching the server.
 - Code that has shifted by part of a block is copied locally, if the controller asks for splices.
+- A recall drops a whole-image patch with no step confirmed, and the newest image is then sent whole.
 
 ## Rules that must always hold
 The first six hold for plain and spliced patches alike.
@@ -26,6 +27,7 @@ The first six hold for plain and spliced patches alike.
 8. A session that began with plain BEGIN is never sent a SPLICE.
 9. While an image is recalled, no controller is sent INSTALLED for it.
 10. With no `--recall`, every answer is as it was before there were recalls.
+11. A controller that hadn't fetched any of a patch when its image was recalled, and still has its old image, is sent none of it while the recall lasts.
 
 ## Other rules
 - A controller whose image isn't in the folder is sent the whole new image, with no splices.
@@ -34,8 +36,9 @@ The first six hold for plain and spliced patches alike.
 - An unfinished patch is dropped if one of its images has left the folder, the controller's layout has changed, the server now orders it differently, or the controller already has the newest image. The next one starts from what the flash then holds.
 - So is one that has a SPLICE in it, even a confirmed one, if the controller sends plain BEGIN. Either kind of BEGIN resumes a patch that has none.
 - So is one whose controller has been reflashed, as by cable: that is, it reports an image from the folder that the confirmed steps can't have left. The server can't see a reflash to an unknown image, or a change to the blocks past the image's end. Then the patch resumes, a checksum or the SHA-256 fails, and the whole image is sent.
-- A patch to a recalled image is dropped at a new session's BEGIN, if no step is confirmed and the controller still reports its old image. It's finished if any step is confirmed, even one that only wrote scratch, or if the controller goes on in its old session.
-- A BEGIN that's refused with reason 5 leaves the saved patch as it is. So one that a recall would have dropped is resumed if the recall is lifted.
+- A patch to a recalled image is dropped at a new session's BEGIN, if no step is confirmed and the controller still reports its old image. It's finished if any step is confirmed, even one that only wrote scratch.
+- While a patch's image is recalled and no step is confirmed, any FETCH in a session from before the server's latest start is refused with reason 2. A session dates from its HELLO, even if its BEGIN came after the start. A CONFIRM in such a session still counts, and its FETCHes are then answered.
+- A BEGIN that's refused with reason 5 is logged each time, with the controller's serial number. It leaves the saved patch as it is. So one that a recall would have dropped is resumed if the recall is lifted.
 - A VERIFY that would be answered INSTALLED for a recalled image is refused with reason 2, and logged as recalled. So is a copy of one that was answered before the recall.
 - An image is recalled by its bytes, under every name that it has, and only while `--recall` names it. Patches may still start from it.
 - The new image's last block is filled up with 0xff. Blocks after it aren't erased.

@@ -68,11 +68,13 @@ The operator can recall an image. INSTALLED is never sent for it while it's reca
 
 In both cases, BEGIN is refused with reason 5 if the newest image doesn't fit. A wrong checksum or SHA-256 is refused with reason 6, as in any patch.
 
+Until a step of such a patch is confirmed, a session that was opened before the server's latest start has every FETCH refused with reason 2. So a controller that has been waiting since BEGIN starts again from HELLO, and that session's BEGIN decides. A CONFIRM in the old session still counts.
+
 ## Refusals
 | Reason | Meaning | What the controller does |
 |-|-|-|
 | 1 | The server couldn't save a change | Waits, and sends the request again |
-| 2 | The session has ended or is another address's, or the verified image is recalled | Starts again from HELLO |
+| 2 | The session has ended or is another address's, or its patch's image is recalled | Starts again from HELLO |
 | 3 | The request is out of turn, or out of range | Starts again from HELLO |
 | 4 | `block_size` isn't from 1 to 1,048,576, or `image_blocks` isn't from 1 to 65,536 | Gives up |
 | 5 | The new image doesn't fit in the image area | Gives up |

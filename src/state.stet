@@ -116,6 +116,14 @@ pub fn State.controller(self, id: ControllerId) -> Controller {
   @controllers.get(id) else fail Refusal.no_session
 }
 
+// The token of each controller's latest session.
+pub fn State.tokens(self) -> Set<u64> {
+  var tokens = Set<u64>()
+  for row in @controllers.all() { tokens.add(row.value().session.caller.token) }
+
+  tokens
+}
+
 pub fn State.change_controller<T: Owned>(
   edit self,
   id: ControllerId,

@@ -15,10 +15,12 @@ data Datagram { sender: net.Peer, bytes: List<u8> }
 
 // Gives each datagram a task of its own, until it's canceled or the socket fails.
 pub fn serve(socket: net.Socket, library: Library) {
+  // These tell which sessions are from before this start, even if the clock has been set back.
+  old_tokens = database.state().tokens()
   tasks.workers<Datagram>(
     limits: tasks.request_limits,
     () => next_datagram(socket),
-    datagram => handle_datagram(socket, library, datagram),
+    datagram => handle_datagram(socket, library, old_tokens, datagram),
   )
 }
 
@@ -31,7 +33,7 @@ fn next_datagram(socket: net.Socket) -> tasks.Next<Datagram> {
   }
 }
 
-fn handle_datagram(socket: net.Socket, library: Library, datagram: Datagram) {
+fn handle_datagram(socket: net.Socket, library: Library, old_tokens: Set<u64>, datagram: Datagram) {
   // What's sent is a refusal or the answer to this request, and it goes to whoever asked.
   claim before Udp.reply(_, peer, bytes) {
     peer == datagram.sender and any wire.encode returned encoded { encoded == bytes }
@@ -41,14 +43,14 @@ fn handle_datagram(socket: net.Socket, library: Library, datagram: Datagram) {
     any wire.decode(bytes) returned request {
       bytes == datagram.bytes
         and id == request.id
-        and (reply is :refused(_) or answer(library: library, request: request) returned reply)
+        and (reply is :refused(_) or answer(library, old_tokens, request, _) returned reply)
     }
   }
 
   // Anything but a request goes unanswered, or two servers could answer each other forever.
   request = wire.decode(datagram.bytes) catch _ { return }
   endpoint = datagram.sender.endpoint() else return
-  reply = answer(library, request, "{endpoint}") catch e {
+  reply = answer(library, old_tokens, request, "{endpoint}") catch e {
     match e {
       Refusal(refusal) => :refused(refusal)
       error.Error(failure) => {
@@ -62,7 +64,7 @@ fn handle_datagram(socket: net.Socket, library: Library, datagram: Datagram) {
   _ = Udp.reply(socket, datagram.sender, wire.encode(request.id, reply))
 }
 
-fn answer(library: Library, request: Request, address: Str) -> Reply {
+fn answer(library: Library, old_tokens: Set<u64>, request: Request, address: Str) -> Reply {
   // A request is answered from the row of the controller that it names.
   claim before State.controller(_, row) { row == request.controller }
   claim before State.greet(_, row, offered, _) {
@@ -78,6 +80,16 @@ fn answer(library: Library, request: Request, address: Str) -> Reply {
         and request.command == :fetch(caller.token, number, offset)
         and caller.address == address
         and State.controller returned known
+    }
+  }
+
+  // **A session from before this start isn't sent a recalled patch's first step.**
+  claim if succeeds and result is :move(_, _) | :write(_, _) | :splice(_, _) {
+    any Controller.fetch(_, caller, planned, number, _) returned reply {
+      reply == result
+        and not (old_tokens.has(caller.token)
+          and library.recalled.has(planned.patch.route.to)
+          and number == 0)
     }
   }
 
@@ -113,7 +125,8 @@ fn answer(library: Library, request: Request, address: Str) -> Reply {
       layout = stated else fail Refusal.bad_layout
       begin(library, id, Caller { token, address }, layout, installed, can_splice)
     }
-    :fetch(token, step, offset) => fetch(library, id, Caller { token, address }, step, offset)
+    :fetch(token, step, offset) =>
+      fetch(library, old_tokens, id, Caller { token, address }, step, offset)
     :confirm(token, step, checksum) =>
       confirm(library, id, Caller { token, address }, step, checksum)
     :verify(token, digest) => verify(library, id, Caller { token, address }, digest)
@@ -175,13 +188,33 @@ fn begin(
     saved.progress is some(begun) and library.is_reflashed(begun.patch, begun.next_step, installed)
   unfinished = if is_reflashed { none } else { saved.progress?.patch }
   is_at_start = saved.progress?.next_step == 0
-  patch = library.choose_patch(unfinished, trusted, layout, can_splice, is_at_start)
-    else fail Refusal.no_room
+  patch = library.choose_patch(unfinished, trusted, layout, can_splice, is_at_start) else {
+    Log.line("controller {id}: refused with reason 5, since the newest image doesn't fit")
+    fail Refusal.no_room
+  }
+
   report(change(id, known => known.begin(caller, patch, is_reflashed)))
 }
 
-fn fetch(library: Library, id: ControllerId, caller: Caller, number: u32, offset: u32) -> Reply {
+fn fetch(
+  library: Library,
+  old_tokens: Set<u64>,
+  id: ControllerId,
+  caller: Caller,
+  number: u32,
+  offset: u32,
+) -> Reply {
   saved = database.state().controller(id)
+
+  // This session's BEGIN may have come before the recall. Only a new one can show whether the
+  // controller still has its old image, and can do without the patch.
+  if old_tokens.has(caller.token)
+      and saved.progress is some(begun)
+      and begun.next_step == 0
+      and library.recalled.has(begun.patch.route.to) {
+    fail Refusal.no_session
+  }
+
   saved.fetch(caller, plan_for(library, saved, caller), number, offset)
 }
 
