@@ -1,5 +1,6 @@
 // These tests run the real main on a simulated network, disk and clock. They build and read
 // datagrams as PROTOCOL.md says, with none of the server's code.
+import codec
 import crc
 import random
 import sha256 { sha256 }
@@ -1534,5 +1535,50 @@ test "whatever it does next, it's sent none of a recalled patch, and each reason
     }
 
     expect if does_newest_fit { pump.image() == newest } else { pump.flash == old_flash }
+  })
+}
+
+// ## The new image's SHA-256
+
+fn hex_digest(image: [u8]) -> Text { codec.hex(sha256(image)) }
+
+fn checked_arguments(new: Str, digest: Str) -> List<Text> {
+  arguments(new) + ["--new-sha256", digest]
+}
+
+// The server has to refuse the image named v2, which holds `found`, and write nothing.
+fn expect_refused(found: [u8], release: [u8]) {
+  writes = scenarios.count_writes_containing("")
+  refused = scenarios.run_command(checked_arguments("v2", hex_digest(release)).join(" "))
+  expect refused.exit_code == 2
+  for named in ["v2", hex_digest(found), hex_digest(release)] {
+    expect refused.stderr.contains(named)
+  }
+
+  expect scenarios.count_writes_containing("") == writes
+}
+
+test "a half-copied image isn't released, and the same command works once it's whole" {
+  scenarios.run(main, autostart: false, files: [("images/v1", "")], () => {
+    release = image_b()
+    scenarios.write_file("images/v1", image_a())
+    scenarios.write_file("images/v2", release[..100_000])
+    expect_refused(release[..100_000], release)
+
+    scenarios.write_file("images/v2", release)
+    digest = hex_digest(release)
+    writes = scenarios.count_writes_containing("")
+    start(checked_arguments("v2", each(digest, digest.upper_ascii())))
+    _ = patched(Pump(7, image_a(), 4096, 65, 1), release)
+    expect scenarios.count_writes_containing("") > writes
+  })
+}
+
+test "the server doesn't start with a SHA-256 that isn't 64 hex digits" {
+  scenarios.run(main, autostart: false, files: [("images/v2", v2)], () => {
+    right = hex_digest(v2)
+    digest = each<Text>(right[1..], right[2..], "g{right[1..]}", "{right}00", "0x{right[2..]}", "")
+    refused = scenarios.run_command("{arguments("v2").join(" ")} --new-sha256={digest}")
+    expect refused.exit_code == 2 and refused.stderr.contains("64 hex digits")
   })
 }
