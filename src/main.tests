@@ -1582,3 +1582,36 @@ test "the server doesn't start with a SHA-256 that isn't 64 hex digits" {
     expect refused.exit_code == 2 and refused.stderr.contains("64 hex digits")
   })
 }
+
+type Copying = whole | cut_at(size: u8) | flipped(at: u8) | padded(byte: u8) | previous_release
+
+test "however the file was copied, the server starts only with the release, and keeps its data" (
+  copying: Copying,
+) {
+  with_server(() => {
+    var pump = pump_with(v1)
+    confirm_steps(edit pump, 2)
+    kill()
+
+    // The folder has the release under another name too, and the patch's image under its own.
+    release = concat(["heatbootv3"])
+    var found = copy release
+    match copying {
+      :whole => {}
+      :cut_at(size) => found.truncate(Int(size) % release.size)
+      :flipped(at) => found[Int(at) % release.size] ^= 1
+      :padded(byte) => found.push(byte)
+      :previous_release => found = concat([v1])
+    }
+
+    scenarios.write_file("images/begun", v2)
+    scenarios.write_file("images/release", release)
+    scenarios.write_file("images/v2", found)
+    if found != release { expect_refused(found, release) }
+
+    scenarios.write_file("images/v2", release)
+    start(checked_arguments("v2", hex_digest(release)))
+    expect patched(pump, v2).steps_done == 6
+    _ = patched(pump_with(v1, 8), release)
+  })
+}
