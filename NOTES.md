@@ -28,6 +28,7 @@ The first six hold for plain and spliced patches alike.
 9. While an image is recalled, no controller is sent INSTALLED for it.
 10. With no `--recall`, every answer is as it was before there were recalls.
 11. A controller that hadn't fetched any of a patch when its image was recalled, and still has its old image, is sent none of it while the recall lasts.
+12. With `--new-sha256`, no new patch leads to any other image.
 
 ## Other rules
 - A controller whose image isn't in the folder is sent the whole new image, with no splices.

@@ -2,6 +2,7 @@
 //
 // Plans aren't saved. The same route always gives the same plan, so it's worked out again when it's
 // needed.
+import codec
 import io
 import lru { Lru }
 import sha256 { sha256, sha256_of }
@@ -83,14 +84,29 @@ fn weight_of(plan: Plan) -> Int {
 }
 
 // Reads every file that's directly in the folder, apart from hidden ones.
-pub fn load(path: Path, newest_name: Str, recalled_names: [Text] = []) -> Library {
+pub fn load(
+  path: Path,
+  newest_name: Str,
+  recalled_names: [Text] = [],
+  expected: Digest? = none,
+) -> Library {
+  // **The newest image is the one that's expected,** so no new patch leads to any other.
+  claim if succeeds and expected is some(digest) { result.newest == digest }
+
   folder = io.Folder.open_to_read(path)
   var images = Map<Digest, Frozen<Image>>(), digests = Map<Text, Digest>()
   for entry in folder.list() {
     if entry.name.starts_with(".") or entry.stat.kind is :folder { continue }
     image: Image = folder.read(entry.name, blocks.max_image_size)
-    if image.is_empty() { fail config.exit_error(2, "the image {entry.name} is empty") }
     digest = sha256(image)
+    if entry.name == newest_name and expected is some(wanted) and digest != wanted {
+      fail config.exit_error(
+        2,
+        "the image {entry.name} has SHA-256 {codec.hex(digest)}, not {codec.hex(wanted)}",
+      )
+    }
+
+    if image.is_empty() { fail config.exit_error(2, "the image {entry.name} is empty") }
     digests[entry.name] = digest
     images[digest] = Frozen.of(image)
   }

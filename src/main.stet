@@ -1,11 +1,15 @@
 // A UDP server that patches a heat pump's only copy of its firmware in place.
+import arrays
 import cli
+import codec
 import net
 import serving
 import system
 import tasks
+import server/config
 import server/saved_state
 import ./library { Library }
+import ./plan { Digest }
 import ./state { database }
 import ./talk
 
@@ -18,9 +22,12 @@ data Options is cli.Cli {
   listen: net.Address,  // where controllers send their requests
   images: cli.File,     // the folder of firmware images, old and new
   new: Text,            // the name of the image in it that controllers should have
+  new_sha256: Text?,    // the SHA-256 that this image has to have, in hex
   recall: List<Text>,   // the name of an image in it that they mustn't install
   data: cli.File?,      // the folder that keeps their progress (data by default)
 }
+
+fn parse_digest(hex: Str) -> Digest? { arrays.from_list(try codec.from_hex(hex)) }
 
 fn run_server(address: net.Address, images: Library) {
   socket = net.listen_udp(address.host, address.port)
@@ -43,7 +50,11 @@ fn run_server(address: net.Address, images: Library) {
 fn main() {
   system.private_file_modes()
   options = cli.read<Options>("patchd")
-  images = library.load(options.images.path(), options.new, options.recall)
+  expected = options.new_sha256.map(hex => {
+    parse_digest(hex) else fail config.exit_error(2, "--new-sha256 needs 64 hex digits")
+  })
+
+  images = library.load(options.images.path(), options.new, options.recall, expected)
   _serving = serving.begin()
   with saved_state.Store = database.open_in(options.data?.path() else "data") {
     database.upkeep().run(() => run_server(options.listen, images))

@@ -1,5 +1,6 @@
 #!/usr/bin/env python3
 """Patches files through the built server, over real sockets, with the demo controller."""
+import hashlib
 import os
 import random
 import subprocess
@@ -37,6 +38,16 @@ def output_of(controller, exit_code=0):
     output, _ = controller.communicate()
     assert controller.returncode == exit_code, output
     return output.splitlines()
+
+
+def half_copied_image():
+    release = rng.randbytes(262_154)
+    Path("images/half").write_bytes(release[:100_000])
+    found, wanted = (hashlib.sha256(image).hexdigest() for image in [release[:100_000], release])
+    command = server_command("half") + ["--new-sha256", wanted]
+    refused = subprocess.run(command, capture_output=True, text=True, timeout=60)
+    assert refused.returncode == 2 and not Path("data").exists(), refused
+    assert all(named in refused.stderr for named in ["half", found, wanted]), refused
 
 
 def many_controllers_and_power_cuts():
@@ -95,5 +106,6 @@ def largest_image():
 
 
 os.mkdir("images")
+half_copied_image()
 many_controllers_and_power_cuts()
 largest_image()
