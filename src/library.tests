@@ -176,3 +176,40 @@ test "there's room for plans that are all short spans" with Plans = PlanCache { 
 
   expect lost_plans(load("fleet", "v0"), layouts) == 0
 }
+
+// Each release is followed by a restart, which empties the cache. Patches to all the earlier ones
+// are still in progress.
+test "there's room for the patches in progress too, whatever has been released since" (
+  sizes: [ImageSize; 3],
+  flashes: [(RealBlock, u16); 4],
+) {
+  // They're all short spans, so that their plans come close to the most that's allowed for.
+  for version, size in sizes {
+    Fs.files["fleet/v{version}"] =
+      List.filled_by(size, at => if at % 18 == 0 { u8(version) } else { 0xff })
+  }
+
+  layouts = flashes.map(((block_size, scratch_blocks)) => {
+    Layout { block_size, image_blocks: 20, scratch_blocks }
+  })
+
+  var unfinished = List<Patch>()
+  for version in 0..sizes.size {
+    with Plans = PlanCache { plans: Lru(1, 0) } {
+      library = load("fleet", "v{version}")
+      for patch in unfinished { expect library.plan_of(patch) is not none }
+
+      expect lost_plans(library, layouts) == 0
+      expect unfinished.all(patch => Plans.get(patch.route) is not none)
+      for digest in library.images.keys() {
+        for layout in layouts {
+          for can_splice in [false, true] {
+            unfinished.push(
+              library.choose_patch(none, digest, layout, can_splice) else panic("it fits")
+            )
+          }
+        }
+      }
+    }
+  }
+}
