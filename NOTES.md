@@ -54,5 +54,5 @@ The first six hold for plain and spliced patches alike.
 - Plans are small, but not always the smallest. If the old image has several copies of a block, one is chosen as the source, and another might have avoided a circle.
 - If the server's data is lost, or restored from an older copy, controllers in mid-patch end up being sent the whole image.
 - The server remembers 110,000 controllers. Past that it forgets the one whose session is oldest, among those with no unfinished patch. If 100,000 or more have one, it picks among those instead, so that 10,000 controllers can always be starting at once.
-- The server's cache has room for both kinds of plan from every image on four layouts with blocks of 256 bytes or more, and always for 4,096 plans with 2,000,000 steps between them, where each copied or erased part of a SPLICE counts as one more step. If the patches in progress need more, it makes plans again as it goes, which is right but up to 200 times slower, or about a second for each request on the hardest spliced plans.
+- The server's cache has room for both kinds of plan from every image on four layouts with blocks of 256 bytes or more, to the newest image and to each one that an unfinished patch led to at the start. So a patch keeps its speed, whatever is released meanwhile. There's always room for 4,096 plans with 2,000,000 steps between them, where each copied or erased part of a SPLICE counts as one more step. If the patches in progress need more, it makes plans again as it goes, which is right but up to 200 times slower, or about a second for each request on the hardest spliced plans.
 - Images are read once, at the start. Hidden files and subfolders are ignored. The server doesn't start if an image is empty, too large, unreadable or a symbolic link, or if a recalled one isn't there or has the newest one's bytes.

@@ -28,6 +28,9 @@ pub data Route { from: Digest?, to: Digest, layout: Layout, may_splice: Bool = f
 // Everything that has to be saved about a plan, to know it again.
 pub data Patch { route: Route, fingerprint: Digest, step_count: u32, image_size: u32 }
 
+// How many patches lead to each image that has any.
+pub type PatchCounts = Map<Digest, Int>
+
 // A patch, with the plan that it stands for.
 pub type PlannedPatch { pub readonly patch: Patch, pub readonly plan: Plan }
   // **The right images.** A patch with no `from` assumes nothing about what the flash holds.
@@ -122,9 +125,7 @@ pub fn load(
     recalled.add(digest)
   }
 
-  library = Library { images, newest, recalled }
-  library.size_cache()
-  library
+  Library { images, newest, recalled }
 }
 
 fn digest_named(digests: Map<Text, Digest>, name: Str) -> Digest {
@@ -132,15 +133,22 @@ fn digest_named(digests: Map<Text, Digest>, name: Str) -> Digest {
 }
 
 // Every FETCH and CONFIRM needs its plan, so plans that pushed each other out of the cache would be
-// made again for each request.
-fn Library.size_cache(self) {
-  newest = @images.get(@newest) else never
-  routes = (@images.size + 1) * expected_layouts  // One more starts from nothing.
-  most_steps = 2 * newest.size.ceil_div(smallest_expected_block)
-  most_spans = newest.size.ceil_div(span_cost)
+// made again for each request. A patch leads to the newest image, unless it was `unfinished` at the
+// start.
+pub fn Library.size_cache(self, unfinished: PatchCounts) {
+  routes = (@images.size + 1) * expected_layouts  // to each image. One more starts from nothing.
+  var plans = 0, weight = 0
+  for digest, image in @images {
+    if digest != @newest and not unfinished.has(digest) { continue }
+    most_steps = 2 * image.size.ceil_div(smallest_expected_block)
+    most_spans = image.size.ceil_div(span_cost)
 
-  // Each has a plain plan and a spliced one.
-  Plans.make_room(2 * routes, routes * (2 * most_steps + most_spans))
+    // Each route has a plain plan and a spliced one.
+    plans += 2 * routes
+    weight += routes * (2 * most_steps + most_spans)
+  }
+
+  Plans.make_room(plans, weight)
 }
 
 fn Library.has_image_for(self, digest: Digest, layout: Layout) -> Bool {

@@ -109,6 +109,16 @@ test "an image that's unknown or given up on is sent whole, even where it's eras
     == library.choose_patch(none, none, large_blocks)
 }
 
+// The library of a server that starts with these patches in its data.
+fn started(folder: Path, newest: Str, unfinished: [Patch] = []) -> Library {
+  library = load(folder, newest)
+  var counts: PatchCounts = Map()
+  for patch in unfinished { counts.increment(patch.route.to) }
+
+  library.size_cache(counts)
+  library
+}
+
 // Each FETCH and CONFIRM looks up its controller's plan. This begins a patch from every image on
 // every layout, and returns how many of those plans would then have to be made again.
 fn lost_plans(library: Library, layouts: [Layout]) -> Int {
@@ -140,7 +150,7 @@ test "eight large old images on four layouts are patched together without planni
     Layout { block_size: 256, image_blocks: 65_536, scratch_blocks }
   })
 
-  expect lost_plans(load("large", "v8"), layouts) == 0
+  expect lost_plans(started("large", "v8"), layouts) == 0
 }
 
 type Versions = Int where 1 <= it <= 12
@@ -162,7 +172,7 @@ test "there's room for both kinds of plan from every image on four layouts" (
     Layout { block_size, image_blocks: 20, scratch_blocks }
   })
 
-  expect lost_plans(load("fleet", "v0"), layouts) == 0
+  expect lost_plans(started("fleet", "v0"), layouts) == 0
 }
 
 test "there's room for plans that are all short spans" with Plans = PlanCache { plans: Lru(1, 0) } {
@@ -174,7 +184,7 @@ test "there's room for plans that are all short spans" with Plans = PlanCache { 
     Layout { block_size: 4096, image_blocks: 5, scratch_blocks }
   })
 
-  expect lost_plans(load("fleet", "v0"), layouts) == 0
+  expect lost_plans(started("fleet", "v0"), layouts) == 0
 }
 
 // Each release is followed by a restart, which empties the cache. Patches to all the earlier ones
@@ -196,7 +206,7 @@ test "there's room for the patches in progress too, whatever has been released s
   var unfinished = List<Patch>()
   for version in 0..sizes.size {
     with Plans = PlanCache { plans: Lru(1, 0) } {
-      library = load("fleet", "v{version}")
+      library = started("fleet", "v{version}", unfinished)
       for patch in unfinished { expect library.plan_of(patch) is not none }
 
       expect lost_plans(library, layouts) == 0

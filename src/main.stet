@@ -30,6 +30,7 @@ data Options is cli.Cli {
 fn parse_digest(hex: Str) -> Digest? { arrays.from_list(try codec.from_hex(hex)) }
 
 fn run_server(address: net.Address, images: Library) {
+  images.size_cache(database.state().unfinished_patches())
   socket = net.listen_udp(address.host, address.port)
   Console.line("listening on {address}")
   was_told_to_stop = tasks.cancel_when(

@@ -2,6 +2,7 @@
 import server/saved_state
 import server/store
 import ./controller { Controller, Session }
+import ./library { PatchCounts }
 import ./row_rules
 import ./wire { ControllerId, Refusal }
 
@@ -122,6 +123,15 @@ pub fn State.tokens(self) -> Set<u64> {
   for row in @controllers.all() { tokens.add(row.value().session.caller.token) }
 
   tokens
+}
+
+pub fn State.unfinished_patches(self) -> PatchCounts {
+  var counts: PatchCounts = Map()
+  for row in @controllers.all() {
+    if row.value().progress is some(begun) { counts.increment(begun.patch.route.to) }
+  }
+
+  counts
 }
 
 pub fn State.change_controller<T: Owned>(
