@@ -1615,3 +1615,36 @@ test "however the file was copied, the server starts only with the release, and 
     _ = patched(pump_with(v1, 8), release)
   })
 }
+
+// ## The images that are logged at the start
+
+fn image_line(name: Str, image: [u8], standing: Str, patches: Int) -> Text {
+  "image {name}: {image.size} bytes, SHA-256 \"{hex_digest(image)}\", {standing}, unfinished patches: {patches}"
+}
+
+// Restarts the server, and returns what it says of its images before anyone has asked it anything.
+fn images_logged_by(newest: Str, recalled: [Text] = []) -> List<Text> {
+  since = checkpoint()
+  restart_with(newest, recalled)
+  since.log_lines().filter(line => line.starts_with("image "))
+}
+
+test "the log shows when a recall misses, because its file was rebuilt" {
+  with_bad_release(() => {
+    scenarios.write_file("images/latest", lettered("AEFG"))
+    var pump = lettered_pump()
+    confirm_steps(edit pump, 1)
+    scenarios.write_file("images/v2", lettered("AEFH"))
+    var lines = [
+      image_line("big", lettered("ABCDE"), "other", 0),
+      image_line("latest", lettered("AEFG"), "other", 1),
+      image_line("v1", lettered("ABCD"), "other", 0),
+      image_line("v2", lettered("AEFH"), "recalled", 0),
+      image_line("v3", lettered("ABCH"), "newest", 0),
+    ]
+
+    expect images_logged_by("v3", ["v2"]) == lines
+    lines[1] = image_line("latest", lettered("AEFG"), "recalled", 1)
+    expect images_logged_by("v3", ["v2", "latest"]) == lines
+  })
+}
