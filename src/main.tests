@@ -1648,3 +1648,54 @@ test "the log shows when a recall misses, because its file was rebuilt" {
     expect images_logged_by("v3", ["v2", "latest"]) == lines
   })
 }
+
+// Three images, which five files and several controllers share between them.
+type Version = Int where 0 <= it <= 2
+
+fn version(number: Version) -> List<u8> { concat([[v1, v2, "heatbootv3"][number]]) }
+
+// A controller that has one image checks while another is the newest, and may stop partway.
+data Visit { has: Version, is_known: Bool, newest: Version, exchanges: Exchanges }
+type Visits = List<Visit> where it.size <= 4
+
+test "each file is logged with what its bytes are, and the patches that controllers have begun" (
+  visits: Visits,
+  copies: [Version; 2],
+  newest: Version,
+  recalled: Version,
+) {
+  scenarios.run(main, autostart: false, files: [("images/.hidden", "boot")], () => {
+    // They're written out of order.
+    files = [("v2", 2), ("copy", copies[0]), ("v0", 0), ("z", copies[1]), ("v1", 1)]
+    for (name, number) in files { scenarios.write_file("images/{name}", version(number)) }
+
+    start(arguments("v0"))
+    var patches = [0; 3]
+    for serial, visit in visits {
+      restart_with("v{visit.newest}")
+      var pump = Pump(u64(serial), version(visit.has), 4, 6, 1)
+      if not visit.is_known { pump.flash[0] ^= 1 }
+      is_up_to_date = pump.image() == version(visit.newest)
+      for _ in 0..visit.exchanges {
+        if pump.phase is not :done { exchange(edit pump) }
+      }
+
+      if not is_up_to_date and pump.phase is not :hello | :begin | :done {
+        patches[visit.newest] += 1
+      }
+    }
+
+    logged = images_logged_by("v{newest}", if recalled == newest { [] } else { ["v{recalled}"] })
+    expect logged == files.sorted().map(((name, number)) => {
+      standing = if number == newest {
+        "newest"
+      } else if number == recalled {
+        "recalled"
+      } else {
+        "other"
+      }
+
+      image_line(name, version(number), standing, patches[number])
+    })
+  })
+}
