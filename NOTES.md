@@ -42,6 +42,7 @@ The first six hold for plain and spliced patches alike.
 - A BEGIN that's refused with reason 5 is logged each time, with the controller's serial number. It leaves the saved patch as it is. So one that a recall would have dropped is resumed if the recall is lifted.
 - A VERIFY that would be answered INSTALLED for a recalled image is refused with reason 2, and logged as recalled. So is a copy of one that was answered before the recall.
 - An image is recalled by its bytes, under every name that it has, and only while `--recall` names it. Patches may still start from it.
+- The count in an image file's line in the log is of the saved patches that lead to its bytes, until they're verified, given up or replaced. It includes one that the next BEGIN would drop, and leaves out a patch from an image to itself. Patches to bytes that no file has aren't logged.
 - The new image's last block is filled up with 0xff. Blocks after it aren't erased.
 - The old image's last block is never moved or kept if it's short, unless the two images are the same. A SPLICE may copy the bytes that it has.
 - Each changed block of the new image is written once, and no other block of the image area is written.

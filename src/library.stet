@@ -25,6 +25,10 @@ const smallest_expected_block = 256
 // route may splice is only begun if it has a SPLICE in it.
 pub data Route { from: Digest?, to: Digest, layout: Layout, may_splice: Bool = false }
 
+// An up-to-date controller is given such a route. Its patch has no steps, and doesn't count as
+// begun.
+pub fn Route.is_to_itself(self) -> Bool { @from == @to }
+
 // Everything that has to be saved about a plan, to know it again.
 pub data Patch { route: Route, fingerprint: Digest, step_count: u32, image_size: u32 }
 
@@ -45,11 +49,13 @@ pub type PlannedPatch { pub readonly patch: Patch, pub readonly plan: Plan }
 
 pub type Library {
   images: Map<Digest, Frozen<Image>>,
+  files: Map<Text, Digest>,  // in order of name
   pub readonly newest: Digest,
   pub readonly recalled: Set<Digest>,
 }
   claim every digest, image in @images { sha256_of(image) == digest[..] }
   claim @images.has(@newest)
+  claim every _, digest in @files { @images.has(digest) }
   // **The newest image is never a recalled one,** or controllers would be patched to it forever.
   claim not @recalled.has(@newest)
 
@@ -125,11 +131,29 @@ pub fn load(
     recalled.add(digest)
   }
 
-  Library { images, newest, recalled }
+  Library { images, files: digests, newest, recalled }
 }
 
 fn digest_named(digests: Map<Text, Digest>, name: Str) -> Digest {
   digests.get(name) else fail config.exit_error(2, "--images has no image named {name}")
+}
+
+// A recall goes by bytes, so this is how an operator sees whether it has caught the right ones.
+pub fn Library.log_images(self, unfinished: PatchCounts) {
+  for name, digest in @files {
+    image = @images.get(digest) else never
+    standing = if digest == @newest {
+      "newest"
+    } else if @recalled.has(digest) {
+      "recalled"
+    } else {
+      "other"
+    }
+
+    contents: LogLine = "{image.size} bytes, SHA-256 {codec.hex(digest)}"
+    patches = unfinished.get(digest) else 0
+    Log.line("image {name}: {contents}, {standing}, unfinished patches: {patches}")
+  }
 }
 
 // Every FETCH and CONFIRM needs its plan, so plans that pushed each other out of the cache would be
@@ -337,7 +361,7 @@ pub fn Library.choose_patch(
 
   route = @route_from(from, layout)
   plain = try @plan(route)
-  if not can_splice or route.from is none or route.from == route.to { return plain.patch }
+  if not can_splice or route.from is none or route.is_to_itself() { return plain.patch }
   spliced = try @plan(Route { ..route, may_splice: true })
   is_better = spliced.plan.has_splice() and spliced.plan.download < plain.plan.download
   if is_better { spliced.patch } else { plain.patch }

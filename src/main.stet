@@ -30,7 +30,9 @@ data Options is cli.Cli {
 fn parse_digest(hex: Str) -> Digest? { arrays.from_list(try codec.from_hex(hex)) }
 
 fn run_server(address: net.Address, images: Library) {
-  images.size_cache(database.state().unfinished_patches())
+  unfinished = database.state().unfinished_patches()
+  images.log_images(unfinished)
+  images.size_cache(unfinished)
   socket = net.listen_udp(address.host, address.port)
   Console.line("listening on {address}")
   was_told_to_stop = tasks.cancel_when(

@@ -128,7 +128,8 @@ pub fn State.tokens(self) -> Set<u64> {
 pub fn State.unfinished_patches(self) -> PatchCounts {
   var counts: PatchCounts = Map()
   for row in @controllers.all() {
-    if row.value().progress is some(begun) { counts.increment(begun.patch.route.to) }
+    route = row.value().progress?.patch.route else continue
+    if not route.is_to_itself() { counts.increment(route.to) }
   }
 
   counts

@@ -87,7 +87,8 @@ def largest_recall():
 
     log = Path("log").read_text()
     digest = hashlib.sha256(new).hexdigest()
-    assert any(digest in line and "recalled" in line for line in log.splitlines()), log
+    assert f'image new: {LARGEST} bytes, SHA-256 "{digest}", recalled, unfinished patches: 1\n' in log, log
+    assert f'controller 1: "{digest}" is recalled' in log, log
 
 
 def hard_pairs():
