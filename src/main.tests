@@ -1699,3 +1699,44 @@ test "each file is logged with what its bytes are, and the patches that controll
     })
   })
 }
+
+// ## A check that found nothing to do
+
+// It has v1, which is the newest image, and its VERIFY never arrives.
+fn up_to_date_pump() -> Pump {
+  restart_with("v1")
+  var pump = Pump { ..lettered_pump(), can_splice: each(true, false) }
+  expect begin_again(edit pump) == (some(0), some(0))
+  pump
+}
+
+test "it doesn't hide the next release" {
+  with_bad_release(() => {
+    var pump = up_to_date_pump()
+    expect images_logged_by("v3").has(image_line("v1", lettered("ABCD"), "other", 0))
+    expect begin_again(edit pump) == (some(0), some(1))
+    _ = patched(pump, lettered("ABCH"))
+  })
+}
+
+test "it's resumed if the newest image doesn't fit, unless its own is recalled" {
+  with_bad_release(() => {
+    var pump = up_to_date_pump()
+    restart_with("big", ["v1"])
+    pump.lose_power()
+    exchange(edit pump)
+    expect send("pump-7", pump.next_request()) == reply_of(0xff, pump.id, [5])
+
+    restart_with("big")
+    expect begin_again(edit pump) == (some(0), some(0))
+    expect send("pump-7", pump.next_request()) == reply_of(0x85, pump.id, [])
+  })
+}
+
+test "its own session still ends with INSTALLED" {
+  with_bad_release(() => {
+    var pump = up_to_date_pump()
+    restart_with("v3")
+    expect send("pump-7", pump.next_request()) == reply_of(0x85, pump.id, [])
+  })
+}
