@@ -330,6 +330,12 @@ pub fn Library.choose_patch(
     chosen == unfinished and not (is_at_start and chosen.route.from == installed)
   }
 
+  // **No release is hidden.** A controller is only left with the image that it started from if
+  // that's the newest, or the newest doesn't fit.
+  claim if result is some(chosen) and chosen.route.from == chosen.route.to {
+    chosen.route.to == @newest or not @has_image_for(@newest, layout)
+  }
+
   // **Splices only go to those who ask,** and who have an image to splice from.
   claim if result is some(chosen) and chosen.route.may_splice {
     can_splice and (chosen == unfinished or chosen.route.from is not none)
