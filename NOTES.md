@@ -8,7 +8,7 @@ The owner has settled these:
 - The server keeps the progress.
 - The fleet has four layouts at most, each with both kinds of boot loader.
 - A controller that the newest image doesn't fit is never offered an older one.
-- A begun patch to an image that isn't recalled is finished first.
+- A begun patch to an image that isn't recalled is finished first. A patch from an image to itself doesn't count as begun.
 - A short last block is written once, even if both images end with the same bytes.
 - A controller keeps a lasting "half patched" flag, from just before its first write until INSTALLED. While that's clear, it may run without reaching the server.
 - Code that has shifted by part of a block is copied locally, if the controller asks for splices.
@@ -26,7 +26,7 @@ The first six hold for plain and spliced patches alike.
 7. Asking for splices never makes a download larger than plain BEGIN's, for the same images and layout. A download is the total size of the datagrams that answer a patch's FETCHes, when nothing is lost or repeated.
 8. A session that began with plain BEGIN is never sent a SPLICE.
 9. While an image is recalled, no controller is sent INSTALLED for it.
-10. With no `--recall`, every answer is as it was before there were recalls.
+10. With no `--recall`, every answer is as it was before there were recalls, except that a patch from an image to itself gives way to the newest image.
 11. A controller that hadn't fetched any of a patch when its image was recalled, and still has its old image, is sent none of it while the recall lasts.
 12. With `--new-sha256`, no new patch leads to any other image.
 
@@ -34,6 +34,7 @@ The first six hold for plain and spliced patches alike.
 - A controller whose image isn't in the folder is sent the whole new image, with no splices.
 - So is one that gets a step's checksum wrong three times in a row, or whose final SHA-256 is wrong. The server never stops offering that, so a controller with dead flash has to limit its own tries.
 - An unfinished patch is finished first, even if there's a newer image by then. The controller gets that one at its next check, or at once if the patch's image is recalled.
+- A patch from an image to itself is replaced at a new session's BEGIN by one to the newest image. If that doesn't fit, it's treated like any other unfinished patch. Its own session can still VERIFY, and a full server still counts it as unfinished when choosing whom to forget.
 - An unfinished patch is dropped if one of its images has left the folder, the controller's layout has changed, the server now orders it differently, or the controller already has the newest image. The next one starts from what the flash then holds.
 - So is one that has a SPLICE in it, even a confirmed one, if the controller sends plain BEGIN. Either kind of BEGIN resumes a patch that has none.
 - So is one whose controller has been reflashed, as by cable: that is, it reports an image from the folder that the confirmed steps can't have left. The server can't see a reflash to an unknown image, or a change to the blocks past the image's end. Then the patch resumes, a checksum or the SHA-256 fails, and the whole image is sent.

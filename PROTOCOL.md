@@ -45,7 +45,7 @@ Each time it starts, or checks for an update, it does this:
 
 **Once it has sent a step's CONFIRM, it mustn't write that step again in the same session.** The server may already have counted it.
 
-A controller that's up to date gets a plan with no steps.
+A controller that's up to date gets a plan with no steps. That doesn't count as a begun patch: even if its VERIFY never arrives, a later session's BEGIN patches to the newest image, if that fits.
 
 ## Splices
 A SPLICE puts a block together from bytes in the flash and fresh ones. It's only sent in a session that began with BEGIN_SPLICING, which may be sent MOVE and WRITE too.

@@ -297,11 +297,17 @@ pub fn Library.choose_patch(
     and (begun.route.from == installed or begun.route.from is none)
   spec is_distrusted = is_called_off and unfinished?.route.from is none and installed != @newest
 
+  // A check that found nothing to do gives way to the newest image, if that fits.
+  spec is_overtaken = unfinished is some(begun)
+    and begun.route.from == begun.route.to
+    and @has_image_for(@newest, layout)
+
   // **The right patch.** It's the unfinished one, or else it leads to the newest image: from the
   // installed one if that's here, and from nothing if it isn't.
   claim if unfinished is some(begun)
       and installed != @newest
       and not is_called_off
+      and not is_overtaken
       and begun.route.layout == layout
       and (can_splice or not begun.route.may_splice) {
     any Library.plan_of(_, patch) returned found {
@@ -313,7 +319,8 @@ pub fn Library.choose_patch(
     none => not @has_image_for(@newest, layout)
     some(chosen) => {
       is_known = installed is some(digest) and @has_image_for(digest, layout)
-      is_resumed = chosen == unfinished and installed != @newest and not is_called_off
+      is_resumed =
+        chosen == unfinished and installed != @newest and not is_called_off and not is_overtaken
       is_new = chosen.route.to == @newest
         and chosen.route.from == if is_known and not is_distrusted { installed } else { none }
       chosen.route.layout == layout and (is_resumed or is_new)
@@ -358,9 +365,10 @@ pub fn Library.choose_patch(
   if unfinished is some(begun) and installed != @newest {
     is_untouched = is_at_start and (begun.route.from is none or begun.route.from == installed)
     can_follow = begun.route.layout == layout and (can_splice or not begun.route.may_splice)
+    gives_way = begun.route.is_to_itself() and @has_image_for(@newest, layout)
     if is_untouched and @recalled.has(begun.route.to) {
       from = begun.route.from
-    } else if can_follow and @plan_of(begun) is not none {
+    } else if can_follow and not gives_way and @plan_of(begun) is not none {
       return begun
     }
   }
