@@ -105,6 +105,10 @@ pub fn load(
   folder = io.Folder.open_to_read(path)
   var images = Map<Digest, Frozen<Image>>(), digests = Map<Text, Digest>()
   for entry in folder.list() {
+    invariant if expected is some(wanted) and digests.get(newest_name) is some(found) {
+      found == wanted
+    }
+
     if entry.name.starts_with(".") or entry.stat.kind is :folder { continue }
     image: Image = folder.read(entry.name, blocks.max_image_size)
     digest = sha256(image)
@@ -167,9 +171,9 @@ pub fn Library.size_cache(self, unfinished: PatchCounts) {
     most_steps = 2 * image.size.ceil_div(smallest_expected_block)
     most_spans = image.size.ceil_div(span_cost)
 
-    // Each route has a plain plan and a spliced one.
-    plans += 2 * routes
-    weight += routes * (2 * most_steps + most_spans)
+    // Each route has a plain plan and a spliced one. The largest Int is as good as no limit.
+    plans = plans.saturating_add(2 * routes)
+    weight = weight.saturating_add(routes * (2 * most_steps + most_spans))
   }
 
   Plans.make_room(plans, weight)
