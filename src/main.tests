@@ -1483,6 +1483,19 @@ test "a first step that was written before the recall is confirmed, and a torn o
   })
 }
 
+test "controllers that waited, and others that didn't, go on in their old sessions together" {
+  with_bad_release(() => {
+    var pumps = List.filled_by(4, n => waiting_pump(serial: u64(n)))
+    exchange(edit pumps[1])  // It has only part of its first block.
+    run_until_written(edit pumps[2], 1)
+    confirm_steps(edit pumps[3], 1)
+    recall()
+    simulate(only: [], () => tasks.each(edit pumps, (_, pump) => finish(edit pump)))
+    expect pumps.all(pump => pump.image() == lettered("ABCH") and pump.mismatches == 0)
+    expect pumps.map(pump => pump.steps_done) == [1, 1, 6, 6]
+  })
+}
+
 type Turn = asks | is_held_up | asks_again(back: u8) | reboots | server_restarts(clock_hours: i8)
 type Turns = List<Turn> where it.size <= 12
 
