@@ -13,6 +13,8 @@ The owner has settled these:
 - A controller keeps a lasting "half patched" flag, from just before its first write until INSTALLED. While that's clear, it may run without reaching the server.
 - Code that has shifted by part of a block is copied locally, if the controller asks for splices.
 - A recall drops a whole-image patch with no step confirmed, and the newest image is then sent whole.
+- The 5 seconds for BEGIN are for one request at a time.
+- A session's address includes its port.
 
 ## Rules that must always hold
 The first six hold for plain and spliced patches alike.
@@ -50,7 +52,7 @@ The first six hold for plain and spliced patches alike.
 - A spliced plan looks for shared runs of 32 bytes or more anywhere in the old image. It uses scratch to save bytes that are still needed, and sends fresh bytes where there's too little.
 - A shared run isn't copied where that would cost as much as sending it. If the old image has it in many places, only the nearest few are tried, and part of it may be sent.
 - A controller that asks for splices gets the plain patch, unless one with a SPLICE in it is a smaller download.
-- Either kind of BEGIN is answered within 5 seconds on the largest images, however repetitive. Other requests wait while a plan is made.
+- Either kind of BEGIN is answered within 5 seconds on the largest images, however repetitive, if it's the only request. Other requests wait while a plan is made.
 - New contents are sent once, and copied to any other block that needs them.
 - Scratch blocks take turns, to spread the wear.
 - Plans are small, but not always the smallest. If the old image has several copies of a block, one is chosen as the source, and another might have avoided a circle.

@@ -31,7 +31,7 @@ Its flash is a row of blocks of one size. The image area comes first, from block
 
 Each time it starts, or checks for an update, it does this:
 
-1. It sends HELLO, and uses the token in every other request.
+1. It sends HELLO, and uses the token in every other request. A session belongs to the address that sent its HELLO, and **that includes the port,** so it keeps one source port throughout.
 2. It sends BEGIN, with its layout and the SHA-256 of its image as it is now, even if that's half patched. If it can splice, it sends BEGIN_SPLICING instead.
 3. While `next_step` is less than `step_count`, it sends FETCH for that step, with an offset of 0.
    - For MOVE, it copies block `source` over block `target`.
