@@ -1,5 +1,4 @@
 // A UDP server that patches a heat pump's only copy of its firmware in place.
-import arrays
 import cli
 import codec
 import net
@@ -27,7 +26,13 @@ data Options is cli.Cli {
   data: cli.File?,      // the folder that keeps their progress (data by default)
 }
 
-fn parse_digest(hex: Str) -> Digest? { arrays.from_list(try codec.from_hex(hex)) }
+fn parse_digest(hex: Str) -> Digest? {
+  bytes = try codec.from_hex(hex)
+  var digest = [u8(0); 32]
+  if bytes.size != digest.size { return none }
+  digest.copy_from(bytes)
+  digest
+}
 
 fn run_server(address: net.Address, images: Library) {
   unfinished = database.state().unfinished_patches()
