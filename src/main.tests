@@ -1,7 +1,6 @@
 // These tests run the real main on a simulated network, disk and clock. They build and read
 // datagrams as PROTOCOL.md says, with none of the server's code.
 import codec
-import crc
 import random
 import sha256 { sha256 }
 import tasks
@@ -9,7 +8,10 @@ import server/scenarios { checkpoint, kill, power_loss, send_sigterm, set_disk_f
 import ./blocks { Image, Layout }
 import ./noise { noise, with_inserted }
 import ./plan { Plan }
-import ./pump { Pump, request, sealed }
+import ./scenes/datagrams {
+  Reply, begin, confirm, fetch, hello, id_of, progress, read_reply, request, verify, write,
+}
+import ./scenes/pump { Pump }
 
 with scenarios
 
@@ -39,106 +41,65 @@ fn send(socket: Str, datagram: [u8]) -> List<u8> {
   scenarios.write_bytes(socket, datagram, 1s).bytes()
 }
 
-fn reply_of(kind: u8, id: u64, fields: [u8]) -> List<u8> {
-  sealed(concat(["HPP1", [kind], id.be_bytes(), fields]))
+// Sends a request that has to be answered, with its own id.
+fn ask(datagram: [u8], socket: Str = "pump-7") -> Reply {
+  reply = send(socket, datagram)
+  expect id_of(reply) == id_of(datagram)
+  read_reply(reply)
 }
 
-fn refusal(reason: u8) -> List<u8> { reply_of(0xff, 9, [reason]) }
-
-fn progress(next_step: u32, step_count: u32, image: Str = v2) -> List<u8> {
-  reply_of(0x82, 9, concat([
-    next_step.be_bytes(),
-    step_count.be_bytes(),
-    u32(image.size).be_bytes(),
-  ]))
-}
-
-fn begin(
-  token: u64,
-  image: Str,
-  block_size: u32 = 4,
-  blocks: u32 = 6,
-  scratch: u16 = 1,
-  kind: u8 = 2,
-) -> List<u8> {
-  layout = concat([block_size.be_bytes(), blocks.be_bytes(), scratch.be_bytes()])
-  request(kind, 9, 7, concat([token.be_bytes(), layout, sha256(image)]))
-}
-
-fn fetch(token: u64, step: u32, offset: u32 = 0) -> List<u8> {
-  request(3, 9, 7, concat([token.be_bytes(), step.be_bytes(), offset.be_bytes()]))
-}
-
-fn confirm(token: u64, step: u32, block: [u8]) -> List<u8> {
-  request(4, 9, 7, concat([token.be_bytes(), step.be_bytes(), crc.crc32(0, block).be_bytes()]))
-}
-
-fn verify(token: u64, image: Str) -> List<u8> {
-  request(5, 9, 7, concat([token.be_bytes(), sha256(image)]))
-}
-
-fn installed() -> List<u8> { reply_of(0x85, 9, []) }
-
-fn move(target: u32, source: u32) -> List<u8> {
-  reply_of(0x83, 9, concat([target.be_bytes(), source.be_bytes()]))
-}
-
-fn write(target: u32, piece: [u8]) -> List<u8> {
-  reply_of(0x84, 9, concat([target.be_bytes(), piece]))
-}
-
-fn token_for(socket: Str, id: u64) -> u64 {
-  hello = request(1, id, 7)
-  reply = send(socket, hello)
-  token = reply.be64(13) else panic("the reply is too short")
-  expect reply == reply_of(0x81, id, token.be_bytes())
-  expect reply.size <= hello.size  // So a forged sender can't be flooded.
+// Sends a HELLO with this id, and returns the session's token.
+fn token_for(id: u64, socket: Str = "pump-7") -> u64 {
+  reply = send(socket, hello(id))
+  expect id_of(reply) == id
+  expect reply.size <= hello(id).size  // So a forged sender can't be flooded.
+  :welcome(token) = read_reply(reply) else panic("HELLO is answered with WELCOME")
   token
 }
 
 test "each HELLO opens a new session, but a copy of the latest one doesn't" {
   with_server(() => {
-    first = token_for("pump", 1)
-    expect token_for("pump", 1) == first
-    second = token_for("pump", 2)
+    first = token_for(1)
+    expect token_for(1) == first
+    second = token_for(2)
     expect second != first
-    expect token_for("elsewhere", 2) != second
-    expect token_for("pump", 1) != first
+    expect token_for(2, "elsewhere") != second
+    expect token_for(1) != first
   })
 }
 
 test "a session survives the server's power cut" {
   with_server(() => {
-    token = token_for("pump", 1)
+    token = token_for(1)
     power_loss()
     start([])
-    expect token_for("pump", 1) == token
+    expect token_for(1) == token
   })
 }
 
 test "a controller is told to try later if its session can't be saved" {
   with_server(() => {
     set_disk_fault(:full)
-    expect send("pump", request(1, 9, 7)) == refusal(1)
+    expect ask(hello(9)) == :refused(1)
     set_disk_fault(:ok)
-    _ = token_for("pump", 9)
+    _ = token_for(9)
   })
 }
 
 test "a datagram that isn't a request gets no reply" {
   with_server(() => {
-    var damaged = request(1, 1, 7)
+    var damaged = hello(1)
     damaged[6] ^= 1
-    expect send("pump", damaged).is_empty()
-    expect send("pump", [0]).is_empty()
-    expect send("pump", request(0x81, 1, 7)).is_empty()
-    expect send("pump", request(1, 1, 7, [0])).is_empty()
+    expect send("pump-7", damaged).is_empty()
+    expect send("pump-7", [0]).is_empty()
+    expect send("pump-7", request(0x81, 1, 7)).is_empty()
+    expect send("pump-7", request(1, 1, 7, [0])).is_empty()
   })
 }
 
 test "the server stops when it's told to" {
   with_server(() => {
-    _ = token_for("pump", 1)
+    _ = token_for(1)
     since = checkpoint()
     send_sigterm()
     expect since.exit_codes() == [0] and checkpoint().at - since.at < 1000
@@ -147,34 +108,34 @@ test "the server stops when it's told to" {
 
 test "BEGIN plans from the controller's image, for its flash" {
   with_server(() => {
-    expect send("pump", begin(token_for("pump", 1), v1)) == progress(0, 6)
-    expect send("pump", begin(token_for("pump", 2), v1, scratch: 0)) == progress(0, 5)
-    expect send("pump", begin(token_for("pump", 3), "unknown", block_size: 8)) == progress(0, 3)
-    expect send("pump", begin(token_for("pump", 4), v2)) == progress(0, 0)
+    expect ask(begin(token_for(1), v1)) == progress(0, 6, v2)
+    expect ask(begin(token_for(2), v1, scratch: 0)) == progress(0, 5, v2)
+    expect ask(begin(token_for(3), "unknown", block_size: 8)) == progress(0, 3, v2)
+    expect ask(begin(token_for(4), v2)) == progress(0, 0, v2)
   })
 }
 
 test "either kind of BEGIN is refused for a flash that's too small, or out of range" {
   with_server(() => {
-    token = token_for("pump", 1)
-    kind = each(u8(2), 6)
-    expect send("pump", begin(token, v1, blocks: 5, kind: kind)) == refusal(5)
-    expect send("pump", begin(token, v1, blocks: 0, kind: kind)) == refusal(4)
-    expect send("pump", begin(token, v1, blocks: 65_537, kind: kind)) == refusal(4)
-    expect send("pump", begin(token, v1, block_size: 0, kind: kind)) == refusal(4)
-    expect send("pump", begin(token, v1, block_size: 1_048_577, kind: kind)) == refusal(4)
-    expect send("pump", begin(token, v1, 1_048_576, 65_536, 65_535, kind)) == progress(0, 1)
+    token = token_for(1)
+    can_splice = each(false, true)
+    expect ask(begin(token, v1, blocks: 5, can_splice: can_splice)) == :refused(5)
+    expect ask(begin(token, v1, blocks: 0, can_splice: can_splice)) == :refused(4)
+    expect ask(begin(token, v1, blocks: 65_537, can_splice: can_splice)) == :refused(4)
+    expect ask(begin(token, v1, block_size: 0, can_splice: can_splice)) == :refused(4)
+    expect ask(begin(token, v1, block_size: 1_048_577, can_splice: can_splice)) == :refused(4)
+    expect ask(begin(token, v1, 1_048_576, 65_536, 65_535, can_splice)) == progress(0, 1, v2)
   })
 }
 
 test "a request needs the latest session's token, from that session's address" {
   with_server(() => {
-    expect send("pump", begin(0, v1)) == refusal(2)
-    earlier = token_for("pump", 1)
-    token = token_for("pump", 2)
-    expect send("pump", begin(earlier, v1)) == refusal(2)
-    expect send("elsewhere", begin(token, v1)) == refusal(2)
-    expect send("pump", begin(token, v1)) == progress(0, 6)
+    expect ask(begin(0, v1)) == :refused(2)
+    earlier = token_for(1)
+    token = token_for(2)
+    expect ask(begin(earlier, v1)) == :refused(2)
+    expect ask(begin(token, v1), "elsewhere") == :refused(2)
+    expect ask(begin(token, v1)) == progress(0, 6, v2)
   })
 }
 
@@ -189,25 +150,25 @@ test "the server doesn't start without its new image, or with an empty one" {
 }
 
 // The steps from v1 to v2, each with what its target then holds.
-fn steps_to_v2() -> List<(List<u8>, List<u8>)> {
+fn steps_to_v2() -> List<(Reply, List<u8>)> {
   last_block = concat(["ok", [0xff, 0xff]])
   [
-    (move(4, 3), concat(["heat"])),
+    (:move(4, 3), concat(["heat"])),
     (write(3, "wifi"), concat(["wifi"])),
     (write(5, last_block), last_block),
-    (move(6, 1), concat(["pump"])),
-    (move(1, 2), concat(["fans"])),
-    (move(2, 6), concat(["pump"])),
+    (:move(6, 1), concat(["pump"])),
+    (:move(1, 2), concat(["fans"])),
+    (:move(2, 6), concat(["pump"])),
   ]
 }
 
 // Begins the patch from v1 to v2, and confirms its first steps. Returns the session's token.
 fn patch_up_to(steps: Size) -> u64 {
-  token = token_for("pump", 1)
-  expect send("pump", begin(token, v1)) == progress(0, 6)
+  token = token_for(1)
+  expect ask(begin(token, v1)) == progress(0, 6, v2)
   for number, (step, block) in steps_to_v2()[..steps] {
-    expect send("pump", fetch(token, u32(number))) == step
-    expect send("pump", confirm(token, u32(number), block)) == progress(u32(number + 1), 6)
+    expect ask(fetch(token, u32(number))) == step
+    expect ask(confirm(token, u32(number), block)) == progress(u32(number + 1), 6, v2)
   }
 
   token
@@ -215,35 +176,33 @@ fn patch_up_to(steps: Size) -> u64 {
 
 test "only the first unconfirmed step can be fetched" {
   with_server(() => {
-    expect send("pump", fetch(token_for("pump", 2), 0)) == refusal(3)
+    expect ask(fetch(token_for(2), 0)) == :refused(3)
     token = patch_up_to(1)
-    for step in [u32(0), 2, 6, u32.max_value()] {
-      expect send("pump", fetch(token, step)) == refusal(3)
-    }
+    for step in [u32(0), 2, 6, u32.max_value()] { expect ask(fetch(token, step)) == :refused(3) }
 
-    for _ in 0..2 { expect send("pump", fetch(token, 1)) == write(3, "wifi") }
+    for _ in 0..2 { expect ask(fetch(token, 1)) == write(3, "wifi") }
 
-    expect send("pump", fetch(token, 1, offset: 3)) == write(3, "i")
-    expect send("pump", fetch(token, 1, offset: 4)) == refusal(3)
-    expect send("elsewhere", fetch(token, 1)) == refusal(2)
+    expect ask(fetch(token, 1, offset: 3)) == write(3, "i")
+    expect ask(fetch(token, 1, offset: 4)) == :refused(3)
+    expect ask(fetch(token, 1), "elsewhere") == :refused(2)
   })
 }
 
 test "a copy of an earlier request changes nothing, and a step can't be skipped" {
   with_server(() => {
     token = patch_up_to(2)
-    expect send("pump", confirm(token, 1, "wifi")) == progress(2, 6)
-    expect send("pump", begin(token, v1)) == progress(2, 6)
-    expect send("pump", begin(token, v2)) == progress(2, 6)
-    expect send("pump", confirm(token, 3, "pump")) == refusal(3)
+    expect ask(confirm(token, 1, "wifi")) == progress(2, 6, v2)
+    expect ask(begin(token, v1)) == progress(2, 6, v2)
+    expect ask(begin(token, v2)) == progress(2, 6, v2)
+    expect ask(confirm(token, 3, "pump")) == :refused(3)
   })
 }
 
 test "there's no step after the last" {
   with_server(() => {
     token = patch_up_to(6)
-    expect send("pump", fetch(token, 6)) == refusal(3)
-    expect send("pump", confirm(token, 6, "")) == refusal(3)
+    expect ask(fetch(token, 6)) == :refused(3)
+    expect ask(confirm(token, 6, "")) == :refused(3)
   })
 }
 
@@ -252,89 +211,89 @@ test "after a power cut at both ends, the patch resumes at the first unconfirmed
     _ = patch_up_to(4)
     power_loss()
     start([])
-    token = token_for("pump", 2)
-    expect send("pump", begin(token, "bootfa??fanswifi")) == progress(4, 6)
-    expect send("pump", fetch(token, 4)) == move(1, 2)
+    token = token_for(2)
+    expect ask(begin(token, "bootfa??fanswifi")) == progress(4, 6, v2)
+    expect ask(fetch(token, 4)) == :move(1, 2)
   })
 }
 
 test "a confirmation that was sent before a power cut doesn't count after it" {
   with_server(() => {
     late = confirm(patch_up_to(4), 4, "fans")
-    expect send("pump", begin(token_for("pump", 2), "bootfansfanswifi")) == progress(4, 6)
+    expect ask(begin(token_for(2), "bootfansfanswifi")) == progress(4, 6, v2)
 
     // The controller is now writing step 4 again, and is about to lose power a second time. Not
     // even a late copy of the first HELLO brings the first session back.
-    expect send("pump", late) == refusal(2)
-    _ = token_for("pump", 1)
-    expect send("pump", late) == refusal(2)
-    expect send("pump", begin(token_for("pump", 3), "bootfa??fanswifi")) == progress(4, 6)
+    expect ask(late) == :refused(2)
+    _ = token_for(1)
+    expect ask(late) == :refused(2)
+    expect ask(begin(token_for(3), "bootfa??fanswifi")) == progress(4, 6, v2)
   })
 }
 
 test "a step with the wrong checksum is tried again, in a new session" {
   with_server(() => {
     token = patch_up_to(1)
-    expect send("pump", confirm(token, 1, "wife")) == refusal(6)
-    expect send("pump", confirm(token, 1, "wifi")) == refusal(2)
-    expect send("pump", begin(token_for("pump", 2), "bootpumpfanswife")) == progress(1, 6)
+    expect ask(confirm(token, 1, "wife")) == :refused(6)
+    expect ask(confirm(token, 1, "wifi")) == :refused(2)
+    expect ask(begin(token_for(2), "bootpumpfanswife")) == progress(1, 6, v2)
   })
 }
 
 test "the patch ends when the whole image is verified, after the last step" {
   with_server(() => {
     token = patch_up_to(5)
-    expect send("pump", verify(token, v2)) == refusal(3)
-    expect send("pump", confirm(token, 5, "pump")) == progress(6, 6)
-    for _ in 0..2 { expect send("pump", verify(token, v2)) == installed() }
+    expect ask(verify(token, v2)) == :refused(3)
+    expect ask(confirm(token, 5, "pump")) == progress(6, 6, v2)
+    for _ in 0..2 { expect ask(verify(token, v2)) == :installed }
 
-    expect send("pump", verify(token, v1)) == refusal(3)
+    expect ask(verify(token, v1)) == :refused(3)
   })
 }
 
 test "a late copy of BEGIN doesn't start a finished patch again" {
   with_server(() => {
     token = patch_up_to(6)
-    expect send("pump", verify(token, v2)) == installed()
-    expect send("pump", begin(token, v1)) == refusal(3)
+    expect ask(verify(token, v2)) == :installed
+    expect ask(begin(token, v1)) == :refused(3)
 
-    next = token_for("pump", 2)
-    expect send("pump", begin(token, v1)) == refusal(2)
-    expect send("pump", begin(next, v2)) == progress(0, 0)
-    expect send("pump", verify(next, v2)) == installed()
+    next = token_for(2)
+    expect ask(begin(token, v1)) == :refused(2)
+    expect ask(begin(next, v2)) == progress(0, 0, v2)
+    expect ask(verify(next, v2)) == :installed
   })
 }
 
 test "an image that fails to verify is sent whole, and the patch after that is a small one again" {
   with_server(() => {
     token = patch_up_to(6)
-    expect send("pump", verify(token, "b00tfanspumpwifiheatok")) == refusal(6)
-    expect send("pump", verify(token, v2)) == refusal(2)
+    expect ask(verify(token, "b00tfanspumpwifiheatok")) == :refused(6)
+    expect ask(verify(token, v2)) == :refused(2)
 
-    again = token_for("pump", 2)
-    expect send("pump", begin(again, v1)) == progress(0, 6)
-    expect send("pump", fetch(again, 0)) == write(0, "boot")
+    again = token_for(2)
+    expect ask(begin(again, v1)) == progress(0, 6, v2)
+    expect ask(fetch(again, 0)) == write(0, "boot")
 
-    later = token_for("pump", 3)
-    expect send("pump", begin(later, v2)) == progress(0, 0)
+    later = token_for(3)
+    expect ask(begin(later, v2)) == progress(0, 0, v2)
   })
 }
 
 test "after three wrong checksums in a row, the image is sent whole" {
   with_server(() => {
-    expect send("pump", confirm(patch_up_to(0), 0, "hot?")) == refusal(6)
-    token = token_for("pump", 2)
-    expect send("pump", begin(token, v1)) == progress(0, 6)
-    expect send("pump", confirm(token, 0, "heat")) == progress(1, 6)
+    expect ask(confirm(patch_up_to(0), 0, "hot?")) == :refused(6)
+    token = token_for(2)
+    expect ask(begin(token, v1)) == progress(0, 6, v2)
+    expect ask(confirm(token, 0, "heat")) == progress(1, 6, v2)
     for attempt in u64(3)..6 {
-      retry = token_for("pump", attempt)
-      expect send("pump", begin(retry, v1)) == progress(1, 6)
-      for _ in 0..2 { _ = send("pump", confirm(retry, 1, "wife")) }  // The copy isn't counted.
+      retry = token_for(attempt)
+      expect ask(begin(retry, v1)) == progress(1, 6, v2)
+      for _ in 0..2 { _ = ask(confirm(retry, 1, "wife")) }  // The copy isn't counted.
     }
 
-    last = token_for("pump", 6)
-    expect send("pump", begin(last, v1)) == progress(0, 6)
-    expect send("pump", fetch(last, 0)) == write(0, "boot")
+    last = token_for(6)
+    expect ask(begin(last, v1)) == progress(0, 6, v2)
+    expect ask(fetch(last, 0)) == write(0, "boot")
   })
 }
 
@@ -344,9 +303,15 @@ fn pump_with(image: Str, serial: u64 = 7, scratch_blocks: u16 = 1) -> Pump {
   Pump(serial, image, 4, 6, scratch_blocks)
 }
 
-fn exchange(edit pump: Pump) {
-  pump.receive(send("pump-{pump.serial}", pump.next_request()))
-}
+fn socket_of(pump: Pump) -> Text { "pump-{pump.serial}" }
+
+// Sends the pump's next request, and returns the reply that it then obeyed, if one came.
+fn reply_to(edit pump: Pump) -> Reply? { pump.receive(send(socket_of(pump), pump.next_request())) }
+
+// The same, but the reply is lost on its way to the pump.
+fn lost_reply_to(edit pump: Pump) -> Reply { ask(pump.next_request(), socket_of(pump)) }
+
+fn exchange(edit pump: Pump) { _ = reply_to(edit pump) }
 
 fn finish(edit pump: Pump) {
   for _ in 0..1000 {
@@ -468,11 +433,11 @@ fn BadNetwork.advance(edit self, edit pump: Pump, edit rng: random.Rng, newest: 
       @replies.push(send("pump-7", late))
     }
     20..=21 => if rng.choice(@requests) is some(late) { @replies.push(send("pump-7", late)) }
-    22..=24 => if rng.choice(@replies) is some(late) { pump.receive(late) }
+    22..=24 => if rng.choice(@replies) is some(late) { _ = pump.receive(late) }
     else => {
       datagram = pump.next_request()
       reply = send("pump-7", datagram)
-      pump.receive(reply)
+      _ = pump.receive(reply)
       @requests.push(datagram)
       @replies.push(reply)
     }
@@ -549,7 +514,7 @@ test "whatever fails on the server between a block's pieces, they make up the ri
   shape = each(Shape.large_shrinking, :spliced)
   with_server_for(shape, () => {
     var pump = shape.pump(7, 0)
-    while pump.download.is_empty() or (pump.can_splice and pump.kind != 0x86) {
+    while pump.download.is_empty() or (pump.can_splice and not pump.is_splicing) {
       exchange(edit pump)
     }
 
@@ -576,13 +541,12 @@ test "controllers with different images and flashes are patched at the same time
 test "when a confirmation races with a new session, the step that's resumed is the one that's due" {
   with_server(() => {
     late = confirm(patch_up_to(4), 4, "fans")
-    (confirmed, token) = simulate(only: [], () => {
-      tasks.all(() => send("pump", late), () => token_for("restarted", 2))
-    })
+    (confirmed, token) =
+      simulate(only: [], () => { tasks.all(() => ask(late), () => token_for(2, "restarted")) })
 
-    expect confirmed == progress(5, 6) or confirmed == refusal(2)
-    expect send("restarted", begin(token, "torn"))
-      == progress(if confirmed == refusal(2) { 4 } else { 5 }, 6)
+    expect confirmed == progress(5, 6, v2) or confirmed == :refused(2)
+    expect ask(begin(token, "torn"), "restarted")
+      == progress(if confirmed == :refused(2) { 4 } else { 5 }, 6, v2)
   })
 }
 
@@ -641,9 +605,9 @@ test "a block that's larger than a datagram arrives in pieces" {
 test "a controller whose old image is put back by cable starts its patch again" {
   with_server(() => {
     _ = patch_up_to(4)
-    token = token_for("pump", 2)
-    expect send("pump", begin(token, v1)) == progress(0, 6)
-    expect send("pump", fetch(token, 0)) == move(4, 3)
+    token = token_for(2)
+    expect ask(begin(token, v1)) == progress(0, 6, v2)
+    expect ask(fetch(token, 0)) == :move(4, 3)
   })
 }
 
@@ -665,8 +629,8 @@ test "a shorter image by cable isn't taken for the old one that begins with it" 
     scenarios.write_file("images/v0", "bootpump")
     restart_with("v2")
     _ = patch_up_to(0)
-    token = token_for("pump", 2)
-    expect send("pump", begin(token, "bootpump")) == progress(0, 5)
+    token = token_for(2)
+    expect ask(begin(token, "bootpump")) == progress(0, 5, v2)
   })
 }
 
@@ -754,17 +718,16 @@ test "a SPLICE is only sent if the session's first BEGIN asked for splices" {
   old_image = "{"-".repeat(128)}{code}"
   new_image = "v2{code}"
   with_images(old_image, new_image, () => {
-    token = token_for("pump", 1)
-    kinds = each([u8(6), 2], [u8(2), 6])
-    for kind in kinds {
-      expect send("pump", begin(token, old_image, 100, 2, kind: kind)) == progress(0, 1, new_image)
+    token = token_for(1)
+    asks_first = each(true, false)
+    for can_splice in [asks_first, not asks_first] {
+      expect ask(begin(token, old_image, 100, 2, can_splice: can_splice))
+        == progress(0, 1, new_image)
     }
 
-    copied = concat([[1], u32(1).be_bytes(), u32(28).be_bytes(), u32(46).be_bytes()])
-    erased = concat([[2], u32(52).be_bytes()])
-    expect send("pump", fetch(token, 0))
-      == if kinds[0] == 6 {
-        reply_of(0x86, 9, concat([u32(0).be_bytes(), [0, 0, 2], "v2", copied, erased]))
+    expect ask(fetch(token, 0))
+      == if asks_first {
+        Reply.splice(0, [:fresh(concat(["v2"])), :copied(1, 28, 46), :erased(52)])
       } else {
         write(0, concat([new_image, List.filled(52, u8(0xff))]))
       }
@@ -799,13 +762,11 @@ fn confirm_steps(edit pump: Pump, steps: u32) {
 }
 
 // Starts a new session, and returns the next step and the step count that it's told.
-fn begin_again(edit pump: Pump) -> (u32?, u32?) {
+fn begin_again(edit pump: Pump) -> (u32, u32) {
   pump.lose_power()
   exchange(edit pump)
-  reply = send("pump-{pump.serial}", pump.next_request())
-  pump.receive(reply)
-  expect reply[4] == 0x82
-  (reply.be32(13), reply.be32(17))
+  some(:progress(next_step, step_count, _)) = reply_to(edit pump) else panic("BEGIN was refused")
+  (next_step, step_count)
 }
 
 test "ten inserted bytes take a small download, and each changed block is written once" {
@@ -861,14 +822,13 @@ test "a spliced patch resumes after a power cut in every step, and restarts of t
   new_image = with_new_addresses(image_b())
   with_images(image_a(), new_image, () => {
     var pump = splicing_pump(image_a())
-    (_, stated) = begin_again(edit pump)
-    step_count = stated else panic("the reply is too short")
+    (_, step_count) = begin_again(edit pump)
     for step in 0..step_count {
       run_until_written(edit pump, 2 * Int(step) + 1)
       :written(target) = pump.phase else panic("it has just written a block")
       pump.lose_power()
       pump.flash[target * 4096..][..4096].copy_from(noise(4096, step))
-      expect begin_again(edit pump) == (some(step), stated)
+      expect begin_again(edit pump) == (step, step_count)
       while pump.phase is not :written(_) { exchange(edit pump) }
 
       exchange(edit pump)
@@ -885,7 +845,7 @@ test "BEGIN_SPLICING resumes a plain patch" {
     var pump = Pump { ..splicing_pump(image_a()), can_splice: false }
     confirm_steps(edit pump, 10)
     pump.can_splice = true
-    expect begin_again(edit pump) == (some(10), some(64))
+    expect begin_again(edit pump) == (10, 64)
     expect patched(pump, image_b()).splices == 0
   })
 }
@@ -895,7 +855,7 @@ test "plain BEGIN drops a patch that has a SPLICE in it" {
     var pump = splicing_pump(image_a())
     confirm_steps(edit pump, 10)
     pump = Pump { ..pump, can_splice: false, bytes_downloaded: 0 }
-    expect begin_again(edit pump) == (some(0), some(65))
+    expect begin_again(edit pump) == (0, 65)
     expect patched(pump, image_b()).bytes_downloaded == 65 * 4096
   })
 }
@@ -929,12 +889,12 @@ test "a SPLICE can be fetched from anywhere inside its block" {
       :written(target) = pump.phase else continue
       if pump.splices == splices { continue }
       for offset in [u32(1), 2000, 4095] {
-        reply = send("pump-7", fetch(pump.token, pump.step, offset))
-        expect reply[4] == 0x86 and reply.be32(13) == u32(target)
-        expect pump.spliced(target, reply[17..reply.size - 4]) == pump.block(target)[offset..]
+        reply = ask(fetch(pump.token, pump.step, offset))
+        :splice(block, parts) = reply else panic("all of a step's replies are of one kind")
+        expect block == target and pump.spliced(target, parts) == pump.block(target)[offset..]
       }
 
-      expect send("pump-7", fetch(pump.token, pump.step, 4096)) == refusal(3)
+      expect ask(fetch(pump.token, pump.step, 4096)) == :refused(3)
     }
 
     expect pump.splices == 64 and pump.image() == image_b()
@@ -1054,25 +1014,18 @@ fn run_until_verify(edit pump: Pump) {
   while pump.phase is not :verify { exchange(edit pump) }
 }
 
-// Sends the pump's next request, and returns the reason if it's refused.
-fn refusal_of(edit pump: Pump) -> u8? {
-  reply = send("pump-{pump.serial}", pump.next_request())
-  pump.receive(reply)
-  if reply[4] == 0xff { reply[13] } else { none }
-}
-
 test "a patch that's under way is finished, and its recalled image is then patched to the newest" {
   with_bad_release(() => {
     var pump = lettered_pump()
     confirm_steps(edit pump, 2)
     recall()
-    expect begin_again(edit pump) == (some(2), some(3))
+    expect begin_again(edit pump) == (2, 3)
     run_until_verify(edit pump)
     since = checkpoint()
-    expect pump.image() == lettered("AEFG") and refusal_of(edit pump) == 2
+    expect pump.image() == lettered("AEFG") and reply_to(edit pump) == :refused(2)
     expect since.was_logged("recalled") and not since.was_logged("verified")
 
-    expect begin_again(edit pump) == (some(0), some(3))
+    expect begin_again(edit pump) == (0, 3)
     expect patched(pump, lettered("ABCH")).targets[3..] == [1, 2, 3]
   })
 }
@@ -1084,13 +1037,12 @@ test "a session from before the recall is refused INSTALLED too, even across a r
     recall()
     run_until_verify(edit pump)
     late = pump.next_request()
-    refused = reply_of(0xff, pump.id, [2])
-    expect pump.sessions == 1 and send("pump-7", late) == refused
+    expect pump.sessions == 1 and ask(late) == :refused(2)
 
     kill()
     start(arguments("v3", ["v2"]))
-    expect send("pump-7", late) == refused
-    expect begin_again(edit pump) == (some(0), some(3))
+    expect ask(late) == :refused(2)
+    expect begin_again(edit pump) == (0, 3)
     _ = patched(pump, lettered("ABCH"))
   })
 }
@@ -1099,10 +1051,10 @@ test "so is a controller whose INSTALLED was lost just before the recall" {
   with_bad_release(() => {
     var pump = lettered_pump()
     run_until_verify(edit pump)
-    expect send("pump-7", pump.next_request()) == reply_of(0x85, pump.id, [])
+    expect lost_reply_to(edit pump) == :installed
     recall()
     since = checkpoint()
-    expect refusal_of(edit pump) == 2 and since.was_logged("recalled")
+    expect reply_to(edit pump) == :refused(2) and since.was_logged("recalled")
     expect patched(pump, lettered("ABCH")).steps_done == 6
   })
 }
@@ -1112,11 +1064,11 @@ test "a wrong SHA-256 leads to the whole of the newest image, though the patch's
     var pump = lettered_pump()
     confirm_steps(edit pump, 2)
     recall()
-    expect begin_again(edit pump) == (some(2), some(3))
+    expect begin_again(edit pump) == (2, 3)
     run_until_verify(edit pump)
     pump.flash[0] ^= 1
-    expect refusal_of(edit pump) == 6
-    expect begin_again(edit pump) == (some(0), some(4))
+    expect reply_to(edit pump) == :refused(6)
+    expect begin_again(edit pump) == (0, 4)
     finish(edit pump)
     expect pump.image() == lettered("ABCH") and pump.mismatches == 1
   })
@@ -1127,9 +1079,9 @@ test "a VERIFY that's early or wrong keeps its own refusal, though it names a re
     token = patch_up_to(5)
     scenarios.write_file("images/v3", "boot")
     restart_with("v3", ["v1", "v2"])
-    expect send("pump", verify(token, v2)) == refusal(3)
-    expect send("pump", confirm(token, 5, "pump")) == progress(6, 6)
-    expect send("pump", verify(token, v1)) == refusal(6)
+    expect ask(verify(token, v2)) == :refused(3)
+    expect ask(confirm(token, 5, "pump")) == progress(6, 6, v2)
+    expect ask(verify(token, v1)) == :refused(6)
   })
 }
 
@@ -1137,7 +1089,7 @@ test "a controller that installed an image before its recall is patched from it"
   with_bad_release(() => {
     var pump = patched(lettered_pump(), lettered("AEFG"))
     recall()
-    expect begin_again(edit pump) == (some(0), some(3))
+    expect begin_again(edit pump) == (0, 3)
     _ = patched(pump, lettered("ABCH"))
   })
 }
@@ -1168,11 +1120,11 @@ test "a controller that the newest image doesn't fit is refused, once its recall
     confirm_steps(edit pump, 2)
     scenarios.write_file("images/large", lettered("ABCDH"))
     restart_with("large", ["v2"])
-    expect begin_again(edit pump) == (some(2), some(3))
+    expect begin_again(edit pump) == (2, 3)
     run_until_verify(edit pump)
-    expect refusal_of(edit pump) == 2
+    expect reply_to(edit pump) == :refused(2)
     exchange(edit pump)
-    expect send("pump-7", pump.next_request()) == reply_of(0xff, pump.id, [5])
+    expect lost_reply_to(edit pump) == :refused(5)
   })
 }
 
@@ -1183,7 +1135,7 @@ test "a spliced patch to a recalled image is finished and undone in two small do
     restart_with("old", ["new"])
     expect begin_again(edit pump).0 == 10
     run_until_verify(edit pump)
-    expect pump.image() == image_b() and refusal_of(edit pump) == 2
+    expect pump.image() == image_b() and reply_to(edit pump) == :refused(2)
     expect patched(pump, image_a()).fetched_size < 16_000
   })
 }
@@ -1191,10 +1143,10 @@ test "a spliced patch to a recalled image is finished and undone in two small do
 test "a patch that has done nothing yet is dropped, if its image is recalled" {
   with_bad_release(() => {
     var pump = Pump { ..lettered_pump(), can_splice: each(true, false) }
-    expect begin_again(edit pump) == (some(0), some(3))
+    expect begin_again(edit pump) == (0, 3)
     recall()
-    expect begin_again(edit pump) == (some(0), some(1))
-    expect send("pump-7", fetch(pump.token, 0)) == write(3, lettered("H")[..1024])
+    expect begin_again(edit pump) == (0, 1)
+    expect ask(fetch(pump.token, 0)) == write(3, lettered("H")[..1024])
     expect patched(pump, lettered("ABCH")).targets == [3]
   })
 }
@@ -1202,9 +1154,9 @@ test "a patch that has done nothing yet is dropped, if its image is recalled" {
 test "it's kept if there's only a newer image, or if another one is recalled" {
   with_bad_release(() => {
     var pump = lettered_pump()
-    expect begin_again(edit pump) == (some(0), some(3))
+    expect begin_again(edit pump) == (0, 3)
     restart_with("v3", each<List<Text>>([], ["v1"]))
-    expect begin_again(edit pump) == (some(0), some(3))
+    expect begin_again(edit pump) == (0, 3)
     _ = patched(pump, lettered("AEFG"))
   })
 }
@@ -1214,7 +1166,7 @@ test "it's finished if its first step has changed the image, though that wasn't 
     var pump = lettered_pump()
     run_until_written(edit pump, 1)
     recall()
-    expect begin_again(edit pump) == (some(0), some(3))
+    expect begin_again(edit pump) == (0, 3)
     expect patched(pump, lettered("ABCH")).steps_done == 1 + 3 + 3
   })
 }
@@ -1229,8 +1181,7 @@ test "a step that only writes scratch keeps a recalled patch once it's confirmed
     if is_confirmed { confirm_steps(edit pump, 1) }
     restart_with("v3", ["swapped"])
     expect pump.image() == lettered("ABCD")
-    expect begin_again(edit pump)
-      == if is_confirmed { (some(1), some(3)) } else { (some(0), some(1)) }
+    expect begin_again(edit pump) == if is_confirmed { (1, 3) } else { (0, 1) }
     _ = patched(pump, lettered("ABCH"))
   })
 }
@@ -1242,7 +1193,7 @@ test "a late copy of BEGIN doesn't swap the patch under a session that's followi
     late = pump.next_request()
     run_until_written(edit pump, 1)
     recall()
-    expect send("pump-7", late).be32(17) == 3
+    expect ask(late) is :progress(_, 3, _)
     expect patched(pump, lettered("ABCH")).steps_done == 3 + 3
   })
 }
@@ -1263,9 +1214,9 @@ test "a spliced patch that has done nothing yet is dropped for another spliced o
 test "a patch with no steps is dropped too" {
   with_bad_release(() => {
     var pump = lettered_pump("AEFG")
-    expect begin_again(edit pump) == (some(0), some(0))
+    expect begin_again(edit pump) == (0, 0)
     recall()
-    expect begin_again(edit pump) == (some(0), some(3))
+    expect begin_again(edit pump) == (0, 3)
     _ = patched(pump, lettered("ABCH"))
   })
 }
@@ -1273,7 +1224,7 @@ test "a patch with no steps is dropped too" {
 test "so is one that sends the whole image, unless a step is confirmed" {
   with_bad_release(() => {
     var pump = lettered_pump("WXYZ")
-    expect begin_again(edit pump) == (some(0), some(4))
+    expect begin_again(edit pump) == (0, 4)
     (written, steps_left) = each((0, 4), (1, 4), (2, 3 + 3))
     run_until_written(edit pump, written)
     recall()
@@ -1287,10 +1238,10 @@ test "a flash that was given up on is still sent a whole image, unless it has th
     var pump = Pump { ..lettered_pump(), stuck_block: 1 }
     while pump.mismatches < 3 { exchange(edit pump) }
 
-    expect begin_again(edit pump) == (some(0), some(4)) and pump.image() == lettered("ABCD")
+    expect begin_again(edit pump) == (0, 4) and pump.image() == lettered("ABCD")
     (newest, step_count) = each(("v3", u32(4)), ("v1", u32(0)))
     restart_with(newest, ["v2"])
-    expect begin_again(edit pump) == (some(0), some(step_count))
+    expect begin_again(edit pump) == (0, step_count)
     finish(edit pump)
     expect pump.image() == lettered(if newest == "v3" { "ABCH" } else { "ABCD" })
   })
@@ -1304,8 +1255,8 @@ test "a controller that the newest image doesn't fit keeps its old one, if it ha
     restart_with("large", ["v2"])
     pump.lose_power()
     exchange(edit pump)
-    expect send("pump-7", pump.next_request()) == reply_of(0xff, pump.id, [5])
-    expect send("pump-7", fetch(pump.token, 0)) == refusal(3)
+    expect lost_reply_to(edit pump) == :refused(5)
+    expect ask(fetch(pump.token, 0)) == :refused(3)
   })
 }
 
@@ -1331,7 +1282,7 @@ test "wherever a recall finds a patch, it's dropped or finished, and the newest 
     restart_with("newest", ["new"])
     run_until_verify(edit pump)
     expect pump.image() == if is_dropped { newest } else { bad }
-    expect refusal_of(edit pump) == if is_dropped { none } else { some(u8(2)) }
+    expect reply_to(edit pump) == if is_dropped { Reply.installed } else { :refused(2) }
     _ = patched(pump, newest)
   })
 }
@@ -1355,7 +1306,8 @@ test "a recalled image is never INSTALLED, while old datagrams arrive and both e
     restart_with(newest, network.recalled)
     while pump.phase is not :done {
       network.advance(edit pump, edit rng, newest)
-      expect pump.image() == release or not network.replies.any(reply => reply[4] == 0x85)
+      expect pump.image() == release
+        or not network.replies.any(reply => read_reply(reply) is :installed)
     }
 
     expect pump.image() == release and pump.mismatches == 0
@@ -1399,15 +1351,14 @@ test "when a recalled VERIFY races with a new session, the patch still ends with
     v3 = "{v2}!"
     scenarios.write_file("images/v3", v3)
     restart_with("v3", ["v2"])
-    (verified, token) = simulate(only: [], () => {
-      tasks.all(() => send("pump", late), () => token_for("restarted", 2))
-    })
+    (verified, token) =
+      simulate(only: [], () => { tasks.all(() => ask(late), () => token_for(2, "restarted")) })
 
     // The reason is the same whichever came first, and only one order ends the patch.
-    expect verified == refusal(2)
-    begun = send("restarted", begin(token, v2))
-    if begun == progress(6, 6) {
-      expect send("restarted", verify(token, v2)) == refusal(2)
+    expect verified == :refused(2)
+    begun = ask(begin(token, v2), "restarted")
+    if begun == progress(6, 6, v2) {
+      expect ask(verify(token, v2), "restarted") == :refused(2)
     } else {
       expect begun == progress(0, 1, v3)
     }
@@ -1420,7 +1371,7 @@ test "when a recalled VERIFY races with a new session, the patch still ends with
 
 fn waiting_pump(serial: u64 = 7) -> Pump {
   var pump = lettered_pump(serial: serial)
-  expect begin_again(edit pump) == (some(0), some(3))
+  expect begin_again(edit pump) == (0, 3)
   pump
 }
 
@@ -1428,10 +1379,10 @@ test "it keeps its image through a recall, and the log says so if the newest doe
   with_bad_release(() => {
     var pump = waiting_pump(serial: 90_417)
     restart_with("big", ["v2"])
-    expect refusal_of(edit pump) == 2
+    expect reply_to(edit pump) == :refused(2)
     exchange(edit pump)
     since = checkpoint()
-    expect send("pump-90417", pump.next_request()) == reply_of(0xff, pump.id, [5])
+    expect lost_reply_to(edit pump) == :refused(5)
     expect since.was_logged("controller 90417: refused with reason 5")
     expect pump.image() == lettered("ABCD")
   })
@@ -1441,8 +1392,8 @@ test "it's patched straight to the newest image, if that fits" {
   with_bad_release(() => {
     var pump = waiting_pump()
     recall()
-    expect refusal_of(edit pump) == 2
-    expect begin_again(edit pump) == (some(0), some(1))
+    expect reply_to(edit pump) == :refused(2)
+    expect begin_again(edit pump) == (0, 1)
     expect patched(pump, lettered("ABCH")).targets == [3]
   })
 }
@@ -1470,14 +1421,14 @@ test "a first step that was written before the recall is confirmed, and a torn o
 
     torn.phase = :fetch  // It tries the step again, in its old session.
     torn.download = []
-    expect refusal_of(edit torn) == 2
-    expect begin_again(edit torn) == (some(0), some(3))
+    expect reply_to(edit torn) == :refused(2)
+    expect begin_again(edit torn) == (0, 3)
     run_until_verify(edit torn)
     expect torn.sessions == 2
 
     var pumps = [whole, torn]
     for edit pump in pumps {
-      expect pump.image() == lettered("AEFG") and refusal_of(edit pump) == 2
+      expect pump.image() == lettered("AEFG") and reply_to(edit pump) == :refused(2)
       _ = patched(pump, lettered("ABCH"))
     }
   })
@@ -1537,14 +1488,13 @@ test "whatever it does next, it's sent none of a recalled patch, and each reason
 
       if turn is not :asks | :asks_again(_) { continue }
       since = checkpoint()
-      reply = send("pump-7", sent.last() else continue)
-      if reply[4] is 0x83 | 0x84 | 0x86 {
-        expect reply[4] == 0x84 and newest.bytes.starts_with(reply[17..reply.size - 4])
-      }
-
-      has_no_room = reply[4] == 0xff and reply[13] == 5
+      datagram = send("pump-7", sent.last() else continue)
+      reply = read_reply(datagram)
+      expect reply is not :move(_, _) | :splice(_, _)
+      if reply is :write(_, piece) { expect newest.bytes.starts_with(piece) }
+      has_no_room = reply is :refused(5)
       expect since.was_logged("controller 7: refused with reason 5") == has_no_room
-      if not has_no_room { pump.receive(reply) }
+      if not has_no_room { _ = pump.receive(datagram) }
     }
 
     expect if does_newest_fit { pump.image() == newest } else { pump.flash == old_flash }
@@ -1719,7 +1669,7 @@ test "each file is logged with what its bytes are, and the patches that controll
 fn up_to_date_pump() -> Pump {
   restart_with("v1")
   var pump = Pump { ..lettered_pump(), can_splice: each(true, false) }
-  expect begin_again(edit pump) == (some(0), some(0))
+  expect begin_again(edit pump) == (0, 0)
   pump
 }
 
@@ -1727,7 +1677,7 @@ test "it doesn't hide the next release" {
   with_bad_release(() => {
     var pump = up_to_date_pump()
     expect images_logged_by("v3").has(image_line("v1", lettered("ABCD"), "other", 0))
-    expect begin_again(edit pump) == (some(0), some(1))
+    expect begin_again(edit pump) == (0, 1)
     _ = patched(pump, lettered("ABCH"))
   })
 }
@@ -1738,11 +1688,11 @@ test "it's resumed if the newest image doesn't fit, unless its own is recalled" 
     restart_with("big", ["v1"])
     pump.lose_power()
     exchange(edit pump)
-    expect send("pump-7", pump.next_request()) == reply_of(0xff, pump.id, [5])
+    expect lost_reply_to(edit pump) == :refused(5)
 
     restart_with("big")
-    expect begin_again(edit pump) == (some(0), some(0))
-    expect send("pump-7", pump.next_request()) == reply_of(0x85, pump.id, [])
+    expect begin_again(edit pump) == (0, 0)
+    expect lost_reply_to(edit pump) == :installed
   })
 }
 
@@ -1750,6 +1700,6 @@ test "its own session still ends with INSTALLED" {
   with_bad_release(() => {
     var pump = up_to_date_pump()
     restart_with("v3")
-    expect send("pump-7", pump.next_request()) == reply_of(0x85, pump.id, [])
+    expect lost_reply_to(edit pump) == :installed
   })
 }

@@ -1,14 +1,8 @@
 // A controller for tests, written from PROTOCOL.md with none of the server's code. It keeps no
 // record of its progress.
 import crc
-import cursor
 import sha256 { sha256 }
-
-pub fn sealed(bytes: [u8]) -> List<u8> { concat([bytes, crc.crc32(0, bytes).be_bytes()]) }
-
-pub fn request(kind: u8, id: u64, controller: u64, fields: [u8] = []) -> List<u8> {
-  sealed(concat(["HPP1", [kind], id.be_bytes(), controller.be_bytes(), fields]))
-}
+import ./datagrams { Part, Reply, id_of, read_reply, request }
 
 pub type Phase =
   | hello
@@ -35,7 +29,7 @@ pub data Pump {
   token: u64 = 0,
   step: u32 = 0,
   download: List<u8> = [],
-  kind: u8 = 0,  // of the step's replies so far
+  is_splicing: Bool = false,  // whether the download came in SPLICEs
 
   // These are for tests to look at.
   steps_done: Size = 0,
@@ -89,80 +83,70 @@ pub fn Pump.next_request(edit self) -> List<u8> {
   request(u8(kind), @id, @serial, concat([@token.be_bytes(), fields]))
 }
 
-pub fn Pump.receive(edit self, datagram: [u8]) {
-  if datagram.be64(5) != @id { return }
-  expect datagram == sealed(datagram[..datagram.size - 4])
+// Returns the reply, or none if the datagram isn't the one that it's waiting for.
+pub fn Pump.receive(edit self, datagram: [u8]) -> Reply? {
+  if id_of(datagram) != @id { return none }
   if @phase is :fetch { @fetched_size += datagram.size }
-  @obey(datagram[4], datagram[13..datagram.size - 4]) catch _ { panic("the reply is too short") }
+  reply = read_reply(datagram)
+  @obey(reply)
+  reply
 }
 
-fn Pump.obey(edit self, kind: u8, body: [u8]) {
-  var fields = cursor.new(body)
-  match kind {
-    0x81 => {
-      @token = fields.be64()
+fn Pump.obey(edit self, reply: Reply) {
+  match reply {
+    :welcome(token) => {
+      @token = token
       @sessions += 1
       @enter(:begin)
     }
-    0x82 => {
-      @step = fields.be32()
+    :progress(next_step, step_count, image_size) => {
+      @step = next_step
       @download = []
-      if @step < fields.be32() { return @enter(:fetch) }
-      @image_size = fields.be32()
+      if next_step < step_count { return @enter(:fetch) }
+      @image_size = image_size
       @enter(:verify)
     }
-    0x83 => @write(fields.be32(), copy @block(fields.be32()))
-    0x84 => {
-      target = fields.be32()
-      @bytes_downloaded += fields.rest.size
-      @add_to_block(kind, target, fields.rest)
+    :move(target, source) => @write(target, copy @block(source))
+    :write(target, piece) => {
+      @bytes_downloaded += piece.size
+      @add_to_block(target, piece, is_spliced: false)
     }
-    0x86 => {
+    :splice(target, parts) => {
       expect @can_splice
-      target = fields.be32()
       @splices += 1
-      @add_to_block(kind, target, @spliced(target, fields.rest))
+      @add_to_block(target, @spliced(target, parts), is_spliced: true)
     }
-    0x85 => @enter(:done)
-    0xff => match fields.u8() {
-      1 => {}
-      2 => @enter(:hello)
-      6 => {
-        @mismatches += 1
-        @enter(:hello)
-      }
-      else => panic("the server refused a request that follows the protocol")
+    :installed => @enter(:done)
+    :refused(1) => {}
+    :refused(2) => @enter(:hello)
+    :refused(6) => {
+      @mismatches += 1
+      @enter(:hello)
     }
-    else => panic("that's no reply")
+    :refused(_) => panic("the server refused a request that follows the protocol")
   }
 }
 
 // The bytes that a SPLICE's parts give.
-pub fn Pump.spliced(self, target: Size, parts: [u8]) -> List<u8> {
-  expect 0 < parts.size <= 1024
-  var fields = cursor.new(parts), bytes = List<u8>()
-  while not fields.is_at_end() {
-    part = match fields.u8() {
-      0 => copy fields.bytes(fields.be16())
-      1 => {
-        source = fields.be32()
+pub fn Pump.spliced(self, target: Size, parts: [Part]) -> List<u8> {
+  parts.flat_map(part => {
+    bytes = match part {
+      :fresh(sent) => copy sent
+      :copied(source, start, length) => {
         expect source != target
-        copy @block(source)[fields.be32()..][..fields.be32()]
+        copy @block(source)[start..][..length]
       }
-      2 => List.filled(fields.be32(), u8(0xff))
-      else => panic("that's no part")
+      :erased(length) => List.filled(length, u8(0xff))
     }
 
-    expect not part.is_empty()
-    bytes.append(part)
-  }
-
-  bytes
+    expect not bytes.is_empty()
+    bytes
+  })
 }
 
-fn Pump.add_to_block(edit self, kind: u8, target: Size, bytes: [u8]) {
-  expect @download.is_empty() or kind == @kind
-  @kind = kind
+fn Pump.add_to_block(edit self, target: Size, bytes: [u8], is_spliced: Bool) {
+  expect @download.is_empty() or is_spliced == @is_splicing
+  @is_splicing = is_spliced
   @download.extend(bytes)
   if @download.size < @block_size { @enter(:fetch) } else { @write(target, @download) }
 }
