@@ -11,13 +11,13 @@ import ./plan { Plan }
 import ./scenes/datagrams {
   Reply, begin, confirm, fetch, hello, id_of, progress, read_reply, request, verify, write,
 }
+import ./scenes/images {
+  Shape, big, code, lettered, new_words, newer_words, old_words, relinked_code, shifted_code, swap,
+  v1, v2, v3,
+}
 import ./scenes/pump { Pump }
 
 with scenarios
-
-// In blocks of four bytes, this patch has a block that stays, a move, a circle and fresh bytes.
-const v1 = "bootpumpfansheat"
-const v2 = "bootfanspumpwifiheatok"
 
 fn arguments(new: Str, recalled: [Text] = []) -> List<Text> {
   var words: List<Text> = ["--listen", "127.0.0.1:8090", "--images", "images", "--new", new]
@@ -29,8 +29,8 @@ fn arguments(new: Str, recalled: [Text] = []) -> List<Text> {
 fn with_server(scenario: fn()) {
   scenarios.run(
     main,
-    settings: arguments("v2").map(word => word[..]),
-    files: [("images/v1", v1), ("images/v2", v2)],
+    settings: arguments("new").map(word => word[..]),
+    files: [("images/old", old_words), ("images/new", new_words)],
     scenario,
   )
 }
@@ -108,10 +108,10 @@ test "the server stops when it's told to" {
 
 test "BEGIN plans from the controller's image, for its flash" {
   with_server(() => {
-    expect ask(begin(token_for(1), v1)) == progress(0, 6, v2)
-    expect ask(begin(token_for(2), v1, scratch: 0)) == progress(0, 5, v2)
-    expect ask(begin(token_for(3), "unknown", block_size: 8)) == progress(0, 3, v2)
-    expect ask(begin(token_for(4), v2)) == progress(0, 0, v2)
+    expect ask(begin(token_for(1), old_words)) == progress(0, 6, new_words)
+    expect ask(begin(token_for(2), old_words, scratch: 0)) == progress(0, 5, new_words)
+    expect ask(begin(token_for(3), "unknown", block_size: 8)) == progress(0, 3, new_words)
+    expect ask(begin(token_for(4), new_words)) == progress(0, 0, new_words)
   })
 }
 
@@ -119,38 +119,40 @@ test "either kind of BEGIN is refused for a flash that's too small, or out of ra
   with_server(() => {
     token = token_for(1)
     can_splice = each(false, true)
-    expect ask(begin(token, v1, blocks: 5, can_splice: can_splice)) == :refused(5)
-    expect ask(begin(token, v1, blocks: 0, can_splice: can_splice)) == :refused(4)
-    expect ask(begin(token, v1, blocks: 65_537, can_splice: can_splice)) == :refused(4)
-    expect ask(begin(token, v1, block_size: 0, can_splice: can_splice)) == :refused(4)
-    expect ask(begin(token, v1, block_size: 1_048_577, can_splice: can_splice)) == :refused(4)
-    expect ask(begin(token, v1, 1_048_576, 65_536, 65_535, can_splice)) == progress(0, 1, v2)
+    expect ask(begin(token, old_words, blocks: 5, can_splice: can_splice)) == :refused(5)
+    expect ask(begin(token, old_words, blocks: 0, can_splice: can_splice)) == :refused(4)
+    expect ask(begin(token, old_words, blocks: 65_537, can_splice: can_splice)) == :refused(4)
+    expect ask(begin(token, old_words, block_size: 0, can_splice: can_splice)) == :refused(4)
+    expect ask(begin(token, old_words, block_size: 1_048_577, can_splice: can_splice))
+      == :refused(4)
+    expect ask(begin(token, old_words, 1_048_576, 65_536, 65_535, can_splice))
+      == progress(0, 1, new_words)
   })
 }
 
 test "a request needs the latest session's token, from that session's address" {
   with_server(() => {
-    expect ask(begin(0, v1)) == :refused(2)
+    expect ask(begin(0, old_words)) == :refused(2)
     earlier = token_for(1)
     token = token_for(2)
-    expect ask(begin(earlier, v1)) == :refused(2)
-    expect ask(begin(token, v1), "elsewhere") == :refused(2)
-    expect ask(begin(token, v1)) == progress(0, 6, v2)
+    expect ask(begin(earlier, old_words)) == :refused(2)
+    expect ask(begin(token, old_words), "elsewhere") == :refused(2)
+    expect ask(begin(token, old_words)) == progress(0, 6, new_words)
   })
 }
 
 test "the server doesn't start without its new image, or with an empty one" {
-  scenarios.run(main, autostart: false, files: [("images/v1", v1)], () => {
-    missing = scenarios.run_command(arguments("v2").join(" "))
+  scenarios.run(main, autostart: false, files: [("images/old", old_words)], () => {
+    missing = scenarios.run_command(arguments("new").join(" "))
     expect missing.exit_code == 2 and missing.stderr.contains("has no image named")
-    scenarios.write_file("images/v2", "")
-    empty = scenarios.run_command(arguments("v2").join(" "))
+    scenarios.write_file("images/new", "")
+    empty = scenarios.run_command(arguments("new").join(" "))
     expect empty.exit_code == 2 and empty.stderr.contains("is empty")
   })
 }
 
-// The steps from v1 to v2, each with what its target then holds.
-fn steps_to_v2() -> List<(Reply, List<u8>)> {
+// The steps from the old words to the new, each with what its target then holds.
+fn steps_to_new_words() -> List<(Reply, List<u8>)> {
   last_block = concat(["ok", [0xff, 0xff]])
   [
     (:move(4, 3), concat(["heat"])),
@@ -162,13 +164,14 @@ fn steps_to_v2() -> List<(Reply, List<u8>)> {
   ]
 }
 
-// Begins the patch from v1 to v2, and confirms its first steps. Returns the session's token.
+// Begins the patch from the old words to the new, and confirms its first steps. Returns the
+// session's token.
 fn patch_up_to(steps: Size) -> u64 {
   token = token_for(1)
-  expect ask(begin(token, v1)) == progress(0, 6, v2)
-  for number, (step, block) in steps_to_v2()[..steps] {
+  expect ask(begin(token, old_words)) == progress(0, 6, new_words)
+  for number, (step, block) in steps_to_new_words()[..steps] {
     expect ask(fetch(token, u32(number))) == step
-    expect ask(confirm(token, u32(number), block)) == progress(u32(number + 1), 6, v2)
+    expect ask(confirm(token, u32(number), block)) == progress(u32(number + 1), 6, new_words)
   }
 
   token
@@ -191,9 +194,9 @@ test "only the first unconfirmed step can be fetched" {
 test "a copy of an earlier request changes nothing, and a step can't be skipped" {
   with_server(() => {
     token = patch_up_to(2)
-    expect ask(confirm(token, 1, "wifi")) == progress(2, 6, v2)
-    expect ask(begin(token, v1)) == progress(2, 6, v2)
-    expect ask(begin(token, v2)) == progress(2, 6, v2)
+    expect ask(confirm(token, 1, "wifi")) == progress(2, 6, new_words)
+    expect ask(begin(token, old_words)) == progress(2, 6, new_words)
+    expect ask(begin(token, new_words)) == progress(2, 6, new_words)
     expect ask(confirm(token, 3, "pump")) == :refused(3)
   })
 }
@@ -212,7 +215,7 @@ test "after a power cut at both ends, the patch resumes at the first unconfirmed
     power_loss()
     start([])
     token = token_for(2)
-    expect ask(begin(token, "bootfa??fanswifi")) == progress(4, 6, v2)
+    expect ask(begin(token, "bootfa??fanswifi")) == progress(4, 6, new_words)
     expect ask(fetch(token, 4)) == :move(1, 2)
   })
 }
@@ -220,14 +223,14 @@ test "after a power cut at both ends, the patch resumes at the first unconfirmed
 test "a confirmation that was sent before a power cut doesn't count after it" {
   with_server(() => {
     late = confirm(patch_up_to(4), 4, "fans")
-    expect ask(begin(token_for(2), "bootfansfanswifi")) == progress(4, 6, v2)
+    expect ask(begin(token_for(2), "bootfansfanswifi")) == progress(4, 6, new_words)
 
     // The controller is now writing step 4 again, and is about to lose power a second time. Not
     // even a late copy of the first HELLO brings the first session back.
     expect ask(late) == :refused(2)
     _ = token_for(1)
     expect ask(late) == :refused(2)
-    expect ask(begin(token_for(3), "bootfa??fanswifi")) == progress(4, 6, v2)
+    expect ask(begin(token_for(3), "bootfa??fanswifi")) == progress(4, 6, new_words)
   })
 }
 
@@ -236,31 +239,31 @@ test "a step with the wrong checksum is tried again, in a new session" {
     token = patch_up_to(1)
     expect ask(confirm(token, 1, "wife")) == :refused(6)
     expect ask(confirm(token, 1, "wifi")) == :refused(2)
-    expect ask(begin(token_for(2), "bootpumpfanswife")) == progress(1, 6, v2)
+    expect ask(begin(token_for(2), "bootpumpfanswife")) == progress(1, 6, new_words)
   })
 }
 
 test "the patch ends when the whole image is verified, after the last step" {
   with_server(() => {
     token = patch_up_to(5)
-    expect ask(verify(token, v2)) == :refused(3)
-    expect ask(confirm(token, 5, "pump")) == progress(6, 6, v2)
-    for _ in 0..2 { expect ask(verify(token, v2)) == :installed }
+    expect ask(verify(token, new_words)) == :refused(3)
+    expect ask(confirm(token, 5, "pump")) == progress(6, 6, new_words)
+    for _ in 0..2 { expect ask(verify(token, new_words)) == :installed }
 
-    expect ask(verify(token, v1)) == :refused(3)
+    expect ask(verify(token, old_words)) == :refused(3)
   })
 }
 
 test "a late copy of BEGIN doesn't start a finished patch again" {
   with_server(() => {
     token = patch_up_to(6)
-    expect ask(verify(token, v2)) == :installed
-    expect ask(begin(token, v1)) == :refused(3)
+    expect ask(verify(token, new_words)) == :installed
+    expect ask(begin(token, old_words)) == :refused(3)
 
     next = token_for(2)
-    expect ask(begin(token, v1)) == :refused(2)
-    expect ask(begin(next, v2)) == progress(0, 0, v2)
-    expect ask(verify(next, v2)) == :installed
+    expect ask(begin(token, old_words)) == :refused(2)
+    expect ask(begin(next, new_words)) == progress(0, 0, new_words)
+    expect ask(verify(next, new_words)) == :installed
   })
 }
 
@@ -268,14 +271,14 @@ test "an image that fails to verify is sent whole, and the patch after that is a
   with_server(() => {
     token = patch_up_to(6)
     expect ask(verify(token, "b00tfanspumpwifiheatok")) == :refused(6)
-    expect ask(verify(token, v2)) == :refused(2)
+    expect ask(verify(token, new_words)) == :refused(2)
 
     again = token_for(2)
-    expect ask(begin(again, v1)) == progress(0, 6, v2)
+    expect ask(begin(again, old_words)) == progress(0, 6, new_words)
     expect ask(fetch(again, 0)) == write(0, "boot")
 
     later = token_for(3)
-    expect ask(begin(later, v2)) == progress(0, 0, v2)
+    expect ask(begin(later, new_words)) == progress(0, 0, new_words)
   })
 }
 
@@ -283,16 +286,16 @@ test "after three wrong checksums in a row, the image is sent whole" {
   with_server(() => {
     expect ask(confirm(patch_up_to(0), 0, "hot?")) == :refused(6)
     token = token_for(2)
-    expect ask(begin(token, v1)) == progress(0, 6, v2)
-    expect ask(confirm(token, 0, "heat")) == progress(1, 6, v2)
+    expect ask(begin(token, old_words)) == progress(0, 6, new_words)
+    expect ask(confirm(token, 0, "heat")) == progress(1, 6, new_words)
     for attempt in u64(3)..6 {
       retry = token_for(attempt)
-      expect ask(begin(retry, v1)) == progress(1, 6, v2)
+      expect ask(begin(retry, old_words)) == progress(1, 6, new_words)
       for _ in 0..2 { _ = ask(confirm(retry, 1, "wife")) }  // The copy isn't counted.
     }
 
     last = token_for(6)
-    expect ask(begin(last, v1)) == progress(0, 6, v2)
+    expect ask(begin(last, old_words)) == progress(0, 6, new_words)
     expect ask(fetch(last, 0)) == write(0, "boot")
   })
 }
@@ -326,47 +329,15 @@ fn run_until_written(edit pump: Pump, steps: Size) {
   while pump.steps_done < steps { exchange(edit pump) }
 }
 
-// Patches of different shapes. The large ones have blocks of three datagrams, and of exactly two.
-table Shape       | block_size: Size | steps_without_scratch: Size {
-  growing         | 4                | 5
-  shrinking       | 7                | 4
-  large_growing   | 2500             | 5
-  large_shrinking | 2048             | 4
-  spliced         | 2500             | 5
-}
-
-// Each letter stands for a block of noise, and the last of them is cut short.
-fn Shape.image(self, letters: Str) -> List<u8> {
-  var image = List<u8>()
-  for letter in letters.bytes {
-    var rng = random.new(u64(letter))
-    for _ in 0..@block_size { image.push(u8(rng.below(256))) }
-  }
-
-  image.truncate(image.size - @block_size / 3)
-  image
-}
-
-// The old image and the new. Each patch has a copy, a circle and fresh bytes.
-fn Shape.images(self) -> (List<u8>, List<u8>) {
-  match self {
-    :growing => (concat([v1]), concat([v2]))
-    :large_growing => (@image("abcde"), @image("acbxdy"))
-    :shrinking | :large_shrinking => (@image("abcdef"), @image("baex"))
-    :spliced => {
-      image = @image("abcd")
-      (copy image, concat([image[8000..], noise(1100, 1), image[..8000]]))
-    }
-  }
-}
-
 fn Shape.pump(self, serial: u64, scratch_blocks: u16) -> Pump {
-  Pump { ..Pump(serial, @images().0, @block_size, 6, scratch_blocks), can_splice: self is :spliced }
+  Pump {
+    ..Pump(serial, @old_image(), @block_size, 6, scratch_blocks),
+    can_splice: self is :spliced,
+  }
 }
 
 fn with_server_for(shape: Shape, scenario: fn()) {
-  (old_image, new_image) = shape.images()
-  with_images(old_image, new_image, scenario)
+  with_images(shape.old_image(), shape.new_image(), scenario)
 }
 
 // Runs a server that has these images, which are named old and new.
@@ -389,7 +360,7 @@ test "a power cut in the middle of any step costs only that step" {
       run_until_written(edit pump, step)
       pump.lose_power()
       finish(edit pump)
-      expect pump.image() == shape.images().1
+      expect pump.image() == shape.new_image()
       expect pump.steps_done == step_count + 1 and pump.mismatches == 0
     }
   })
@@ -451,7 +422,7 @@ test "no step goes wrong when datagrams are lost, repeated and late, and both en
     var network = BadNetwork {}
     while pump.phase is not :done { network.advance(edit pump, edit rng, "new") }
 
-    expect pump.image() == shape.images().1 and pump.mismatches == 0
+    expect pump.image() == shape.new_image() and pump.mismatches == 0
   })
 }
 
@@ -465,8 +436,8 @@ test "no step goes wrong when there's a release or a rollback while old datagram
       network.advance(edit pump, edit rng, "new")
     }
 
-    (old_image, new_image) = shape.images()
-    newer = concat([new_image[shape.block_size..], old_image[..shape.block_size]])
+    old_image = shape.old_image()
+    newer = shape.newer_image()
     scenarios.write_file("images/newer", newer)
     newest = each("newer", "old")
     release = if newest == "old" { old_image } else { newer }
@@ -480,7 +451,7 @@ test "no step goes wrong when there's a release or a rollback while old datagram
     if withdrawn == "old" or withdrawn == "new" {
       expect pump.image() == release
     } else {
-      expect pump.image() == new_image or (newest == "old" and pump.image() == old_image)
+      expect pump.image() == shape.new_image() or (newest == "old" and pump.image() == old_image)
     }
 
     while pump.phase is not :done { network.advance(edit pump, edit rng, newest) }
@@ -505,7 +476,7 @@ test "whatever fails on the server, a confirmed step is kept and none is skipped
     restart_with("new")
     pump.lose_power()
     finish(edit pump)
-    expect pump.image() == shape.images().1
+    expect pump.image() == shape.new_image()
     expect pump.mismatches == 0 and pump.steps_done <= step_count + 1
   })
 }
@@ -524,16 +495,21 @@ test "whatever fails on the server between a block's pieces, they make up the ri
 
     restart_with("new")
     finish(edit pump)
-    expect pump.image() == shape.images().1
+    expect pump.image() == shape.new_image()
     expect pump.mismatches == 0 and pump.steps_done == shape.steps_without_scratch
   })
 }
 
 test "controllers with different images and flashes are patched at the same time" {
   with_server(() => {
-    var pumps = [pump_with(v1, 1), pump_with(v1, 2), pump_with(v1, 3, 0), pump_with("other", 4)]
+    var pumps = [
+      pump_with(old_words, 1),
+      pump_with(old_words, 2),
+      pump_with(old_words, 3, 0),
+      pump_with("other", 4),
+    ]
     simulate(only: [], () => tasks.each(edit pumps, (_, pump) => finish(edit pump)))
-    expect pumps.all(pump => pump.image() == v2 and pump.mismatches == 0)
+    expect pumps.all(pump => pump.image() == new_words and pump.mismatches == 0)
     expect pumps.map(pump => pump.bytes_downloaded) == [8, 8, 12, 24]
   })
 }
@@ -544,59 +520,58 @@ test "when a confirmation races with a new session, the step that's resumed is t
     (confirmed, token) =
       simulate(only: [], () => { tasks.all(() => ask(late), () => token_for(2, "restarted")) })
 
-    expect confirmed == progress(5, 6, v2) or confirmed == :refused(2)
+    expect confirmed == progress(5, 6, new_words) or confirmed == :refused(2)
     expect ask(begin(token, "torn"), "restarted")
-      == progress(if confirmed == :refused(2) { 4 } else { 5 }, 6, v2)
+      == progress(if confirmed == :refused(2) { 4 } else { 5 }, 6, new_words)
   })
 }
 
 test "a worn-out scratch block, or a block that rots mid-patch, ends in the right image" {
   with_server(() => {
-    var worn = Pump { ..pump_with(v1, 1), stuck_block: 6 }
+    var worn = Pump { ..pump_with(old_words, 1), stuck_block: 6 }
     finish(edit worn)
-    expect worn.image() == v2 and worn.mismatches == 3
+    expect worn.image() == new_words and worn.mismatches == 3
 
-    var rotten = pump_with(v1, 2)
+    var rotten = pump_with(old_words, 2)
     run_until_written(edit rotten, 2)
     rotten.flash[0] = 'B'
     finish(edit rotten)
-    expect rotten.image() == v2 and rotten.mismatches == 1
+    expect rotten.image() == new_words and rotten.mismatches == 1
   })
 }
 
 test "a patch that has begun is finished before a newer image, unless one of its own is gone" {
   with_server(() => {
-    v3 = "heatbootv3"
-    var early = pump_with(v1, 1), late = pump_with(v1, 2)
+    var early = pump_with(old_words, 1), late = pump_with(old_words, 2)
     run_until_written(edit early, 5)
     run_until_written(edit late, 5)
-    scenarios.write_file("images/v3", v3)
+    scenarios.write_file("images/newer", newer_words)
     send_sigterm()
-    start(arguments("v3"))
+    start(arguments("newer"))
     finish(edit early)
-    expect early.image() == v2 and early.steps_done == 6
+    expect early.image() == new_words and early.steps_done == 6
 
     early.lose_power()
     finish(edit early)
-    expect early.image() == v3
+    expect early.image() == newer_words
 
-    scenarios.remove_file("images/v1")
+    scenarios.remove_file("images/old")
     send_sigterm()
-    start(arguments("v3"))
+    start(arguments("newer"))
     finish(edit late)
-    expect late.image() == v3 and late.mismatches == 0
+    expect late.image() == newer_words and late.mismatches == 0
   })
 }
 
 test "a block that's larger than a datagram arrives in pieces" {
   with_server(() => {
-    var rng = random.new(1), pump = Pump(7, v1, 2500, 2, 0)
-    large = List.filled_by(3700, _ => u8(rng.below(256)))
-    scenarios.write_file("images/large", large)
+    var pump = Pump(7, old_words, 2500, 2, 0)
+    newer = noise(3700, 1)
+    scenarios.write_file("images/newer", newer)
     send_sigterm()
-    start(arguments("large"))
+    start(arguments("newer"))
     finish(edit pump)
-    expect pump.image() == large and pump.flash[3700..].all(byte => byte == 0xff)
+    expect pump.image() == newer and pump.flash[3700..].all(byte => byte == 0xff)
   })
 }
 
@@ -606,31 +581,31 @@ test "a controller whose old image is put back by cable starts its patch again" 
   with_server(() => {
     _ = patch_up_to(4)
     token = token_for(2)
-    expect ask(begin(token, v1)) == progress(0, 6, v2)
+    expect ask(begin(token, old_words)) == progress(0, 6, new_words)
     expect ask(fetch(token, 0)) == :move(4, 3)
   })
 }
 
 test "a controller that's given another image by cable is patched from that one" {
   with_server(() => {
-    v0 = "heatfanspumpwifi"
-    scenarios.write_file("images/v0", v0)
-    restart_with("v2")
-    var pump = pump_with(v1)
+    by_cable = "heatfanspumpwifi"
+    scenarios.write_file("images/by-cable", by_cable)
+    restart_with("new")
+    var pump = pump_with(old_words)
     run_until_written(edit pump, 1)
-    pump.reflash(v0)
+    pump.reflash(by_cable)
     finish(edit pump)
-    expect pump.image() == v2 and pump.mismatches == 0 and pump.bytes_downloaded == 8
+    expect pump.image() == new_words and pump.mismatches == 0 and pump.bytes_downloaded == 8
   })
 }
 
 test "a shorter image by cable isn't taken for the old one that begins with it" {
   with_server(() => {
-    scenarios.write_file("images/v0", "bootpump")
-    restart_with("v2")
+    scenarios.write_file("images/by-cable", "bootpump")
+    restart_with("new")
     _ = patch_up_to(0)
     token = token_for(2)
-    expect ask(begin(token, "bootpump")) == progress(0, 5, v2)
+    expect ask(begin(token, "bootpump")) == progress(0, 5, new_words)
   })
 }
 
@@ -703,8 +678,8 @@ test "a half-patched flash that happens to match a known image still resumes" (
 
     // The newest image doesn't fit, so a dropped patch would leave the pump with nothing to run.
     scenarios.write_file("images/half-patched", pump.image())
-    scenarios.write_file("images/large", "x".repeat(100))
-    restart_with("large")
+    scenarios.write_file("images/big", big)
+    restart_with("big")
     finish(edit pump)
     expect pump.image() == spelled(job.new_image) and pump.mismatches == 0
     expect pump.steps_done == undisturbed.steps_done + repeated_steps
@@ -714,9 +689,9 @@ test "a half-patched flash that happens to match a known image still resumes" (
 // ## Splices
 
 test "a SPLICE is only sent if the session's first BEGIN asked for splices" {
-  code = "the code that a release has moved to the front"
-  old_image = "{"-".repeat(128)}{code}"
-  new_image = "v2{code}"
+  moved = "the code that a release has moved to the front"
+  old_image = "{"-".repeat(128)}{moved}"
+  new_image = "v2{moved}"
   with_images(old_image, new_image, () => {
     token = token_for(1)
     asks_first = each(true, false)
@@ -732,16 +707,6 @@ test "a SPLICE is only sent if the session's first BEGIN asked for splices" {
         write(0, concat([new_image, List.filled(52, u8(0xff))]))
       }
   })
-}
-
-fn image_a() -> List<u8> { noise(262_144, 1) }
-
-fn image_b() -> List<u8> { with_inserted(image_a(), 5000, noise(10, 2)) }
-
-fn with_new_addresses(take image: List<u8>) -> List<u8> {
-  for at in 5200..image.size by 200 { image[at] = ~image[at] }
-
-  image
 }
 
 // It has 65 image blocks of 4,096 bytes, and random bytes after its image.
@@ -770,23 +735,23 @@ fn begin_again(edit pump: Pump) -> (u32, u32) {
 }
 
 test "ten inserted bytes take a small download, and each changed block is written once" {
-  with_images(image_a(), image_b(), () => {
-    spliced = patched(splicing_pump(image_a()), image_b())
+  with_images(code(), shifted_code(), () => {
+    spliced = patched(splicing_pump(code()), shifted_code())
     expect spliced.fetched_size < 8000
     expect spliced.targets.filter(target => target < 65).sorted() == List.filled_by(64, n => n + 1)
 
-    plain = patched(Pump { ..splicing_pump(image_a(), serial: 8), can_splice: false }, image_b())
+    plain = patched(Pump { ..splicing_pump(code(), serial: 8), can_splice: false }, shifted_code())
     expect plain.steps_done == 64 and plain.bytes_downloaded == 64 * 4096
     expect plain.fetched_size == 267_520
   })
 }
 
 test "so do ten bytes that are removed" {
-  a = image_a()
+  a = code()
   (old_image, new_image) = if each(true, false) {
     (copy a, concat([a[..5000], a[5010..]]))
   } else {
-    (image_b(), copy a)
+    (shifted_code(), copy a)
   }
 
   with_images(old_image, new_image, () => {
@@ -795,14 +760,14 @@ test "so do ten bytes that are removed" {
 }
 
 test "shifted code whose addresses have changed is still mostly copied" {
-  new_image = with_new_addresses(image_b())
-  with_images(image_a(), new_image, () => {
-    expect patched(splicing_pump(image_a()), new_image).fetched_size < 40_000
+  new_image = relinked_code()
+  with_images(code(), new_image, () => {
+    expect patched(splicing_pump(code()), new_image).fetched_size < 40_000
   })
 }
 
 test "a rotated image is saved in scratch, or partly sent if there's too little" {
-  a = image_a()
+  a = code()
   new_image = concat([a[100_001..], a[..100_001]])
   with_images(a, new_image, () => {
     scratch_blocks = each(u16(0), 1, 2, 16)
@@ -812,16 +777,16 @@ test "a rotated image is saved in scratch, or partly sent if there's too little"
 }
 
 test "with no scratch, asking for splices costs nothing" {
-  with_images(image_a(), image_b(), () => {
-    pump = patched(splicing_pump(image_a(), 0), image_b())
+  with_images(code(), shifted_code(), () => {
+    pump = patched(splicing_pump(code(), 0), shifted_code())
     expect pump.fetched_size <= 267_520 and pump.targets.all(target => target <= 64)
   })
 }
 
 test "a spliced patch resumes after a power cut in every step, and restarts of the server" {
-  new_image = with_new_addresses(image_b())
-  with_images(image_a(), new_image, () => {
-    var pump = splicing_pump(image_a())
+  new_image = relinked_code()
+  with_images(code(), new_image, () => {
+    var pump = splicing_pump(code())
     (_, step_count) = begin_again(edit pump)
     for step in 0..step_count {
       run_until_written(edit pump, 2 * Int(step) + 1)
@@ -841,28 +806,28 @@ test "a spliced patch resumes after a power cut in every step, and restarts of t
 }
 
 test "BEGIN_SPLICING resumes a plain patch" {
-  with_images(image_a(), image_b(), () => {
-    var pump = Pump { ..splicing_pump(image_a()), can_splice: false }
+  with_images(code(), shifted_code(), () => {
+    var pump = Pump { ..splicing_pump(code()), can_splice: false }
     confirm_steps(edit pump, 10)
     pump.can_splice = true
     expect begin_again(edit pump) == (10, 64)
-    expect patched(pump, image_b()).splices == 0
+    expect patched(pump, shifted_code()).splices == 0
   })
 }
 
 test "plain BEGIN drops a patch that has a SPLICE in it" {
-  with_images(image_a(), image_b(), () => {
-    var pump = splicing_pump(image_a())
+  with_images(code(), shifted_code(), () => {
+    var pump = splicing_pump(code())
     confirm_steps(edit pump, 10)
     pump = Pump { ..pump, can_splice: false, bytes_downloaded: 0 }
     expect begin_again(edit pump) == (0, 65)
-    expect patched(pump, image_b()).bytes_downloaded == 65 * 4096
+    expect patched(pump, shifted_code()).bytes_downloaded == 65 * 4096
   })
 }
 
 test "plain BEGIN resumes a patch that asked for splices and got none" {
-  with_images(image_a(), image_b(), () => {
-    var pump = Pump { ..Pump(7, image_a(), 8, 33_000, 1), can_splice: true }
+  with_images(code(), shifted_code(), () => {
+    var pump = Pump { ..Pump(7, code(), 8, 33_000, 1), can_splice: true }
     confirm_steps(edit pump, 10)
     pump.can_splice = false
     expect begin_again(edit pump).0 == 10
@@ -870,19 +835,19 @@ test "plain BEGIN resumes a patch that asked for splices and got none" {
 }
 
 test "a controller that's restored by cable starts its spliced patch again" {
-  with_images(image_a(), image_b(), () => {
-    var pump = splicing_pump(image_a())
+  with_images(code(), shifted_code(), () => {
+    var pump = splicing_pump(code())
     confirm_steps(edit pump, 10)
-    pump.reflash(image_a())
+    pump.reflash(code())
     pump.fetched_size = 0
     expect begin_again(edit pump).0 == 0
-    expect patched(pump, image_b()).fetched_size < 8000
+    expect patched(pump, shifted_code()).fetched_size < 8000
   })
 }
 
 test "a SPLICE can be fetched from anywhere inside its block" {
-  with_images(image_a(), image_b(), () => {
-    var pump = splicing_pump(image_a())
+  with_images(code(), shifted_code(), () => {
+    var pump = splicing_pump(code())
     while pump.phase is not :done {
       splices = pump.splices
       exchange(edit pump)
@@ -897,7 +862,7 @@ test "a SPLICE can be fetched from anywhere inside its block" {
       expect ask(fetch(pump.token, pump.step, 4096)) == :refused(3)
     }
 
-    expect pump.splices == 64 and pump.image() == image_b()
+    expect pump.splices == 64 and pump.image() == shifted_code()
   })
 }
 
@@ -909,7 +874,7 @@ test "both kinds of boot loader are patched at the same time" {
     })
 
     simulate(only: [], () => tasks.each(edit pumps, (_, pump) => finish(edit pump)))
-    expect pumps.all(pump => pump.image() == Shape.spliced.images().1 and pump.mismatches == 0)
+    expect pumps.all(pump => pump.image() == Shape.spliced.new_image() and pump.mismatches == 0)
     expect pumps.all(pump => pump.can_splice == (pump.splices > 0))
   })
 }
@@ -918,7 +883,7 @@ test "a spliced patch that meets a worn-out scratch block ends in the right imag
   with_server_for(:spliced, () => {
     var pump = Pump { ..Shape.spliced.pump(7, 1), stuck_block: 6 }
     finish(edit pump)
-    expect pump.image() == Shape.spliced.images().1 and pump.mismatches == 3
+    expect pump.image() == Shape.spliced.new_image() and pump.mismatches == 3
   })
 }
 
@@ -931,7 +896,7 @@ test "no step goes wrong when a controller keeps changing its kind of BEGIN" {
       network.advance(edit pump, edit rng, "new")
     }
 
-    expect pump.image() == Shape.spliced.images().1 and pump.mismatches == 0
+    expect pump.image() == Shape.spliced.new_image() and pump.mismatches == 0
   })
 }
 
@@ -989,14 +954,11 @@ test "the server doesn't start if a recalled image is missing, or has the newest
   })
 }
 
-// Each letter stands for a block of 4,096 bytes.
-fn lettered(letters: Str) -> List<u8> { letters.bytes.flat_map(letter => noise(4096, letter)) }
-
 // Runs a server whose newest image is v2, which will turn out to be a bad one.
 fn with_bad_release(scenario: fn()) {
   scenarios.run(main, autostart: false, files: [("images/v1", "")], () => {
-    for (name, letters) in [("v1", "ABCD"), ("v2", "AEFG"), ("v3", "ABCH"), ("big", "ABCDE")] {
-      scenarios.write_file("images/{name}", lettered(letters))
+    for (name, image) in [("v1", v1), ("v2", v2), ("v3", v3), ("big", big)] {
+      scenarios.write_file("images/{name}", image)
     }
 
     start(arguments("v2"))
@@ -1006,9 +968,7 @@ fn with_bad_release(scenario: fn()) {
 
 fn recall() { restart_with("v3", ["v2"]) }
 
-fn lettered_pump(letters: Str = "ABCD", serial: u64 = 7) -> Pump {
-  Pump(serial, lettered(letters), 4096, 4, 1)
-}
+fn lettered_pump(image: [u8] = v1, serial: u64 = 7) -> Pump { Pump(serial, image, 4096, 4, 1) }
 
 fn run_until_verify(edit pump: Pump) {
   while pump.phase is not :verify { exchange(edit pump) }
@@ -1022,11 +982,11 @@ test "a patch that's under way is finished, and its recalled image is then patch
     expect begin_again(edit pump) == (2, 3)
     run_until_verify(edit pump)
     since = checkpoint()
-    expect pump.image() == lettered("AEFG") and reply_to(edit pump) == :refused(2)
+    expect pump.image() == v2 and reply_to(edit pump) == :refused(2)
     expect since.was_logged("recalled") and not since.was_logged("verified")
 
     expect begin_again(edit pump) == (0, 3)
-    expect patched(pump, lettered("ABCH")).targets[3..] == [1, 2, 3]
+    expect patched(pump, v3).targets[3..] == [1, 2, 3]
   })
 }
 
@@ -1043,7 +1003,7 @@ test "a session from before the recall is refused INSTALLED too, even across a r
     start(arguments("v3", ["v2"]))
     expect ask(late) == :refused(2)
     expect begin_again(edit pump) == (0, 3)
-    _ = patched(pump, lettered("ABCH"))
+    _ = patched(pump, v3)
   })
 }
 
@@ -1055,7 +1015,7 @@ test "so is a controller whose INSTALLED was lost just before the recall" {
     recall()
     since = checkpoint()
     expect reply_to(edit pump) == :refused(2) and since.was_logged("recalled")
-    expect patched(pump, lettered("ABCH")).steps_done == 6
+    expect patched(pump, v3).steps_done == 6
   })
 }
 
@@ -1070,35 +1030,35 @@ test "a wrong SHA-256 leads to the whole of the newest image, though the patch's
     expect reply_to(edit pump) == :refused(6)
     expect begin_again(edit pump) == (0, 4)
     finish(edit pump)
-    expect pump.image() == lettered("ABCH") and pump.mismatches == 1
+    expect pump.image() == v3 and pump.mismatches == 1
   })
 }
 
 test "a VERIFY that's early or wrong keeps its own refusal, though it names a recalled image" {
   with_server(() => {
     token = patch_up_to(5)
-    scenarios.write_file("images/v3", "boot")
-    restart_with("v3", ["v1", "v2"])
-    expect ask(verify(token, v2)) == :refused(3)
-    expect ask(confirm(token, 5, "pump")) == progress(6, 6, v2)
-    expect ask(verify(token, v1)) == :refused(6)
+    scenarios.write_file("images/newer", "boot")
+    restart_with("newer", ["old", "new"])
+    expect ask(verify(token, new_words)) == :refused(3)
+    expect ask(confirm(token, 5, "pump")) == progress(6, 6, new_words)
+    expect ask(verify(token, old_words)) == :refused(6)
   })
 }
 
 test "a controller that installed an image before its recall is patched from it" {
   with_bad_release(() => {
-    var pump = patched(lettered_pump(), lettered("AEFG"))
+    var pump = patched(lettered_pump(), v2)
     recall()
     expect begin_again(edit pump) == (0, 3)
-    _ = patched(pump, lettered("ABCH"))
+    _ = patched(pump, v3)
   })
 }
 
 test "several images can be recalled together" {
   with_bad_release(() => {
     restart_with("v1", ["v2", "v3"])
-    expect patched(lettered_pump("AEFG", 1), lettered("ABCD")).steps_done == 3
-    expect patched(lettered_pump("ABCH", 2), lettered("ABCD")).steps_done == 1
+    expect patched(lettered_pump(v2, 1), v1).steps_done == 3
+    expect patched(lettered_pump(v3, 2), v1).steps_done == 1
   })
 }
 
@@ -1106,11 +1066,11 @@ test "a recall goes by an image's bytes, and ends when the option is left out" {
   with_bad_release(() => {
     var pump = lettered_pump()
     confirm_steps(edit pump, 2)
-    scenarios.write_file("images/copy", lettered("AEFG"))
+    scenarios.write_file("images/copy", v2)
     restart_with("v3", ["copy"])
     is_lifted = each(true, false)
     if is_lifted { restart_with("v3") }
-    _ = patched(pump, lettered(if is_lifted { "AEFG" } else { "ABCH" }))
+    _ = patched(pump, if is_lifted { v2 } else { v3 })
   })
 }
 
@@ -1118,8 +1078,7 @@ test "a controller that the newest image doesn't fit is refused, once its recall
   with_bad_release(() => {
     var pump = lettered_pump()
     confirm_steps(edit pump, 2)
-    scenarios.write_file("images/large", lettered("ABCDH"))
-    restart_with("large", ["v2"])
+    restart_with("big", ["v2"])
     expect begin_again(edit pump) == (2, 3)
     run_until_verify(edit pump)
     expect reply_to(edit pump) == :refused(2)
@@ -1129,14 +1088,14 @@ test "a controller that the newest image doesn't fit is refused, once its recall
 }
 
 test "a spliced patch to a recalled image is finished and undone in two small downloads" {
-  with_images(image_a(), image_b(), () => {
-    var pump = splicing_pump(image_a())
+  with_images(code(), shifted_code(), () => {
+    var pump = splicing_pump(code())
     confirm_steps(edit pump, 10)
     restart_with("old", ["new"])
     expect begin_again(edit pump).0 == 10
     run_until_verify(edit pump)
-    expect pump.image() == image_b() and reply_to(edit pump) == :refused(2)
-    expect patched(pump, image_a()).fetched_size < 16_000
+    expect pump.image() == shifted_code() and reply_to(edit pump) == :refused(2)
+    expect patched(pump, code()).fetched_size < 16_000
   })
 }
 
@@ -1147,7 +1106,7 @@ test "a patch that has done nothing yet is dropped, if its image is recalled" {
     recall()
     expect begin_again(edit pump) == (0, 1)
     expect ask(fetch(pump.token, 0)) == write(3, lettered("H")[..1024])
-    expect patched(pump, lettered("ABCH")).targets == [3]
+    expect patched(pump, v3).targets == [3]
   })
 }
 
@@ -1157,7 +1116,7 @@ test "it's kept if there's only a newer image, or if another one is recalled" {
     expect begin_again(edit pump) == (0, 3)
     restart_with("v3", each<List<Text>>([], ["v1"]))
     expect begin_again(edit pump) == (0, 3)
-    _ = patched(pump, lettered("AEFG"))
+    _ = patched(pump, v2)
   })
 }
 
@@ -1167,22 +1126,22 @@ test "it's finished if its first step has changed the image, though that wasn't 
     run_until_written(edit pump, 1)
     recall()
     expect begin_again(edit pump) == (0, 3)
-    expect patched(pump, lettered("ABCH")).steps_done == 1 + 3 + 3
+    expect patched(pump, v3).steps_done == 1 + 3 + 3
   })
 }
 
 test "a step that only writes scratch keeps a recalled patch once it's confirmed, and not before" {
   with_bad_release(() => {
-    scenarios.write_file("images/swapped", lettered("BACD"))
-    restart_with("swapped")
+    scenarios.write_file("images/swap", swap)
+    restart_with("swap")
     var pump = lettered_pump()
     run_until_written(edit pump, 1)
     is_confirmed = each(true, false)
     if is_confirmed { confirm_steps(edit pump, 1) }
-    restart_with("v3", ["swapped"])
-    expect pump.image() == lettered("ABCD")
+    restart_with("v3", ["swap"])
+    expect pump.image() == v1
     expect begin_again(edit pump) == if is_confirmed { (1, 3) } else { (0, 1) }
-    _ = patched(pump, lettered("ABCH"))
+    _ = patched(pump, v3)
   })
 }
 
@@ -1194,15 +1153,15 @@ test "a late copy of BEGIN doesn't swap the patch under a session that's followi
     run_until_written(edit pump, 1)
     recall()
     expect ask(late) is :progress(_, 3, _)
-    expect patched(pump, lettered("ABCH")).steps_done == 3 + 3
+    expect patched(pump, v3).steps_done == 3 + 3
   })
 }
 
 test "a spliced patch that has done nothing yet is dropped for another spliced one" {
-  with_images(image_a(), image_b(), () => {
-    var pump = splicing_pump(image_a())
+  with_images(code(), shifted_code(), () => {
+    var pump = splicing_pump(code())
     _ = begin_again(edit pump)
-    mended = with_inserted(image_a(), 9000, "mended")
+    mended = with_inserted(code(), 9000, "mended")
     scenarios.write_file("images/mended", mended)
     restart_with("mended", ["new"])
     _ = begin_again(edit pump)
@@ -1213,23 +1172,23 @@ test "a spliced patch that has done nothing yet is dropped for another spliced o
 
 test "a patch with no steps is dropped too" {
   with_bad_release(() => {
-    var pump = lettered_pump("AEFG")
+    var pump = lettered_pump(v2)
     expect begin_again(edit pump) == (0, 0)
     recall()
     expect begin_again(edit pump) == (0, 3)
-    _ = patched(pump, lettered("ABCH"))
+    _ = patched(pump, v3)
   })
 }
 
 test "so is one that sends the whole image, unless a step is confirmed" {
   with_bad_release(() => {
-    var pump = lettered_pump("WXYZ")
+    var pump = lettered_pump(lettered("WXYZ"))
     expect begin_again(edit pump) == (0, 4)
     (written, steps_left) = each((0, 4), (1, 4), (2, 3 + 3))
     run_until_written(edit pump, written)
     recall()
     _ = begin_again(edit pump)
-    expect patched(pump, lettered("ABCH")).steps_done == written + steps_left
+    expect patched(pump, v3).steps_done == written + steps_left
   })
 }
 
@@ -1238,12 +1197,12 @@ test "a flash that was given up on is still sent a whole image, unless it has th
     var pump = Pump { ..lettered_pump(), stuck_block: 1 }
     while pump.mismatches < 3 { exchange(edit pump) }
 
-    expect begin_again(edit pump) == (0, 4) and pump.image() == lettered("ABCD")
+    expect begin_again(edit pump) == (0, 4) and pump.image() == v1
     (newest, step_count) = each(("v3", u32(4)), ("v1", u32(0)))
     restart_with(newest, ["v2"])
     expect begin_again(edit pump) == (0, step_count)
     finish(edit pump)
-    expect pump.image() == lettered(if newest == "v3" { "ABCH" } else { "ABCD" })
+    expect pump.image() == if newest == "v3" { v3 } else { v1 }
   })
 }
 
@@ -1251,8 +1210,7 @@ test "a controller that the newest image doesn't fit keeps its old one, if it ha
   with_bad_release(() => {
     var pump = lettered_pump()
     _ = begin_again(edit pump)
-    scenarios.write_file("images/large", lettered("ABCDH"))
-    restart_with("large", ["v2"])
+    restart_with("big", ["v2"])
     pump.lose_power()
     exchange(edit pump)
     expect lost_reply_to(edit pump) == :refused(5)
@@ -1297,8 +1255,8 @@ test "a recalled image is never INSTALLED, while old datagrams arrive and both e
       network.advance(edit pump, edit rng, "new")
     }
 
-    (old_image, new_image) = shape.images()
-    newer = concat([new_image[shape.block_size..], old_image[..shape.block_size]])
+    old_image = shape.old_image()
+    newer = shape.newer_image()
     scenarios.write_file("images/newer", newer)
     newest = each("newer", "old")
     release = if newest == "old" { old_image } else { newer }
@@ -1316,16 +1274,16 @@ test "a recalled image is never INSTALLED, while old datagrams arrive and both e
 
 test "whatever fails on the server as it refuses a recalled image, the next patch is a small one" {
   with_server(() => {
-    var pump = pump_with(v1)
+    var pump = pump_with(old_words)
     run_until_verify(edit pump)
-    scenarios.write_file("images/v3", "{v2}!")
-    restart_with("v3", ["v2"])
+    scenarios.write_file("images/newer", "{new_words}!")
+    restart_with("newer", ["new"])
     simulate(() => {
       for _ in 0..3 { exchange(edit pump) }
     })
 
-    restart_with("v3", ["v2"])
-    expect patched(pump, "{v2}!").steps_done == 6 + 1
+    restart_with("newer", ["new"])
+    expect patched(pump, "{new_words}!").steps_done == 6 + 1
   })
 }
 
@@ -1340,30 +1298,30 @@ test "controllers that a recall finds at different steps are patched at the same
 
     recall()
     simulate(only: [], () => tasks.each(edit pumps, (_, pump) => finish(edit pump)))
-    expect pumps.all(pump => pump.image() == lettered("ABCH") and pump.mismatches == 0)
+    expect pumps.all(pump => pump.image() == v3 and pump.mismatches == 0)
     expect pumps.map(pump => pump.steps_done) == [1, 6, 6, 6]
   })
 }
 
 test "when a recalled VERIFY races with a new session, the patch still ends with the newest" {
   with_server(() => {
-    late = verify(patch_up_to(6), v2)
-    v3 = "{v2}!"
-    scenarios.write_file("images/v3", v3)
-    restart_with("v3", ["v2"])
+    late = verify(patch_up_to(6), new_words)
+    newer = "{new_words}!"
+    scenarios.write_file("images/newer", newer)
+    restart_with("newer", ["new"])
     (verified, token) =
       simulate(only: [], () => { tasks.all(() => ask(late), () => token_for(2, "restarted")) })
 
     // The reason is the same whichever came first, and only one order ends the patch.
     expect verified == :refused(2)
-    begun = ask(begin(token, v2), "restarted")
-    if begun == progress(6, 6, v2) {
-      expect ask(verify(token, v2), "restarted") == :refused(2)
+    begun = ask(begin(token, new_words), "restarted")
+    if begun == progress(6, 6, new_words) {
+      expect ask(verify(token, new_words), "restarted") == :refused(2)
     } else {
-      expect begun == progress(0, 1, v3)
+      expect begun == progress(0, 1, newer)
     }
 
-    expect patched(Pump { ..pump_with(v2), id: 10 }, v3).steps_done == 1
+    expect patched(Pump { ..pump_with(new_words), id: 10 }, newer).steps_done == 1
   })
 }
 
@@ -1384,7 +1342,7 @@ test "it keeps its image through a recall, and the log says so if the newest doe
     since = checkpoint()
     expect lost_reply_to(edit pump) == :refused(5)
     expect since.was_logged("controller 90417: refused with reason 5")
-    expect pump.image() == lettered("ABCD")
+    expect pump.image() == v1
   })
 }
 
@@ -1394,7 +1352,7 @@ test "it's patched straight to the newest image, if that fits" {
     recall()
     expect reply_to(edit pump) == :refused(2)
     expect begin_again(edit pump) == (0, 1)
-    expect patched(pump, lettered("ABCH")).targets == [3]
+    expect patched(pump, v3).targets == [3]
   })
 }
 
@@ -1402,7 +1360,7 @@ test "its session goes on if there's only a newer image, or if another one is re
   with_bad_release(() => {
     pump = waiting_pump()
     restart_with("v3", each<List<Text>>([], ["v1"]))
-    expect patched(pump, lettered("AEFG")).sessions == 1
+    expect patched(pump, v2).sessions == 1
   })
 }
 
@@ -1428,8 +1386,8 @@ test "a first step that was written before the recall is confirmed, and a torn o
 
     var pumps = [whole, torn]
     for edit pump in pumps {
-      expect pump.image() == lettered("AEFG") and reply_to(edit pump) == :refused(2)
-      _ = patched(pump, lettered("ABCH"))
+      expect pump.image() == v2 and reply_to(edit pump) == :refused(2)
+      _ = patched(pump, v3)
     }
   })
 }
@@ -1442,7 +1400,7 @@ test "controllers that waited, and others that didn't, go on in their old sessio
     confirm_steps(edit pumps[3], 1)
     recall()
     simulate(only: [], () => tasks.each(edit pumps, (_, pump) => finish(edit pump)))
-    expect pumps.all(pump => pump.image() == lettered("ABCH") and pump.mismatches == 0)
+    expect pumps.all(pump => pump.image() == v3 and pump.mismatches == 0)
     expect pumps.map(pump => pump.steps_done) == [1, 1, 6, 6]
   })
 }
@@ -1509,12 +1467,12 @@ fn checked_arguments(new: Str, digest: Str) -> List<Text> {
   arguments(new) + ["--new-sha256", digest]
 }
 
-// The server has to refuse the image named v2, which holds `found`, and write nothing.
+// The server has to refuse the image named latest, which holds `found`, and write nothing.
 fn expect_refused(found: [u8], release: [u8]) {
   writes = scenarios.count_writes_containing("")
-  refused = scenarios.run_command(checked_arguments("v2", hex_digest(release)).join(" "))
+  refused = scenarios.run_command(checked_arguments("latest", hex_digest(release)).join(" "))
   expect refused.exit_code == 2
-  for named in ["v2", hex_digest(found), hex_digest(release)] {
+  for named in ["latest", hex_digest(found), hex_digest(release)] {
     expect refused.stderr.contains(named)
   }
 
@@ -1522,26 +1480,26 @@ fn expect_refused(found: [u8], release: [u8]) {
 }
 
 test "a half-copied image isn't released, and the same command works once it's whole" {
-  scenarios.run(main, autostart: false, files: [("images/v1", "")], () => {
-    release = image_b()
-    scenarios.write_file("images/v1", image_a())
-    scenarios.write_file("images/v2", release[..100_000])
+  scenarios.run(main, autostart: false, files: [("images/old", "")], () => {
+    release = shifted_code()
+    scenarios.write_file("images/old", code())
+    scenarios.write_file("images/latest", release[..100_000])
     expect_refused(release[..100_000], release)
 
-    scenarios.write_file("images/v2", release)
+    scenarios.write_file("images/latest", release)
     digest = hex_digest(release)
     writes = scenarios.count_writes_containing("")
-    start(checked_arguments("v2", each(digest, digest.upper_ascii())))
-    _ = patched(Pump(7, image_a(), 4096, 65, 1), release)
+    start(checked_arguments("latest", each(digest, digest.upper_ascii())))
+    _ = patched(Pump(7, code(), 4096, 65, 1), release)
     expect scenarios.count_writes_containing("") > writes
   })
 }
 
 test "the server doesn't start with a SHA-256 that isn't 64 hex digits" {
-  scenarios.run(main, autostart: false, files: [("images/v2", v2)], () => {
-    right = hex_digest(v2)
+  scenarios.run(main, autostart: false, files: [("images/latest", new_words)], () => {
+    right = hex_digest(new_words)
     digest = each<Text>(right[1..], right[2..], "g{right[1..]}", "{right}00", "0x{right[2..]}", "")
-    refused = scenarios.run_command("{arguments("v2").join(" ")} --new-sha256={digest}")
+    refused = scenarios.run_command("{arguments("latest").join(" ")} --new-sha256={digest}")
     expect refused.exit_code == 2 and refused.stderr.contains("64 hex digits")
   })
 }
@@ -1552,30 +1510,29 @@ test "however the file was copied, the server starts only with the release, and 
   copying: Copying,
 ) {
   with_server(() => {
-    var pump = pump_with(v1)
+    var pump = pump_with(old_words)
     confirm_steps(edit pump, 2)
     kill()
 
-    // The folder has the release under another name too, and the patch's image under its own.
-    release = concat(["heatbootv3"])
+    // The folder has the release under another name too.
+    release = concat([newer_words])
     var found = copy release
     match copying {
       :whole => {}
       :cut_at(size) => found.truncate(Int(size) % release.size)
       :flipped(at) => found[Int(at) % release.size] ^= 1
       :padded(byte) => found.push(byte)
-      :previous_release => found = concat([v1])
+      :previous_release => found = concat([old_words])
     }
 
-    scenarios.write_file("images/begun", v2)
     scenarios.write_file("images/release", release)
-    scenarios.write_file("images/v2", found)
+    scenarios.write_file("images/latest", found)
     if found != release { expect_refused(found, release) }
 
-    scenarios.write_file("images/v2", release)
-    start(checked_arguments("v2", hex_digest(release)))
-    expect patched(pump, v2).steps_done == 6
-    _ = patched(pump_with(v1, 8), release)
+    scenarios.write_file("images/latest", release)
+    start(checked_arguments("latest", hex_digest(release)))
+    expect patched(pump, new_words).steps_done == 6
+    _ = patched(pump_with(old_words, 8), release)
   })
 }
 
@@ -1594,20 +1551,20 @@ fn images_logged_by(newest: Str, recalled: [Text] = []) -> List<Text> {
 
 test "the log shows when a recall misses, because its file was rebuilt" {
   with_bad_release(() => {
-    scenarios.write_file("images/latest", lettered("AEFG"))
+    scenarios.write_file("images/latest", v2)
     var pump = lettered_pump()
     confirm_steps(edit pump, 1)
     scenarios.write_file("images/v2", lettered("AEFH"))
     var lines = [
-      image_line("big", lettered("ABCDE"), "other", 0),
-      image_line("latest", lettered("AEFG"), "other", 1),
-      image_line("v1", lettered("ABCD"), "other", 0),
+      image_line("big", big, "other", 0),
+      image_line("latest", v2, "other", 1),
+      image_line("v1", v1, "other", 0),
       image_line("v2", lettered("AEFH"), "recalled", 0),
-      image_line("v3", lettered("ABCH"), "newest", 0),
+      image_line("v3", v3, "newest", 0),
     ]
 
     expect images_logged_by("v3", ["v2"]) == lines
-    lines[1] = image_line("latest", lettered("AEFG"), "recalled", 1)
+    lines[1] = image_line("latest", v2, "recalled", 1)
     expect images_logged_by("v3", ["v2", "latest"]) == lines
   })
 }
@@ -1615,7 +1572,7 @@ test "the log shows when a recall misses, because its file was rebuilt" {
 // Three images, which five files and several controllers share between them.
 type Version = Int where 0 <= it <= 2
 
-fn version(number: Version) -> List<u8> { concat([[v1, v2, "heatbootv3"][number]]) }
+fn version(number: Version) -> List<u8> { concat([[old_words, new_words, newer_words][number]]) }
 
 // A controller that has one image checks while another is the newest, and may stop partway.
 data Visit { has: Version, is_known: Bool, newest: Version, exchanges: Exchanges }
@@ -1629,13 +1586,13 @@ test "each file is logged with what its bytes are, and the patches that controll
 ) {
   scenarios.run(main, autostart: false, files: [("images/.hidden", "boot")], () => {
     // They're written out of order.
-    files = [("v2", 2), ("copy", copies[0]), ("v0", 0), ("z", copies[1]), ("v1", 1)]
+    files = [("r2", 2), ("copy", copies[0]), ("r0", 0), ("z", copies[1]), ("r1", 1)]
     for (name, number) in files { scenarios.write_file("images/{name}", version(number)) }
 
-    start(arguments("v0"))
+    start(arguments("r0"))
     var patches = [0; 3]
     for serial, visit in visits {
-      restart_with("v{visit.newest}")
+      restart_with("r{visit.newest}")
       var pump = Pump(u64(serial), version(visit.has), 4, 6, 1)
       if not visit.is_known { pump.flash[0] ^= 1 }
       is_up_to_date = pump.image() == version(visit.newest)
@@ -1648,7 +1605,7 @@ test "each file is logged with what its bytes are, and the patches that controll
       }
     }
 
-    logged = images_logged_by("v{newest}", if recalled == newest { [] } else { ["v{recalled}"] })
+    logged = images_logged_by("r{newest}", if recalled == newest { [] } else { ["r{recalled}"] })
     expect logged == files.sorted().map(((name, number)) => {
       standing = if number == newest {
         "newest"
@@ -1676,9 +1633,9 @@ fn up_to_date_pump() -> Pump {
 test "it doesn't hide the next release" {
   with_bad_release(() => {
     var pump = up_to_date_pump()
-    expect images_logged_by("v3").has(image_line("v1", lettered("ABCD"), "other", 0))
+    expect images_logged_by("v3").has(image_line("v1", v1, "other", 0))
     expect begin_again(edit pump) == (0, 1)
-    _ = patched(pump, lettered("ABCH"))
+    _ = patched(pump, v3)
   })
 }
 
