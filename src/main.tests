@@ -1,10 +1,9 @@
 // These tests run the real main on a simulated network, disk and clock. They build and read
 // datagrams as PROTOCOL.md says, with none of the server's code.
-import codec
 import random
-import sha256 { sha256 }
+import sim
 import tasks
-import server/scenarios { checkpoint, kill, power_loss, send_sigterm, set_disk_fault, start }
+import server/scenarios { checkpoint, kill, send_sigterm, set_disk_fault, start }
 import ./blocks { Image, Layout }
 import ./noise { noise, with_inserted }
 import ./plan { Plan }
@@ -12,32 +11,20 @@ import ./scenes/datagrams {
   Reply, begin, confirm, fetch, hello, id_of, progress, read_reply, request, verify, write,
 }
 import ./scenes/images {
-  Shape, big, code, lettered, new_words, newer_words, old_words, relinked_code, shifted_code, swap,
-  v1, v2, v3,
+  Shape, big, code, cut, lettered, new_words, newer_words, old_words, relinked_code, shifted_code,
+  swap, v1, v2, v3,
+}
+import ./scenes/operator {
+  Folder, arguments, hex_digest, image_line, images_logged_by, pair, pair_of, put_image, releases,
+  remove_image, restart_with, run_to_exit, with_files, with_server, words,
 }
 import ./scenes/pump { Pump }
 
 with scenarios
 
-fn arguments(new: Str, recalled: [Text] = []) -> List<Text> {
-  var words: List<Text> = ["--listen", "127.0.0.1:8090", "--images", "images", "--new", new]
-  for name in recalled { words.extend(["--recall", name]) }
-
-  words
-}
-
-fn with_server(scenario: fn()) {
-  scenarios.run(
-    main,
-    settings: arguments("new").map(word => word[..]),
-    files: [("images/old", old_words), ("images/new", new_words)],
-    scenario,
-  )
-}
-
 // Sends a datagram from the named socket, and returns the reply, which is empty if none came.
 fn send(socket: Str, datagram: [u8]) -> List<u8> {
-  scenarios.udp_connect_to(socket, 8090)
+  scenarios.udp_connect_to(socket, scenarios.port)
   scenarios.write_bytes(socket, datagram, 1s).bytes()
 }
 
@@ -57,8 +44,16 @@ fn token_for(id: u64, socket: Str = "pump-7") -> u64 {
   token
 }
 
+// Sends the request while a socket named restarted opens a new session, in every order. Returns the
+// reply and the new token.
+fn race_with_hello(datagram: [u8]) -> (Reply, u64) {
+  // Otherwise the simulator's delays at each of the disk's steps can add up to a lost reply.
+  sim.shorten_delays()
+  simulate(only: [], () => tasks.all(() => ask(datagram), () => token_for(2, "restarted")))
+}
+
 test "each HELLO opens a new session, but a copy of the latest one doesn't" {
-  with_server(() => {
+  with_server(words(), () => {
     first = token_for(1)
     expect token_for(1) == first
     second = token_for(2)
@@ -69,16 +64,15 @@ test "each HELLO opens a new session, but a copy of the latest one doesn't" {
 }
 
 test "a session survives the server's power cut" {
-  with_server(() => {
+  with_server(words(), () => {
     token = token_for(1)
-    power_loss()
-    start([])
+    restart_with("new")
     expect token_for(1) == token
   })
 }
 
 test "a controller is told to try later if its session can't be saved" {
-  with_server(() => {
+  with_server(words(), () => {
     set_disk_fault(:full)
     expect ask(hello(9)) == :refused(1)
     set_disk_fault(:ok)
@@ -87,7 +81,7 @@ test "a controller is told to try later if its session can't be saved" {
 }
 
 test "a datagram that isn't a request gets no reply" {
-  with_server(() => {
+  with_server(words(), () => {
     var damaged = hello(1)
     damaged[6] ^= 1
     expect send("pump-7", damaged).is_empty()
@@ -98,7 +92,7 @@ test "a datagram that isn't a request gets no reply" {
 }
 
 test "the server stops when it's told to" {
-  with_server(() => {
+  with_server(words(), () => {
     _ = token_for(1)
     since = checkpoint()
     send_sigterm()
@@ -107,7 +101,7 @@ test "the server stops when it's told to" {
 }
 
 test "BEGIN plans from the controller's image, for its flash" {
-  with_server(() => {
+  with_server(words(), () => {
     expect ask(begin(token_for(1), old_words)) == progress(0, 6, new_words)
     expect ask(begin(token_for(2), old_words, scratch: 0)) == progress(0, 5, new_words)
     expect ask(begin(token_for(3), "unknown", block_size: 8)) == progress(0, 3, new_words)
@@ -116,7 +110,7 @@ test "BEGIN plans from the controller's image, for its flash" {
 }
 
 test "either kind of BEGIN is refused for a flash that's too small, or out of range" {
-  with_server(() => {
+  with_server(words(), () => {
     token = token_for(1)
     can_splice = each(false, true)
     expect ask(begin(token, old_words, blocks: 5, can_splice: can_splice)) == :refused(5)
@@ -131,7 +125,7 @@ test "either kind of BEGIN is refused for a flash that's too small, or out of ra
 }
 
 test "a request needs the latest session's token, from that session's address" {
-  with_server(() => {
+  with_server(words(), () => {
     expect ask(begin(0, old_words)) == :refused(2)
     earlier = token_for(1)
     token = token_for(2)
@@ -142,11 +136,11 @@ test "a request needs the latest session's token, from that session's address" {
 }
 
 test "the server doesn't start without its new image, or with an empty one" {
-  scenarios.run(main, autostart: false, files: [("images/old", old_words)], () => {
-    missing = scenarios.run_command(arguments("new").join(" "))
+  with_files([("old", concat([old_words]))], () => {
+    missing = run_to_exit(arguments("new"))
     expect missing.exit_code == 2 and missing.stderr.contains("has no image named")
-    scenarios.write_file("images/new", "")
-    empty = scenarios.run_command(arguments("new").join(" "))
+    put_image("new", "")
+    empty = run_to_exit(arguments("new"))
     expect empty.exit_code == 2 and empty.stderr.contains("is empty")
   })
 }
@@ -178,7 +172,7 @@ fn patch_up_to(steps: Size) -> u64 {
 }
 
 test "only the first unconfirmed step can be fetched" {
-  with_server(() => {
+  with_server(words(), () => {
     expect ask(fetch(token_for(2), 0)) == :refused(3)
     token = patch_up_to(1)
     for step in [u32(0), 2, 6, u32.max_value()] { expect ask(fetch(token, step)) == :refused(3) }
@@ -192,7 +186,7 @@ test "only the first unconfirmed step can be fetched" {
 }
 
 test "a copy of an earlier request changes nothing, and a step can't be skipped" {
-  with_server(() => {
+  with_server(words(), () => {
     token = patch_up_to(2)
     expect ask(confirm(token, 1, "wifi")) == progress(2, 6, new_words)
     expect ask(begin(token, old_words)) == progress(2, 6, new_words)
@@ -202,7 +196,7 @@ test "a copy of an earlier request changes nothing, and a step can't be skipped"
 }
 
 test "there's no step after the last" {
-  with_server(() => {
+  with_server(words(), () => {
     token = patch_up_to(6)
     expect ask(fetch(token, 6)) == :refused(3)
     expect ask(confirm(token, 6, "")) == :refused(3)
@@ -210,10 +204,9 @@ test "there's no step after the last" {
 }
 
 test "after a power cut at both ends, the patch resumes at the first unconfirmed step" {
-  with_server(() => {
+  with_server(words(), () => {
     _ = patch_up_to(4)
-    power_loss()
-    start([])
+    restart_with("new")
     token = token_for(2)
     expect ask(begin(token, "bootfa??fanswifi")) == progress(4, 6, new_words)
     expect ask(fetch(token, 4)) == :move(1, 2)
@@ -221,7 +214,7 @@ test "after a power cut at both ends, the patch resumes at the first unconfirmed
 }
 
 test "a confirmation that was sent before a power cut doesn't count after it" {
-  with_server(() => {
+  with_server(words(), () => {
     late = confirm(patch_up_to(4), 4, "fans")
     expect ask(begin(token_for(2), "bootfansfanswifi")) == progress(4, 6, new_words)
 
@@ -235,7 +228,7 @@ test "a confirmation that was sent before a power cut doesn't count after it" {
 }
 
 test "a step with the wrong checksum is tried again, in a new session" {
-  with_server(() => {
+  with_server(words(), () => {
     token = patch_up_to(1)
     expect ask(confirm(token, 1, "wife")) == :refused(6)
     expect ask(confirm(token, 1, "wifi")) == :refused(2)
@@ -244,7 +237,7 @@ test "a step with the wrong checksum is tried again, in a new session" {
 }
 
 test "the patch ends when the whole image is verified, after the last step" {
-  with_server(() => {
+  with_server(words(), () => {
     token = patch_up_to(5)
     expect ask(verify(token, new_words)) == :refused(3)
     expect ask(confirm(token, 5, "pump")) == progress(6, 6, new_words)
@@ -255,7 +248,7 @@ test "the patch ends when the whole image is verified, after the last step" {
 }
 
 test "a late copy of BEGIN doesn't start a finished patch again" {
-  with_server(() => {
+  with_server(words(), () => {
     token = patch_up_to(6)
     expect ask(verify(token, new_words)) == :installed
     expect ask(begin(token, old_words)) == :refused(3)
@@ -268,7 +261,7 @@ test "a late copy of BEGIN doesn't start a finished patch again" {
 }
 
 test "an image that fails to verify is sent whole, and the patch after that is a small one again" {
-  with_server(() => {
+  with_server(words(), () => {
     token = patch_up_to(6)
     expect ask(verify(token, "b00tfanspumpwifiheatok")) == :refused(6)
     expect ask(verify(token, new_words)) == :refused(2)
@@ -283,7 +276,7 @@ test "an image that fails to verify is sent whole, and the patch after that is a
 }
 
 test "after three wrong checksums in a row, the image is sent whole" {
-  with_server(() => {
+  with_server(words(), () => {
     expect ask(confirm(patch_up_to(0), 0, "hot?")) == :refused(6)
     token = token_for(2)
     expect ask(begin(token, old_words)) == progress(0, 6, new_words)
@@ -336,23 +329,9 @@ fn Shape.pump(self, serial: u64, scratch_blocks: u16) -> Pump {
   }
 }
 
-fn with_server_for(shape: Shape, scenario: fn()) {
-  with_images(shape.old_image(), shape.new_image(), scenario)
-}
-
-// Runs a server that has these images, which are named old and new.
-fn with_images(old_image: [u8], new_image: [u8], scenario: fn()) {
-  scenarios.run(main, autostart: false, files: [("images/old", "")], () => {
-    scenarios.write_file("images/old", old_image)
-    scenarios.write_file("images/new", new_image)
-    start(arguments("new"))
-    scenario()
-  })
-}
-
 test "a power cut in the middle of any step costs only that step" {
   shape = each(Shape.all)
-  with_server_for(shape, () => {
+  with_server(pair_of(shape), () => {
     scratch_blocks = each(u16(0), 1)
     step_count = shape.steps_without_scratch + scratch_blocks
     for step in 1..=step_count {
@@ -368,7 +347,7 @@ test "a power cut in the middle of any step costs only that step" {
 
 test "a power cut at either end between a block's pieces costs at most that download" {
   shape = each(Shape.large_growing, :large_shrinking)
-  with_server_for(shape, () => {
+  with_server(pair_of(shape), () => {
     var undisturbed = shape.pump(1, 1), pump = shape.pump(2, 1)
     finish(edit undisturbed)
     while pump.download.is_empty() { exchange(edit pump) }
@@ -380,11 +359,6 @@ test "a power cut at either end between a block's pieces costs at most that down
     expect pump.bytes_downloaded - undisturbed.bytes_downloaded
       == if is_pump_cut { 1024 } else { 0 }
   })
-}
-
-fn restart_with(newest: Str, recalled: [Text] = []) {
-  power_loss()
-  start(arguments(newest, recalled))
 }
 
 // Every datagram so far. Any of them may still arrive, or arrive again.
@@ -417,7 +391,7 @@ fn BadNetwork.advance(edit self, edit pump: Pump, edit rng: random.Rng, newest: 
 
 test "no step goes wrong when datagrams are lost, repeated and late, and both ends lose power" {
   shape = each(Shape.all)
-  with_server_for(shape, () => {
+  with_server(pair_of(shape), () => {
     var rng = random.new(u64(each(0..30))), pump = shape.pump(7, u16(rng.below(2)))
     var network = BadNetwork {}
     while pump.phase is not :done { network.advance(edit pump, edit rng, "new") }
@@ -428,7 +402,7 @@ test "no step goes wrong when datagrams are lost, repeated and late, and both en
 
 test "no step goes wrong when there's a release or a rollback while old datagrams still arrive" {
   shape = each(Shape.all)
-  with_server_for(shape, () => {
+  with_server(pair_of(shape), () => {
     steps_written = each(1..=shape.steps_without_scratch)
     var rng = random.new(u64(steps_written)), pump = shape.pump(7, u16(rng.below(2)))
     var network = BadNetwork {}
@@ -438,11 +412,11 @@ test "no step goes wrong when there's a release or a rollback while old datagram
 
     old_image = shape.old_image()
     newer = shape.newer_image()
-    scenarios.write_file("images/newer", newer)
+    put_image("newer", newer)
     newest = each("newer", "old")
     release = if newest == "old" { old_image } else { newer }
     withdrawn = each<Str?>(none, "new", if newest == "old" { "newer" } else { "old" })
-    if withdrawn is some(name) { scenarios.remove_file("images/{name}") }
+    if withdrawn is some(name) { remove_image(name) }
     restart_with(newest)
     while pump.phase is not :verify { network.advance(edit pump, edit rng, newest) }
 
@@ -465,7 +439,7 @@ test "no step goes wrong when there's a release or a rollback while old datagram
 
 test "whatever fails on the server, a confirmed step is kept and none is skipped" {
   shape = each(Shape.all)
-  with_server_for(shape, () => {
+  with_server(pair_of(shape), () => {
     var pump = shape.pump(7, 1)
     step_count = shape.steps_without_scratch + 1
     run_until_written(edit pump, step_count - 1)
@@ -483,7 +457,7 @@ test "whatever fails on the server, a confirmed step is kept and none is skipped
 
 test "whatever fails on the server between a block's pieces, they make up the right block" {
   shape = each(Shape.large_shrinking, :spliced)
-  with_server_for(shape, () => {
+  with_server(pair_of(shape), () => {
     var pump = shape.pump(7, 0)
     while pump.download.is_empty() or (pump.can_splice and not pump.is_splicing) {
       exchange(edit pump)
@@ -501,7 +475,7 @@ test "whatever fails on the server between a block's pieces, they make up the ri
 }
 
 test "controllers with different images and flashes are patched at the same time" {
-  with_server(() => {
+  with_server(words(), () => {
     var pumps = [
       pump_with(old_words, 1),
       pump_with(old_words, 2),
@@ -515,10 +489,9 @@ test "controllers with different images and flashes are patched at the same time
 }
 
 test "when a confirmation races with a new session, the step that's resumed is the one that's due" {
-  with_server(() => {
+  with_server(words(), () => {
     late = confirm(patch_up_to(4), 4, "fans")
-    (confirmed, token) =
-      simulate(only: [], () => { tasks.all(() => ask(late), () => token_for(2, "restarted")) })
+    (confirmed, token) = race_with_hello(late)
 
     expect confirmed == progress(5, 6, new_words) or confirmed == :refused(2)
     expect ask(begin(token, "torn"), "restarted")
@@ -527,7 +500,7 @@ test "when a confirmation races with a new session, the step that's resumed is t
 }
 
 test "a worn-out scratch block, or a block that rots mid-patch, ends in the right image" {
-  with_server(() => {
+  with_server(words(), () => {
     var worn = Pump { ..pump_with(old_words, 1), stuck_block: 6 }
     finish(edit worn)
     expect worn.image() == new_words and worn.mismatches == 3
@@ -541,11 +514,11 @@ test "a worn-out scratch block, or a block that rots mid-patch, ends in the righ
 }
 
 test "a patch that has begun is finished before a newer image, unless one of its own is gone" {
-  with_server(() => {
+  with_server(words(), () => {
     var early = pump_with(old_words, 1), late = pump_with(old_words, 2)
     run_until_written(edit early, 5)
     run_until_written(edit late, 5)
-    scenarios.write_file("images/newer", newer_words)
+    put_image("newer", newer_words)
     send_sigterm()
     start(arguments("newer"))
     finish(edit early)
@@ -555,7 +528,7 @@ test "a patch that has begun is finished before a newer image, unless one of its
     finish(edit early)
     expect early.image() == newer_words
 
-    scenarios.remove_file("images/old")
+    remove_image("old")
     send_sigterm()
     start(arguments("newer"))
     finish(edit late)
@@ -564,10 +537,10 @@ test "a patch that has begun is finished before a newer image, unless one of its
 }
 
 test "a block that's larger than a datagram arrives in pieces" {
-  with_server(() => {
+  with_server(words(), () => {
     var pump = Pump(7, old_words, 2500, 2, 0)
     newer = noise(3700, 1)
-    scenarios.write_file("images/newer", newer)
+    put_image("newer", newer)
     send_sigterm()
     start(arguments("newer"))
     finish(edit pump)
@@ -578,7 +551,7 @@ test "a block that's larger than a datagram arrives in pieces" {
 // ## A flash that changes between sessions
 
 test "a controller whose old image is put back by cable starts its patch again" {
-  with_server(() => {
+  with_server(words(), () => {
     _ = patch_up_to(4)
     token = token_for(2)
     expect ask(begin(token, old_words)) == progress(0, 6, new_words)
@@ -587,9 +560,9 @@ test "a controller whose old image is put back by cable starts its patch again" 
 }
 
 test "a controller that's given another image by cable is patched from that one" {
-  with_server(() => {
+  with_server(words(), () => {
     by_cable = "heatfanspumpwifi"
-    scenarios.write_file("images/by-cable", by_cable)
+    put_image("by-cable", by_cable)
     restart_with("new")
     var pump = pump_with(old_words)
     run_until_written(edit pump, 1)
@@ -600,8 +573,8 @@ test "a controller that's given another image by cable is patched from that one"
 }
 
 test "a shorter image by cable isn't taken for the old one that begins with it" {
-  with_server(() => {
-    scenarios.write_file("images/by-cable", "bootpump")
+  with_server(words(), () => {
+    put_image("by-cable", "bootpump")
     restart_with("new")
     _ = patch_up_to(0)
     token = token_for(2)
@@ -631,13 +604,10 @@ fn Job.pump(self, serial: u64) -> Pump {
   Pump(serial, spelled(@old_image), @block_size, 9.ceil_div(@block_size), scratch_blocks)
 }
 
-fn Job.serve(self, scenario: fn()) {
-  scenarios.run(main, autostart: false, files: [("images/new", "")], () => {
-    if @is_old_known { scenarios.write_file("images/old", spelled(@old_image)) }
-    scenarios.write_file("images/new", spelled(@new_image))
-    start(arguments("new"))
-    scenario()
-  })
+fn Job.folder(self) -> Folder {
+  var folder = pair(spelled(@old_image), spelled(@new_image))
+  if not @is_old_known { folder.files.retain(((name, _)) => name != "old") }
+  folder
 }
 
 fn exchange_up_to(edit pump: Pump, count: Exchanges) {
@@ -651,11 +621,11 @@ test "no step goes wrong on an image that the server knows, whatever patch was u
   count: Exchanges,
   other: Sketch?,
 ) {
-  job.serve(() => {
+  with_server(job.folder(), () => {
     var pump = job.pump(7)
     exchange_up_to(edit pump, count)
     by_cable = spelled(other else job.old_image)
-    scenarios.write_file("images/by-cable", by_cable)
+    put_image("by-cable", by_cable)
     restart_with("new")
     pump.reflash(by_cable)
     finish(edit pump)
@@ -667,7 +637,7 @@ test "a half-patched flash that happens to match a known image still resumes" (
   job: Job,
   count: Exchanges,
 ) {
-  job.serve(() => {
+  with_server(job.folder(), () => {
     var undisturbed = job.pump(1), pump = job.pump(2)
     finish(edit undisturbed)
     for _ in 0..2 { exchange(edit pump) }  // HELLO and BEGIN
@@ -677,8 +647,8 @@ test "a half-patched flash that happens to match a known image still resumes" (
     pump.lose_power()
 
     // The newest image doesn't fit, so a dropped patch would leave the pump with nothing to run.
-    scenarios.write_file("images/half-patched", pump.image())
-    scenarios.write_file("images/big", big)
+    put_image("half-patched", pump.image())
+    put_image("big", big)
     restart_with("big")
     finish(edit pump)
     expect pump.image() == spelled(job.new_image) and pump.mismatches == 0
@@ -692,7 +662,7 @@ test "a SPLICE is only sent if the session's first BEGIN asked for splices" {
   moved = "the code that a release has moved to the front"
   old_image = "{"-".repeat(128)}{moved}"
   new_image = "v2{moved}"
-  with_images(old_image, new_image, () => {
+  with_server(pair(old_image, new_image), () => {
     token = token_for(1)
     asks_first = each(true, false)
     for can_splice in [asks_first, not asks_first] {
@@ -735,7 +705,7 @@ fn begin_again(edit pump: Pump) -> (u32, u32) {
 }
 
 test "ten inserted bytes take a small download, and each changed block is written once" {
-  with_images(code(), shifted_code(), () => {
+  with_server(pair(code(), shifted_code()), () => {
     spliced = patched(splicing_pump(code()), shifted_code())
     expect spliced.fetched_size < 8000
     expect spliced.targets.filter(target => target < 65).sorted() == List.filled_by(64, n => n + 1)
@@ -754,14 +724,14 @@ test "so do ten bytes that are removed" {
     (shifted_code(), copy a)
   }
 
-  with_images(old_image, new_image, () => {
+  with_server(pair(old_image, new_image), () => {
     expect patched(splicing_pump(old_image), new_image).fetched_size < 8000
   })
 }
 
 test "shifted code whose addresses have changed is still mostly copied" {
   new_image = relinked_code()
-  with_images(code(), new_image, () => {
+  with_server(pair(code(), new_image), () => {
     expect patched(splicing_pump(code()), new_image).fetched_size < 40_000
   })
 }
@@ -769,7 +739,7 @@ test "shifted code whose addresses have changed is still mostly copied" {
 test "a rotated image is saved in scratch, or partly sent if there's too little" {
   a = code()
   new_image = concat([a[100_001..], a[..100_001]])
-  with_images(a, new_image, () => {
+  with_server(pair(a, new_image), () => {
     scratch_blocks = each(u16(0), 1, 2, 16)
     limit = if scratch_blocks == 16 { 8000 } else { 80_000 }
     expect patched(splicing_pump(a, scratch_blocks), new_image).fetched_size < limit
@@ -777,7 +747,7 @@ test "a rotated image is saved in scratch, or partly sent if there's too little"
 }
 
 test "with no scratch, asking for splices costs nothing" {
-  with_images(code(), shifted_code(), () => {
+  with_server(pair(code(), shifted_code()), () => {
     pump = patched(splicing_pump(code(), 0), shifted_code())
     expect pump.fetched_size <= 267_520 and pump.targets.all(target => target <= 64)
   })
@@ -785,7 +755,7 @@ test "with no scratch, asking for splices costs nothing" {
 
 test "a spliced patch resumes after a power cut in every step, and restarts of the server" {
   new_image = relinked_code()
-  with_images(code(), new_image, () => {
+  with_server(pair(code(), new_image), () => {
     var pump = splicing_pump(code())
     (_, step_count) = begin_again(edit pump)
     for step in 0..step_count {
@@ -806,7 +776,7 @@ test "a spliced patch resumes after a power cut in every step, and restarts of t
 }
 
 test "BEGIN_SPLICING resumes a plain patch" {
-  with_images(code(), shifted_code(), () => {
+  with_server(pair(code(), shifted_code()), () => {
     var pump = Pump { ..splicing_pump(code()), can_splice: false }
     confirm_steps(edit pump, 10)
     pump.can_splice = true
@@ -816,7 +786,7 @@ test "BEGIN_SPLICING resumes a plain patch" {
 }
 
 test "plain BEGIN drops a patch that has a SPLICE in it" {
-  with_images(code(), shifted_code(), () => {
+  with_server(pair(code(), shifted_code()), () => {
     var pump = splicing_pump(code())
     confirm_steps(edit pump, 10)
     pump = Pump { ..pump, can_splice: false, bytes_downloaded: 0 }
@@ -826,7 +796,7 @@ test "plain BEGIN drops a patch that has a SPLICE in it" {
 }
 
 test "plain BEGIN resumes a patch that asked for splices and got none" {
-  with_images(code(), shifted_code(), () => {
+  with_server(pair(code(), shifted_code()), () => {
     var pump = Pump { ..Pump(7, code(), 8, 33_000, 1), can_splice: true }
     confirm_steps(edit pump, 10)
     pump.can_splice = false
@@ -835,7 +805,7 @@ test "plain BEGIN resumes a patch that asked for splices and got none" {
 }
 
 test "a controller that's restored by cable starts its spliced patch again" {
-  with_images(code(), shifted_code(), () => {
+  with_server(pair(code(), shifted_code()), () => {
     var pump = splicing_pump(code())
     confirm_steps(edit pump, 10)
     pump.reflash(code())
@@ -846,7 +816,7 @@ test "a controller that's restored by cable starts its spliced patch again" {
 }
 
 test "a SPLICE can be fetched from anywhere inside its block" {
-  with_images(code(), shifted_code(), () => {
+  with_server(pair(code(), shifted_code()), () => {
     var pump = splicing_pump(code())
     while pump.phase is not :done {
       splices = pump.splices
@@ -867,7 +837,7 @@ test "a SPLICE can be fetched from anywhere inside its block" {
 }
 
 test "both kinds of boot loader are patched at the same time" {
-  with_server_for(:spliced, () => {
+  with_server(pair_of(:spliced), () => {
     var pumps = List.filled_by(4, n => Pump {
       ..Shape.spliced.pump(u64(n), u16(n / 2)),
       can_splice: n % 2 == 0,
@@ -880,7 +850,7 @@ test "both kinds of boot loader are patched at the same time" {
 }
 
 test "a spliced patch that meets a worn-out scratch block ends in the right image" {
-  with_server_for(:spliced, () => {
+  with_server(pair_of(:spliced), () => {
     var pump = Pump { ..Shape.spliced.pump(7, 1), stuck_block: 6 }
     finish(edit pump)
     expect pump.image() == Shape.spliced.new_image() and pump.mismatches == 3
@@ -888,7 +858,7 @@ test "a spliced patch that meets a worn-out scratch block ends in the right imag
 }
 
 test "no step goes wrong when a controller keeps changing its kind of BEGIN" {
-  with_server_for(:spliced, () => {
+  with_server(pair_of(:spliced), () => {
     var rng = random.new(u64(each(0..30))), pump = Shape.spliced.pump(7, u16(rng.below(2)))
     var network = BadNetwork {}
     while pump.phase is not :done {
@@ -924,7 +894,7 @@ test "asking for splices never makes a download larger, and the server counts bo
   layout = Layout { block_size, image_blocks: 200, scratch_blocks }
   from = Frozen.of<Image>(copy old_image)
   to = Frozen.of<Image>(copy new_image)
-  with_images(old_image, new_image, () => {
+  with_server(pair(old_image, new_image), () => {
     plain = patched(Pump(1, old_image, block_size, 200, scratch_blocks), new_image)
     asking = Pump { ..Pump(2, old_image, block_size, 200, scratch_blocks), can_splice: true }
     spliced = patched(asking, new_image)
@@ -937,9 +907,9 @@ test "asking for splices never makes a download larger, and the server counts bo
 // ## Recalls
 
 test "the server doesn't start if a recalled image is missing, or has the newest one's bytes" {
-  scenarios.run(main, autostart: false, files: [("images/v1", v1), ("images/v2", v2)], () => {
-    scenarios.write_file("images/copy", v2)
-    scenarios.write_file("images/.hidden", "boot")
+  with_files(releases().files, () => {
+    put_image("copy", v2)
+    put_image(".hidden", "boot")
     (newest, name, reason) = each(
       ("v2", "v9", "has no image named"),
       ("v2", ".hidden", "has no image named"),
@@ -948,21 +918,9 @@ test "the server doesn't start if a recalled image is missing, or has the newest
     )
 
     recalled = each<List<Text>>([name], ["v1", name], [name, "v1"])
-    refused = scenarios.run_command(arguments(newest, recalled).join(" "))
+    refused = run_to_exit(arguments(newest, recalled))
     expect refused.exit_code == 2
     expect refused.stderr.contains(name) and refused.stderr.contains(reason)
-  })
-}
-
-// Runs a server whose newest image is v2, which will turn out to be a bad one.
-fn with_bad_release(scenario: fn()) {
-  scenarios.run(main, autostart: false, files: [("images/v1", "")], () => {
-    for (name, image) in [("v1", v1), ("v2", v2), ("v3", v3), ("big", big)] {
-      scenarios.write_file("images/{name}", image)
-    }
-
-    start(arguments("v2"))
-    scenario()
   })
 }
 
@@ -975,7 +933,7 @@ fn run_until_verify(edit pump: Pump) {
 }
 
 test "a patch that's under way is finished, and its recalled image is then patched to the newest" {
-  with_bad_release(() => {
+  with_server(releases(), () => {
     var pump = lettered_pump()
     confirm_steps(edit pump, 2)
     recall()
@@ -991,7 +949,7 @@ test "a patch that's under way is finished, and its recalled image is then patch
 }
 
 test "a session from before the recall is refused INSTALLED too, even across a restart" {
-  with_bad_release(() => {
+  with_server(releases(), () => {
     var pump = lettered_pump()
     confirm_steps(edit pump, 2)
     recall()
@@ -1008,7 +966,7 @@ test "a session from before the recall is refused INSTALLED too, even across a r
 }
 
 test "so is a controller whose INSTALLED was lost just before the recall" {
-  with_bad_release(() => {
+  with_server(releases(), () => {
     var pump = lettered_pump()
     run_until_verify(edit pump)
     expect lost_reply_to(edit pump) == :installed
@@ -1020,7 +978,7 @@ test "so is a controller whose INSTALLED was lost just before the recall" {
 }
 
 test "a wrong SHA-256 leads to the whole of the newest image, though the patch's was recalled" {
-  with_bad_release(() => {
+  with_server(releases(), () => {
     var pump = lettered_pump()
     confirm_steps(edit pump, 2)
     recall()
@@ -1035,9 +993,9 @@ test "a wrong SHA-256 leads to the whole of the newest image, though the patch's
 }
 
 test "a VERIFY that's early or wrong keeps its own refusal, though it names a recalled image" {
-  with_server(() => {
+  with_server(words(), () => {
     token = patch_up_to(5)
-    scenarios.write_file("images/newer", "boot")
+    put_image("newer", "boot")
     restart_with("newer", ["old", "new"])
     expect ask(verify(token, new_words)) == :refused(3)
     expect ask(confirm(token, 5, "pump")) == progress(6, 6, new_words)
@@ -1046,7 +1004,7 @@ test "a VERIFY that's early or wrong keeps its own refusal, though it names a re
 }
 
 test "a controller that installed an image before its recall is patched from it" {
-  with_bad_release(() => {
+  with_server(releases(), () => {
     var pump = patched(lettered_pump(), v2)
     recall()
     expect begin_again(edit pump) == (0, 3)
@@ -1055,7 +1013,7 @@ test "a controller that installed an image before its recall is patched from it"
 }
 
 test "several images can be recalled together" {
-  with_bad_release(() => {
+  with_server(releases(), () => {
     restart_with("v1", ["v2", "v3"])
     expect patched(lettered_pump(v2, 1), v1).steps_done == 3
     expect patched(lettered_pump(v3, 2), v1).steps_done == 1
@@ -1063,10 +1021,10 @@ test "several images can be recalled together" {
 }
 
 test "a recall goes by an image's bytes, and ends when the option is left out" {
-  with_bad_release(() => {
+  with_server(releases(), () => {
     var pump = lettered_pump()
     confirm_steps(edit pump, 2)
-    scenarios.write_file("images/copy", v2)
+    put_image("copy", v2)
     restart_with("v3", ["copy"])
     is_lifted = each(true, false)
     if is_lifted { restart_with("v3") }
@@ -1075,7 +1033,7 @@ test "a recall goes by an image's bytes, and ends when the option is left out" {
 }
 
 test "a controller that the newest image doesn't fit is refused, once its recalled one is whole" {
-  with_bad_release(() => {
+  with_server(releases(), () => {
     var pump = lettered_pump()
     confirm_steps(edit pump, 2)
     restart_with("big", ["v2"])
@@ -1088,7 +1046,7 @@ test "a controller that the newest image doesn't fit is refused, once its recall
 }
 
 test "a spliced patch to a recalled image is finished and undone in two small downloads" {
-  with_images(code(), shifted_code(), () => {
+  with_server(pair(code(), shifted_code()), () => {
     var pump = splicing_pump(code())
     confirm_steps(edit pump, 10)
     restart_with("old", ["new"])
@@ -1100,7 +1058,7 @@ test "a spliced patch to a recalled image is finished and undone in two small do
 }
 
 test "a patch that has done nothing yet is dropped, if its image is recalled" {
-  with_bad_release(() => {
+  with_server(releases(), () => {
     var pump = Pump { ..lettered_pump(), can_splice: each(true, false) }
     expect begin_again(edit pump) == (0, 3)
     recall()
@@ -1111,7 +1069,7 @@ test "a patch that has done nothing yet is dropped, if its image is recalled" {
 }
 
 test "it's kept if there's only a newer image, or if another one is recalled" {
-  with_bad_release(() => {
+  with_server(releases(), () => {
     var pump = lettered_pump()
     expect begin_again(edit pump) == (0, 3)
     restart_with("v3", each<List<Text>>([], ["v1"]))
@@ -1121,7 +1079,7 @@ test "it's kept if there's only a newer image, or if another one is recalled" {
 }
 
 test "it's finished if its first step has changed the image, though that wasn't confirmed" {
-  with_bad_release(() => {
+  with_server(releases(), () => {
     var pump = lettered_pump()
     run_until_written(edit pump, 1)
     recall()
@@ -1131,8 +1089,7 @@ test "it's finished if its first step has changed the image, though that wasn't 
 }
 
 test "a step that only writes scratch keeps a recalled patch once it's confirmed, and not before" {
-  with_bad_release(() => {
-    scenarios.write_file("images/swap", swap)
+  with_server(releases(), () => {
     restart_with("swap")
     var pump = lettered_pump()
     run_until_written(edit pump, 1)
@@ -1146,7 +1103,7 @@ test "a step that only writes scratch keeps a recalled patch once it's confirmed
 }
 
 test "a late copy of BEGIN doesn't swap the patch under a session that's following it" {
-  with_bad_release(() => {
+  with_server(releases(), () => {
     var pump = lettered_pump()
     exchange(edit pump)
     late = pump.next_request()
@@ -1158,11 +1115,11 @@ test "a late copy of BEGIN doesn't swap the patch under a session that's followi
 }
 
 test "a spliced patch that has done nothing yet is dropped for another spliced one" {
-  with_images(code(), shifted_code(), () => {
+  with_server(pair(code(), shifted_code()), () => {
     var pump = splicing_pump(code())
     _ = begin_again(edit pump)
     mended = with_inserted(code(), 9000, "mended")
-    scenarios.write_file("images/mended", mended)
+    put_image("mended", mended)
     restart_with("mended", ["new"])
     _ = begin_again(edit pump)
     done = patched(pump, mended)
@@ -1171,7 +1128,7 @@ test "a spliced patch that has done nothing yet is dropped for another spliced o
 }
 
 test "a patch with no steps is dropped too" {
-  with_bad_release(() => {
+  with_server(releases(), () => {
     var pump = lettered_pump(v2)
     expect begin_again(edit pump) == (0, 0)
     recall()
@@ -1181,7 +1138,7 @@ test "a patch with no steps is dropped too" {
 }
 
 test "so is one that sends the whole image, unless a step is confirmed" {
-  with_bad_release(() => {
+  with_server(releases(), () => {
     var pump = lettered_pump(lettered("WXYZ"))
     expect begin_again(edit pump) == (0, 4)
     (written, steps_left) = each((0, 4), (1, 4), (2, 3 + 3))
@@ -1193,7 +1150,7 @@ test "so is one that sends the whole image, unless a step is confirmed" {
 }
 
 test "a flash that was given up on is still sent a whole image, unless it has the newest" {
-  with_bad_release(() => {
+  with_server(releases(), () => {
     var pump = Pump { ..lettered_pump(), stuck_block: 1 }
     while pump.mismatches < 3 { exchange(edit pump) }
 
@@ -1207,7 +1164,7 @@ test "a flash that was given up on is still sent a whole image, unless it has th
 }
 
 test "a controller that the newest image doesn't fit keeps its old one, if it has done nothing" {
-  with_bad_release(() => {
+  with_server(releases(), () => {
     var pump = lettered_pump()
     _ = begin_again(edit pump)
     restart_with("big", ["v2"])
@@ -1227,7 +1184,7 @@ test "wherever a recall finds a patch, it's dropped or finished, and the newest 
   bad = spelled(job.new_image)
   wanted = spelled(other else job.old_image)
   newest = if wanted == bad { concat(["c"]) } else { wanted }
-  job.serve(() => {
+  with_server(job.folder(), () => {
     var pump = job.pump(7)
     _ = begin_again(edit pump)
     exchange_up_to(edit pump, count)
@@ -1236,7 +1193,7 @@ test "wherever a recall finds a patch, it's dropped or finished, and the newest 
     is_untouched = pump.step == 0 and (pump.image() == old_image or not is_known)
     is_dropped = is_untouched or pump.image() == newest
 
-    scenarios.write_file("images/newest", newest)
+    put_image("newest", newest)
     restart_with("newest", ["new"])
     run_until_verify(edit pump)
     expect pump.image() == if is_dropped { newest } else { bad }
@@ -1247,7 +1204,7 @@ test "wherever a recall finds a patch, it's dropped or finished, and the newest 
 
 test "a recalled image is never INSTALLED, while old datagrams arrive and both ends lose power" {
   shape = each(Shape.all)
-  with_server_for(shape, () => {
+  with_server(pair_of(shape), () => {
     steps_confirmed = each(0..=shape.steps_without_scratch)
     var rng = random.new(u64(steps_confirmed)), pump = shape.pump(7, u16(rng.below(2)))
     var network = BadNetwork {}
@@ -1257,7 +1214,7 @@ test "a recalled image is never INSTALLED, while old datagrams arrive and both e
 
     old_image = shape.old_image()
     newer = shape.newer_image()
-    scenarios.write_file("images/newer", newer)
+    put_image("newer", newer)
     newest = each("newer", "old")
     release = if newest == "old" { old_image } else { newer }
     network.recalled = ["new"]
@@ -1273,10 +1230,10 @@ test "a recalled image is never INSTALLED, while old datagrams arrive and both e
 }
 
 test "whatever fails on the server as it refuses a recalled image, the next patch is a small one" {
-  with_server(() => {
+  with_server(words(), () => {
     var pump = pump_with(old_words)
     run_until_verify(edit pump)
-    scenarios.write_file("images/newer", "{new_words}!")
+    put_image("newer", "{new_words}!")
     restart_with("newer", ["new"])
     simulate(() => {
       for _ in 0..3 { exchange(edit pump) }
@@ -1288,7 +1245,7 @@ test "whatever fails on the server as it refuses a recalled image, the next patc
 }
 
 test "controllers that a recall finds at different steps are patched at the same time" {
-  with_bad_release(() => {
+  with_server(releases(), () => {
     var pumps = List.filled_by(4, n => lettered_pump(serial: u64(n)))
     for steps, edit pump in pumps {
       _ = begin_again(edit pump)
@@ -1304,13 +1261,12 @@ test "controllers that a recall finds at different steps are patched at the same
 }
 
 test "when a recalled VERIFY races with a new session, the patch still ends with the newest" {
-  with_server(() => {
+  with_server(words(), () => {
     late = verify(patch_up_to(6), new_words)
     newer = "{new_words}!"
-    scenarios.write_file("images/newer", newer)
+    put_image("newer", newer)
     restart_with("newer", ["new"])
-    (verified, token) =
-      simulate(only: [], () => { tasks.all(() => ask(late), () => token_for(2, "restarted")) })
+    (verified, token) = race_with_hello(late)
 
     // The reason is the same whichever came first, and only one order ends the patch.
     expect verified == :refused(2)
@@ -1334,7 +1290,7 @@ fn waiting_pump(serial: u64 = 7) -> Pump {
 }
 
 test "it keeps its image through a recall, and the log says so if the newest doesn't fit" {
-  with_bad_release(() => {
+  with_server(releases(), () => {
     var pump = waiting_pump(serial: 90_417)
     restart_with("big", ["v2"])
     expect reply_to(edit pump) == :refused(2)
@@ -1347,7 +1303,7 @@ test "it keeps its image through a recall, and the log says so if the newest doe
 }
 
 test "it's patched straight to the newest image, if that fits" {
-  with_bad_release(() => {
+  with_server(releases(), () => {
     var pump = waiting_pump()
     recall()
     expect reply_to(edit pump) == :refused(2)
@@ -1357,7 +1313,7 @@ test "it's patched straight to the newest image, if that fits" {
 }
 
 test "its session goes on if there's only a newer image, or if another one is recalled" {
-  with_bad_release(() => {
+  with_server(releases(), () => {
     pump = waiting_pump()
     restart_with("v3", each<List<Text>>([], ["v1"]))
     expect patched(pump, v2).sessions == 1
@@ -1365,7 +1321,7 @@ test "its session goes on if there's only a newer image, or if another one is re
 }
 
 test "a first step that was written before the recall is confirmed, and a torn one is resumed" {
-  with_bad_release(() => {
+  with_server(releases(), () => {
     var whole = waiting_pump(serial: 1), torn = waiting_pump(serial: 2)
     run_until_written(edit whole, 1)
     run_until_written(edit torn, 1)
@@ -1393,7 +1349,7 @@ test "a first step that was written before the recall is confirmed, and a torn o
 }
 
 test "controllers that waited, and others that didn't, go on in their old sessions together" {
-  with_bad_release(() => {
+  with_server(releases(), () => {
     var pumps = List.filled_by(4, n => waiting_pump(serial: u64(n)))
     exchange(edit pumps[1])  // It has only part of its first block.
     run_until_written(edit pumps[2], 1)
@@ -1418,7 +1374,7 @@ test "whatever it does next, it's sent none of a recalled patch, and each reason
   does_newest_fit: Bool,
   turns: Turns,
 ) {
-  with_server_for(shape, () => {
+  with_server(pair_of(shape), () => {
     var pump = shape.pump(7, 1), sent = List<List<u8>>()
     if not is_old_known { pump.flash[0] ^= 1 }
     for _ in 0..greetings {
@@ -1428,7 +1384,7 @@ test "whatever it does next, it's sent none of a recalled patch, and each reason
 
     // No other image has a block of these.
     newest = "!".repeat(shape.block_size * if does_newest_fit { 1 } else { 7 })
-    scenarios.write_file("images/newest", newest)
+    put_image("newest", newest)
     restart_with("newest", ["new"])
     old_flash = copy pump.flash
     for turn in turns + List.filled(10, Turn.asks) {
@@ -1461,8 +1417,6 @@ test "whatever it does next, it's sent none of a recalled patch, and each reason
 
 // ## The new image's SHA-256
 
-fn hex_digest(image: [u8]) -> Text { codec.hex(sha256(image)) }
-
 fn checked_arguments(new: Str, digest: Str) -> List<Text> {
   arguments(new) + ["--new-sha256", digest]
 }
@@ -1470,7 +1424,7 @@ fn checked_arguments(new: Str, digest: Str) -> List<Text> {
 // The server has to refuse the image named latest, which holds `found`, and write nothing.
 fn expect_refused(found: [u8], release: [u8]) {
   writes = scenarios.count_writes_containing("")
-  refused = scenarios.run_command(checked_arguments("latest", hex_digest(release)).join(" "))
+  refused = run_to_exit(checked_arguments("latest", hex_digest(release)))
   expect refused.exit_code == 2
   for named in ["latest", hex_digest(found), hex_digest(release)] {
     expect refused.stderr.contains(named)
@@ -1480,13 +1434,12 @@ fn expect_refused(found: [u8], release: [u8]) {
 }
 
 test "a half-copied image isn't released, and the same command works once it's whole" {
-  scenarios.run(main, autostart: false, files: [("images/old", "")], () => {
+  with_files([("old", code())], () => {
     release = shifted_code()
-    scenarios.write_file("images/old", code())
-    scenarios.write_file("images/latest", release[..100_000])
+    put_image("latest", release[..100_000])
     expect_refused(release[..100_000], release)
 
-    scenarios.write_file("images/latest", release)
+    put_image("latest", release)
     digest = hex_digest(release)
     writes = scenarios.count_writes_containing("")
     start(checked_arguments("latest", each(digest, digest.upper_ascii())))
@@ -1496,10 +1449,10 @@ test "a half-copied image isn't released, and the same command works once it's w
 }
 
 test "the server doesn't start with a SHA-256 that isn't 64 hex digits" {
-  scenarios.run(main, autostart: false, files: [("images/latest", new_words)], () => {
+  with_files([("latest", concat([new_words]))], () => {
     right = hex_digest(new_words)
     digest = each<Text>(right[1..], right[2..], "g{right[1..]}", "{right}00", "0x{right[2..]}", "")
-    refused = scenarios.run_command("{arguments("latest").join(" ")} --new-sha256={digest}")
+    refused = run_to_exit(arguments("latest") + ["--new-sha256={digest}"])
     expect refused.exit_code == 2 and refused.stderr.contains("64 hex digits")
   })
 }
@@ -1509,7 +1462,7 @@ type Copying = whole | cut_at(size: u8) | flipped(at: u8) | padded(byte: u8) | p
 test "however the file was copied, the server starts only with the release, and keeps its data" (
   copying: Copying,
 ) {
-  with_server(() => {
+  with_server(words(), () => {
     var pump = pump_with(old_words)
     confirm_steps(edit pump, 2)
     kill()
@@ -1525,11 +1478,11 @@ test "however the file was copied, the server starts only with the release, and 
       :previous_release => found = concat([old_words])
     }
 
-    scenarios.write_file("images/release", release)
-    scenarios.write_file("images/latest", found)
+    put_image("release", release)
+    put_image("latest", found)
     if found != release { expect_refused(found, release) }
 
-    scenarios.write_file("images/latest", release)
+    put_image("latest", release)
     start(checked_arguments("latest", hex_digest(release)))
     expect patched(pump, new_words).steps_done == 6
     _ = patched(pump_with(old_words, 8), release)
@@ -1538,33 +1491,24 @@ test "however the file was copied, the server starts only with the release, and 
 
 // ## The images that are logged at the start
 
-fn image_line(name: Str, image: [u8], standing: Str, patches: Int) -> Text {
-  "image {name}: {image.size} bytes, SHA-256 \"{hex_digest(image)}\", {standing}, unfinished patches: {patches}"
-}
-
-// Restarts the server, and returns what it says of its images before anyone has asked it anything.
-fn images_logged_by(newest: Str, recalled: [Text] = []) -> List<Text> {
-  since = checkpoint()
-  restart_with(newest, recalled)
-  since.log_lines().filter(line => line.starts_with("image "))
-}
-
 test "the log shows when a recall misses, because its file was rebuilt" {
-  with_bad_release(() => {
-    scenarios.write_file("images/latest", v2)
+  with_server(releases(), () => {
+    put_image("latest", v2)
     var pump = lettered_pump()
     confirm_steps(edit pump, 1)
-    scenarios.write_file("images/v2", lettered("AEFH"))
+    put_image("v2", lettered("AEFH"))
     var lines = [
       image_line("big", big, "other", 0),
+      image_line("cut", cut, "other", 0),
       image_line("latest", v2, "other", 1),
+      image_line("swap", swap, "other", 0),
       image_line("v1", v1, "other", 0),
       image_line("v2", lettered("AEFH"), "recalled", 0),
       image_line("v3", v3, "newest", 0),
     ]
 
     expect images_logged_by("v3", ["v2"]) == lines
-    lines[1] = image_line("latest", v2, "recalled", 1)
+    lines[2] = image_line("latest", v2, "recalled", 1)
     expect images_logged_by("v3", ["v2", "latest"]) == lines
   })
 }
@@ -1584,10 +1528,10 @@ test "each file is logged with what its bytes are, and the patches that controll
   newest: Version,
   recalled: Version,
 ) {
-  scenarios.run(main, autostart: false, files: [("images/.hidden", "boot")], () => {
+  with_files([(".hidden", concat(["boot"]))], () => {
     // They're written out of order.
     files = [("r2", 2), ("copy", copies[0]), ("r0", 0), ("z", copies[1]), ("r1", 1)]
-    for (name, number) in files { scenarios.write_file("images/{name}", version(number)) }
+    for (name, number) in files { put_image(name, version(number)) }
 
     start(arguments("r0"))
     var patches = [0; 3]
@@ -1631,7 +1575,7 @@ fn up_to_date_pump() -> Pump {
 }
 
 test "it doesn't hide the next release" {
-  with_bad_release(() => {
+  with_server(releases(), () => {
     var pump = up_to_date_pump()
     expect images_logged_by("v3").has(image_line("v1", v1, "other", 0))
     expect begin_again(edit pump) == (0, 1)
@@ -1640,7 +1584,7 @@ test "it doesn't hide the next release" {
 }
 
 test "it's resumed if the newest image doesn't fit, unless its own is recalled" {
-  with_bad_release(() => {
+  with_server(releases(), () => {
     var pump = up_to_date_pump()
     restart_with("big", ["v1"])
     pump.lose_power()
@@ -1654,7 +1598,7 @@ test "it's resumed if the newest image doesn't fit, unless its own is recalled" 
 }
 
 test "its own session still ends with INSTALLED" {
-  with_bad_release(() => {
+  with_server(releases(), () => {
     var pump = up_to_date_pump()
     restart_with("v3")
     expect lost_reply_to(edit pump) == :installed

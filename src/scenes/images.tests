@@ -21,6 +21,7 @@ pub const v2 = lettered("AEFG")
 pub const v3 = lettered("ABCH")
 pub const big = lettered("ABCDE")  // It doesn't fit a controller with four image blocks.
 pub const swap = lettered("BACD")
+pub const cut = lettered("ABC")
 
 // ## Code that shifts
 
