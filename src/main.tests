@@ -1,56 +1,32 @@
 // These tests run the real main on a simulated network, disk and clock. They build and read
 // datagrams as PROTOCOL.md says, with none of the server's code.
 import random
-import sim
 import tasks
 import server/scenarios { checkpoint, kill, send_sigterm, set_disk_fault, start }
 import ./blocks { Image, Layout }
 import ./noise { noise, with_inserted }
 import ./plan { Plan }
+import ./scenes/bad_network { BadNetwork }
 import ./scenes/datagrams {
-  Reply, begin, confirm, fetch, hello, id_of, progress, read_reply, request, verify, write,
+  Reply, begin, confirm, fetch, hello, progress, read_reply, request, verify, write,
 }
 import ./scenes/images {
   Shape, big, code, cut, lettered, new_words, newer_words, old_words, relinked_code, shifted_code,
   swap, v1, v2, v3,
 }
+import ./scenes/jobs { Exchanges, Job, Sketch, exchange_up_to, spelled }
 import ./scenes/operator {
-  Folder, arguments, hex_digest, image_line, images_logged_by, pair, pair_of, put_image, releases,
+  arguments, hex_digest, image_line, images_logged_by, pair, pair_of, put_image, releases,
   remove_image, restart_with, run_to_exit, with_files, with_server, words,
+}
+import ./scenes/playing {
+  ask, begin_again, confirm_steps, exchange, finish, lost_reply_to, patch_up_to, patched, pump_for,
+  race_with_hello, releases_pump, reply_to, run_until_verify, run_until_written, send,
+  splicing_pump, token_for, words_pump,
 }
 import ./scenes/pump { Pump }
 
 with scenarios
-
-// Sends a datagram from the named socket, and returns the reply, which is empty if none came.
-fn send(socket: Str, datagram: [u8]) -> List<u8> {
-  scenarios.udp_connect_to(socket, scenarios.port)
-  scenarios.write_bytes(socket, datagram, 1s).bytes()
-}
-
-// Sends a request that has to be answered, with its own id.
-fn ask(datagram: [u8], socket: Str = "pump-7") -> Reply {
-  reply = send(socket, datagram)
-  expect id_of(reply) == id_of(datagram)
-  read_reply(reply)
-}
-
-// Sends a HELLO with this id, and returns the session's token.
-fn token_for(id: u64, socket: Str = "pump-7") -> u64 {
-  reply = send(socket, hello(id))
-  expect id_of(reply) == id
-  expect reply.size <= hello(id).size  // So a forged sender can't be flooded.
-  :welcome(token) = read_reply(reply) else panic("HELLO is answered with WELCOME")
-  token
-}
-
-// Sends the request while a socket named restarted opens a new session, in every order. Returns the
-// reply and the new token.
-fn race_with_hello(datagram: [u8]) -> (Reply, u64) {
-  // Otherwise the simulator's delays at each of the disk's steps can add up to a lost reply.
-  sim.shorten_delays()
-  simulate(only: [], () => tasks.all(() => ask(datagram), () => token_for(2, "restarted")))
-}
 
 test "each HELLO opens a new session, but a copy of the latest one doesn't" {
   with_server(words(), () => {
@@ -143,32 +119,6 @@ test "the server doesn't start without its new image, or with an empty one" {
     empty = run_to_exit(arguments("new"))
     expect empty.exit_code == 2 and empty.stderr.contains("is empty")
   })
-}
-
-// The steps from the old words to the new, each with what its target then holds.
-fn steps_to_new_words() -> List<(Reply, List<u8>)> {
-  last_block = concat(["ok", [0xff, 0xff]])
-  [
-    (:move(4, 3), concat(["heat"])),
-    (write(3, "wifi"), concat(["wifi"])),
-    (write(5, last_block), last_block),
-    (:move(6, 1), concat(["pump"])),
-    (:move(1, 2), concat(["fans"])),
-    (:move(2, 6), concat(["pump"])),
-  ]
-}
-
-// Begins the patch from the old words to the new, and confirms its first steps. Returns the
-// session's token.
-fn patch_up_to(steps: Size) -> u64 {
-  token = token_for(1)
-  expect ask(begin(token, old_words)) == progress(0, 6, new_words)
-  for number, (step, block) in steps_to_new_words()[..steps] {
-    expect ask(fetch(token, u32(number))) == step
-    expect ask(confirm(token, u32(number), block)) == progress(u32(number + 1), 6, new_words)
-  }
-
-  token
 }
 
 test "only the first unconfirmed step can be fetched" {
@@ -295,47 +245,13 @@ test "after three wrong checksums in a row, the image is sent whole" {
 
 // ## Whole patches
 
-fn pump_with(image: Str, serial: u64 = 7, scratch_blocks: u16 = 1) -> Pump {
-  Pump(serial, image, 4, 6, scratch_blocks)
-}
-
-fn socket_of(pump: Pump) -> Text { "pump-{pump.serial}" }
-
-// Sends the pump's next request, and returns the reply that it then obeyed, if one came.
-fn reply_to(edit pump: Pump) -> Reply? { pump.receive(send(socket_of(pump), pump.next_request())) }
-
-// The same, but the reply is lost on its way to the pump.
-fn lost_reply_to(edit pump: Pump) -> Reply { ask(pump.next_request(), socket_of(pump)) }
-
-fn exchange(edit pump: Pump) { _ = reply_to(edit pump) }
-
-fn finish(edit pump: Pump) {
-  for _ in 0..1000 {
-    if pump.phase is :done { return }
-    exchange(edit pump)
-  }
-
-  panic("the patch never ended")
-}
-
-fn run_until_written(edit pump: Pump, steps: Size) {
-  while pump.steps_done < steps { exchange(edit pump) }
-}
-
-fn Shape.pump(self, serial: u64, scratch_blocks: u16) -> Pump {
-  Pump {
-    ..Pump(serial, @old_image(), @block_size, 6, scratch_blocks),
-    can_splice: self is :spliced,
-  }
-}
-
 test "a power cut in the middle of any step costs only that step" {
   shape = each(Shape.all)
   with_server(pair_of(shape), () => {
     scratch_blocks = each(u16(0), 1)
     step_count = shape.steps_without_scratch + scratch_blocks
     for step in 1..=step_count {
-      var pump = shape.pump(u64(step), scratch_blocks)
+      var pump = pump_for(shape, u64(step), scratch_blocks)
       run_until_written(edit pump, step)
       pump.lose_power()
       finish(edit pump)
@@ -348,7 +264,7 @@ test "a power cut in the middle of any step costs only that step" {
 test "a power cut at either end between a block's pieces costs at most that download" {
   shape = each(Shape.large_growing, :large_shrinking)
   with_server(pair_of(shape), () => {
-    var undisturbed = shape.pump(1, 1), pump = shape.pump(2, 1)
+    var undisturbed = pump_for(shape, 1, 1), pump = pump_for(shape, 2, 1)
     finish(edit undisturbed)
     while pump.download.is_empty() { exchange(edit pump) }
 
@@ -361,38 +277,10 @@ test "a power cut at either end between a block's pieces costs at most that down
   })
 }
 
-// Every datagram so far. Any of them may still arrive, or arrive again.
-data BadNetwork {
-  requests: List<List<u8>> = [],
-  replies: List<List<u8>> = [],
-  recalled: List<Text> = [],  // when the server restarts
-}
-
-// Lets one thing happen, which is often a mishap.
-fn BadNetwork.advance(edit self, edit pump: Pump, edit rng: random.Rng, newest: Str) {
-  match rng.below(40) {
-    0 => restart_with(newest, @recalled)
-    1..=5 => pump.lose_power()
-    6..=11 => @requests.push(pump.next_request())  // It's held up, perhaps forever.
-    12..=19 => if rng.choice(@requests.last_items(6)) is some(late) {
-      @replies.push(send("pump-7", late))
-    }
-    20..=21 => if rng.choice(@requests) is some(late) { @replies.push(send("pump-7", late)) }
-    22..=24 => if rng.choice(@replies) is some(late) { _ = pump.receive(late) }
-    else => {
-      datagram = pump.next_request()
-      reply = send("pump-7", datagram)
-      _ = pump.receive(reply)
-      @requests.push(datagram)
-      @replies.push(reply)
-    }
-  }
-}
-
 test "no step goes wrong when datagrams are lost, repeated and late, and both ends lose power" {
   shape = each(Shape.all)
   with_server(pair_of(shape), () => {
-    var rng = random.new(u64(each(0..30))), pump = shape.pump(7, u16(rng.below(2)))
+    var rng = random.new(u64(each(0..30))), pump = pump_for(shape, 7, u16(rng.below(2)))
     var network = BadNetwork {}
     while pump.phase is not :done { network.advance(edit pump, edit rng, "new") }
 
@@ -404,7 +292,7 @@ test "no step goes wrong when there's a release or a rollback while old datagram
   shape = each(Shape.all)
   with_server(pair_of(shape), () => {
     steps_written = each(1..=shape.steps_without_scratch)
-    var rng = random.new(u64(steps_written)), pump = shape.pump(7, u16(rng.below(2)))
+    var rng = random.new(u64(steps_written)), pump = pump_for(shape, 7, u16(rng.below(2)))
     var network = BadNetwork {}
     while pump.step + 1 < steps_written or pump.phase is not :written(_) {
       network.advance(edit pump, edit rng, "new")
@@ -440,7 +328,7 @@ test "no step goes wrong when there's a release or a rollback while old datagram
 test "whatever fails on the server, a confirmed step is kept and none is skipped" {
   shape = each(Shape.all)
   with_server(pair_of(shape), () => {
-    var pump = shape.pump(7, 1)
+    var pump = pump_for(shape, 7, 1)
     step_count = shape.steps_without_scratch + 1
     run_until_written(edit pump, step_count - 1)
     simulate(() => {
@@ -458,7 +346,7 @@ test "whatever fails on the server, a confirmed step is kept and none is skipped
 test "whatever fails on the server between a block's pieces, they make up the right block" {
   shape = each(Shape.large_shrinking, :spliced)
   with_server(pair_of(shape), () => {
-    var pump = shape.pump(7, 0)
+    var pump = pump_for(shape, 7, 0)
     while pump.download.is_empty() or (pump.can_splice and not pump.is_splicing) {
       exchange(edit pump)
     }
@@ -477,10 +365,10 @@ test "whatever fails on the server between a block's pieces, they make up the ri
 test "controllers with different images and flashes are patched at the same time" {
   with_server(words(), () => {
     var pumps = [
-      pump_with(old_words, 1),
-      pump_with(old_words, 2),
-      pump_with(old_words, 3, 0),
-      pump_with("other", 4),
+      words_pump(old_words, 1),
+      words_pump(old_words, 2),
+      words_pump(old_words, 3, 0),
+      words_pump("other", 4),
     ]
     simulate(only: [], () => tasks.each(edit pumps, (_, pump) => finish(edit pump)))
     expect pumps.all(pump => pump.image() == new_words and pump.mismatches == 0)
@@ -501,11 +389,11 @@ test "when a confirmation races with a new session, the step that's resumed is t
 
 test "a worn-out scratch block, or a block that rots mid-patch, ends in the right image" {
   with_server(words(), () => {
-    var worn = Pump { ..pump_with(old_words, 1), stuck_block: 6 }
+    var worn = Pump { ..words_pump(old_words, 1), stuck_block: 6 }
     finish(edit worn)
     expect worn.image() == new_words and worn.mismatches == 3
 
-    var rotten = pump_with(old_words, 2)
+    var rotten = words_pump(old_words, 2)
     run_until_written(edit rotten, 2)
     rotten.flash[0] = 'B'
     finish(edit rotten)
@@ -515,7 +403,7 @@ test "a worn-out scratch block, or a block that rots mid-patch, ends in the righ
 
 test "a patch that has begun is finished before a newer image, unless one of its own is gone" {
   with_server(words(), () => {
-    var early = pump_with(old_words, 1), late = pump_with(old_words, 2)
+    var early = words_pump(old_words, 1), late = words_pump(old_words, 2)
     run_until_written(edit early, 5)
     run_until_written(edit late, 5)
     put_image("newer", newer_words)
@@ -564,7 +452,7 @@ test "a controller that's given another image by cable is patched from that one"
     by_cable = "heatfanspumpwifi"
     put_image("by-cable", by_cable)
     restart_with("new")
-    var pump = pump_with(old_words)
+    var pump = words_pump(old_words)
     run_until_written(edit pump, 1)
     pump.reflash(by_cable)
     finish(edit pump)
@@ -580,40 +468,6 @@ test "a shorter image by cable isn't taken for the old one that begins with it" 
     token = token_for(2)
     expect ask(begin(token, "bootpump")) == progress(0, 5, new_words)
   })
-}
-
-// With two letters, images often share blocks, or begin with one another.
-type Sketch = List<Bool> where 1 <= it.size <= 9
-type SmallBlock = Int where 1 <= it <= 3
-type Exchanges = Int where 0 <= it <= 24
-
-data Job {
-  old_image: Sketch,
-  new_image: Sketch,
-  is_old_known: Bool,
-  block_size: SmallBlock,
-  has_scratch: Bool,
-}
-
-fn spelled(sketch: Sketch) -> List<u8> {
-  sketch.map(bit => if bit { u8('a') } else { 'b' })
-}
-
-fn Job.pump(self, serial: u64) -> Pump {
-  scratch_blocks: u16 = if @has_scratch { 1 } else { 0 }
-  Pump(serial, spelled(@old_image), @block_size, 9.ceil_div(@block_size), scratch_blocks)
-}
-
-fn Job.folder(self) -> Folder {
-  var folder = pair(spelled(@old_image), spelled(@new_image))
-  if not @is_old_known { folder.files.retain(((name, _)) => name != "old") }
-  folder
-}
-
-fn exchange_up_to(edit pump: Pump, count: Exchanges) {
-  for _ in 0..count {
-    if pump.phase is not :verify { exchange(edit pump) }
-  }
 }
 
 test "no step goes wrong on an image that the server knows, whatever patch was unfinished" (
@@ -677,31 +531,6 @@ test "a SPLICE is only sent if the session's first BEGIN asked for splices" {
         write(0, concat([new_image, List.filled(52, u8(0xff))]))
       }
   })
-}
-
-// It has 65 image blocks of 4,096 bytes, and random bytes after its image.
-fn splicing_pump(image: [u8], scratch_blocks: u16 = 1, serial: u64 = 7) -> Pump {
-  pump = Pump(serial, image, 4096, 65, scratch_blocks)
-  Pump { ..pump, flash: concat([image, noise(pump.flash.size - image.size, 3)]), can_splice: true }
-}
-
-// Patches a pump with no mishap, and returns it.
-fn patched(take pump: Pump, new_image: [u8]) -> Pump {
-  finish(edit pump)
-  expect pump.image() == new_image and pump.mismatches == 0
-  pump
-}
-
-fn confirm_steps(edit pump: Pump, steps: u32) {
-  while pump.step < steps { exchange(edit pump) }
-}
-
-// Starts a new session, and returns the next step and the step count that it's told.
-fn begin_again(edit pump: Pump) -> (u32, u32) {
-  pump.lose_power()
-  exchange(edit pump)
-  some(:progress(next_step, step_count, _)) = reply_to(edit pump) else panic("BEGIN was refused")
-  (next_step, step_count)
 }
 
 test "ten inserted bytes take a small download, and each changed block is written once" {
@@ -839,7 +668,7 @@ test "a SPLICE can be fetched from anywhere inside its block" {
 test "both kinds of boot loader are patched at the same time" {
   with_server(pair_of(:spliced), () => {
     var pumps = List.filled_by(4, n => Pump {
-      ..Shape.spliced.pump(u64(n), u16(n / 2)),
+      ..pump_for(:spliced, u64(n), u16(n / 2)),
       can_splice: n % 2 == 0,
     })
 
@@ -851,7 +680,7 @@ test "both kinds of boot loader are patched at the same time" {
 
 test "a spliced patch that meets a worn-out scratch block ends in the right image" {
   with_server(pair_of(:spliced), () => {
-    var pump = Pump { ..Shape.spliced.pump(7, 1), stuck_block: 6 }
+    var pump = Pump { ..pump_for(:spliced, 7, 1), stuck_block: 6 }
     finish(edit pump)
     expect pump.image() == Shape.spliced.new_image() and pump.mismatches == 3
   })
@@ -859,7 +688,7 @@ test "a spliced patch that meets a worn-out scratch block ends in the right imag
 
 test "no step goes wrong when a controller keeps changing its kind of BEGIN" {
   with_server(pair_of(:spliced), () => {
-    var rng = random.new(u64(each(0..30))), pump = Shape.spliced.pump(7, u16(rng.below(2)))
+    var rng = random.new(u64(each(0..30))), pump = pump_for(:spliced, 7, u16(rng.below(2)))
     var network = BadNetwork {}
     while pump.phase is not :done {
       if pump.phase is :hello { pump.can_splice = rng.below(8) > 0 }
@@ -926,15 +755,9 @@ test "the server doesn't start if a recalled image is missing, or has the newest
 
 fn recall() { restart_with("v3", ["v2"]) }
 
-fn lettered_pump(image: [u8] = v1, serial: u64 = 7) -> Pump { Pump(serial, image, 4096, 4, 1) }
-
-fn run_until_verify(edit pump: Pump) {
-  while pump.phase is not :verify { exchange(edit pump) }
-}
-
 test "a patch that's under way is finished, and its recalled image is then patched to the newest" {
   with_server(releases(), () => {
-    var pump = lettered_pump()
+    var pump = releases_pump()
     confirm_steps(edit pump, 2)
     recall()
     expect begin_again(edit pump) == (2, 3)
@@ -950,7 +773,7 @@ test "a patch that's under way is finished, and its recalled image is then patch
 
 test "a session from before the recall is refused INSTALLED too, even across a restart" {
   with_server(releases(), () => {
-    var pump = lettered_pump()
+    var pump = releases_pump()
     confirm_steps(edit pump, 2)
     recall()
     run_until_verify(edit pump)
@@ -967,7 +790,7 @@ test "a session from before the recall is refused INSTALLED too, even across a r
 
 test "so is a controller whose INSTALLED was lost just before the recall" {
   with_server(releases(), () => {
-    var pump = lettered_pump()
+    var pump = releases_pump()
     run_until_verify(edit pump)
     expect lost_reply_to(edit pump) == :installed
     recall()
@@ -979,7 +802,7 @@ test "so is a controller whose INSTALLED was lost just before the recall" {
 
 test "a wrong SHA-256 leads to the whole of the newest image, though the patch's was recalled" {
   with_server(releases(), () => {
-    var pump = lettered_pump()
+    var pump = releases_pump()
     confirm_steps(edit pump, 2)
     recall()
     expect begin_again(edit pump) == (2, 3)
@@ -1005,7 +828,7 @@ test "a VERIFY that's early or wrong keeps its own refusal, though it names a re
 
 test "a controller that installed an image before its recall is patched from it" {
   with_server(releases(), () => {
-    var pump = patched(lettered_pump(), v2)
+    var pump = patched(releases_pump(), v2)
     recall()
     expect begin_again(edit pump) == (0, 3)
     _ = patched(pump, v3)
@@ -1015,14 +838,14 @@ test "a controller that installed an image before its recall is patched from it"
 test "several images can be recalled together" {
   with_server(releases(), () => {
     restart_with("v1", ["v2", "v3"])
-    expect patched(lettered_pump(v2, 1), v1).steps_done == 3
-    expect patched(lettered_pump(v3, 2), v1).steps_done == 1
+    expect patched(releases_pump(v2, 1), v1).steps_done == 3
+    expect patched(releases_pump(v3, 2), v1).steps_done == 1
   })
 }
 
 test "a recall goes by an image's bytes, and ends when the option is left out" {
   with_server(releases(), () => {
-    var pump = lettered_pump()
+    var pump = releases_pump()
     confirm_steps(edit pump, 2)
     put_image("copy", v2)
     restart_with("v3", ["copy"])
@@ -1034,7 +857,7 @@ test "a recall goes by an image's bytes, and ends when the option is left out" {
 
 test "a controller that the newest image doesn't fit is refused, once its recalled one is whole" {
   with_server(releases(), () => {
-    var pump = lettered_pump()
+    var pump = releases_pump()
     confirm_steps(edit pump, 2)
     restart_with("big", ["v2"])
     expect begin_again(edit pump) == (2, 3)
@@ -1059,7 +882,7 @@ test "a spliced patch to a recalled image is finished and undone in two small do
 
 test "a patch that has done nothing yet is dropped, if its image is recalled" {
   with_server(releases(), () => {
-    var pump = Pump { ..lettered_pump(), can_splice: each(true, false) }
+    var pump = Pump { ..releases_pump(), can_splice: each(true, false) }
     expect begin_again(edit pump) == (0, 3)
     recall()
     expect begin_again(edit pump) == (0, 1)
@@ -1070,7 +893,7 @@ test "a patch that has done nothing yet is dropped, if its image is recalled" {
 
 test "it's kept if there's only a newer image, or if another one is recalled" {
   with_server(releases(), () => {
-    var pump = lettered_pump()
+    var pump = releases_pump()
     expect begin_again(edit pump) == (0, 3)
     restart_with("v3", each<List<Text>>([], ["v1"]))
     expect begin_again(edit pump) == (0, 3)
@@ -1080,7 +903,7 @@ test "it's kept if there's only a newer image, or if another one is recalled" {
 
 test "it's finished if its first step has changed the image, though that wasn't confirmed" {
   with_server(releases(), () => {
-    var pump = lettered_pump()
+    var pump = releases_pump()
     run_until_written(edit pump, 1)
     recall()
     expect begin_again(edit pump) == (0, 3)
@@ -1091,7 +914,7 @@ test "it's finished if its first step has changed the image, though that wasn't 
 test "a step that only writes scratch keeps a recalled patch once it's confirmed, and not before" {
   with_server(releases(), () => {
     restart_with("swap")
-    var pump = lettered_pump()
+    var pump = releases_pump()
     run_until_written(edit pump, 1)
     is_confirmed = each(true, false)
     if is_confirmed { confirm_steps(edit pump, 1) }
@@ -1104,7 +927,7 @@ test "a step that only writes scratch keeps a recalled patch once it's confirmed
 
 test "a late copy of BEGIN doesn't swap the patch under a session that's following it" {
   with_server(releases(), () => {
-    var pump = lettered_pump()
+    var pump = releases_pump()
     exchange(edit pump)
     late = pump.next_request()
     run_until_written(edit pump, 1)
@@ -1129,7 +952,7 @@ test "a spliced patch that has done nothing yet is dropped for another spliced o
 
 test "a patch with no steps is dropped too" {
   with_server(releases(), () => {
-    var pump = lettered_pump(v2)
+    var pump = releases_pump(v2)
     expect begin_again(edit pump) == (0, 0)
     recall()
     expect begin_again(edit pump) == (0, 3)
@@ -1139,7 +962,7 @@ test "a patch with no steps is dropped too" {
 
 test "so is one that sends the whole image, unless a step is confirmed" {
   with_server(releases(), () => {
-    var pump = lettered_pump(lettered("WXYZ"))
+    var pump = releases_pump(lettered("WXYZ"))
     expect begin_again(edit pump) == (0, 4)
     (written, steps_left) = each((0, 4), (1, 4), (2, 3 + 3))
     run_until_written(edit pump, written)
@@ -1151,7 +974,7 @@ test "so is one that sends the whole image, unless a step is confirmed" {
 
 test "a flash that was given up on is still sent a whole image, unless it has the newest" {
   with_server(releases(), () => {
-    var pump = Pump { ..lettered_pump(), stuck_block: 1 }
+    var pump = Pump { ..releases_pump(), stuck_block: 1 }
     while pump.mismatches < 3 { exchange(edit pump) }
 
     expect begin_again(edit pump) == (0, 4) and pump.image() == v1
@@ -1165,7 +988,7 @@ test "a flash that was given up on is still sent a whole image, unless it has th
 
 test "a controller that the newest image doesn't fit keeps its old one, if it has done nothing" {
   with_server(releases(), () => {
-    var pump = lettered_pump()
+    var pump = releases_pump()
     _ = begin_again(edit pump)
     restart_with("big", ["v2"])
     pump.lose_power()
@@ -1206,7 +1029,7 @@ test "a recalled image is never INSTALLED, while old datagrams arrive and both e
   shape = each(Shape.all)
   with_server(pair_of(shape), () => {
     steps_confirmed = each(0..=shape.steps_without_scratch)
-    var rng = random.new(u64(steps_confirmed)), pump = shape.pump(7, u16(rng.below(2)))
+    var rng = random.new(u64(steps_confirmed)), pump = pump_for(shape, 7, u16(rng.below(2)))
     var network = BadNetwork {}
     while pump.step < steps_confirmed or pump.phase is :hello | :begin {
       network.advance(edit pump, edit rng, "new")
@@ -1231,7 +1054,7 @@ test "a recalled image is never INSTALLED, while old datagrams arrive and both e
 
 test "whatever fails on the server as it refuses a recalled image, the next patch is a small one" {
   with_server(words(), () => {
-    var pump = pump_with(old_words)
+    var pump = words_pump(old_words)
     run_until_verify(edit pump)
     put_image("newer", "{new_words}!")
     restart_with("newer", ["new"])
@@ -1246,7 +1069,7 @@ test "whatever fails on the server as it refuses a recalled image, the next patc
 
 test "controllers that a recall finds at different steps are patched at the same time" {
   with_server(releases(), () => {
-    var pumps = List.filled_by(4, n => lettered_pump(serial: u64(n)))
+    var pumps = List.filled_by(4, n => releases_pump(serial: u64(n)))
     for steps, edit pump in pumps {
       _ = begin_again(edit pump)
       confirm_steps(edit pump, u32(steps))
@@ -1277,14 +1100,14 @@ test "when a recalled VERIFY races with a new session, the patch still ends with
       expect begun == progress(0, 1, newer)
     }
 
-    expect patched(Pump { ..pump_with(new_words), id: 10 }, newer).steps_done == 1
+    expect patched(Pump { ..words_pump(new_words), id: 10 }, newer).steps_done == 1
   })
 }
 
 // ## A controller that waits between BEGIN and its first step
 
 fn waiting_pump(serial: u64 = 7) -> Pump {
-  var pump = lettered_pump(serial: serial)
+  var pump = releases_pump(serial: serial)
   expect begin_again(edit pump) == (0, 3)
   pump
 }
@@ -1375,7 +1198,7 @@ test "whatever it does next, it's sent none of a recalled patch, and each reason
   turns: Turns,
 ) {
   with_server(pair_of(shape), () => {
-    var pump = shape.pump(7, 1), sent = List<List<u8>>()
+    var pump = pump_for(shape, 7, 1), sent = List<List<u8>>()
     if not is_old_known { pump.flash[0] ^= 1 }
     for _ in 0..greetings {
       sent.push(pump.next_request())
@@ -1463,7 +1286,7 @@ test "however the file was copied, the server starts only with the release, and 
   copying: Copying,
 ) {
   with_server(words(), () => {
-    var pump = pump_with(old_words)
+    var pump = words_pump(old_words)
     confirm_steps(edit pump, 2)
     kill()
 
@@ -1485,7 +1308,7 @@ test "however the file was copied, the server starts only with the release, and 
     put_image("latest", release)
     start(checked_arguments("latest", hex_digest(release)))
     expect patched(pump, new_words).steps_done == 6
-    _ = patched(pump_with(old_words, 8), release)
+    _ = patched(words_pump(old_words, 8), release)
   })
 }
 
@@ -1494,7 +1317,7 @@ test "however the file was copied, the server starts only with the release, and 
 test "the log shows when a recall misses, because its file was rebuilt" {
   with_server(releases(), () => {
     put_image("latest", v2)
-    var pump = lettered_pump()
+    var pump = releases_pump()
     confirm_steps(edit pump, 1)
     put_image("v2", lettered("AEFH"))
     var lines = [
@@ -1569,7 +1392,7 @@ test "each file is logged with what its bytes are, and the patches that controll
 // It has v1, which is the newest image, and its VERIFY never arrives.
 fn up_to_date_pump() -> Pump {
   restart_with("v1")
-  var pump = Pump { ..lettered_pump(), can_splice: each(true, false) }
+  var pump = Pump { ..releases_pump(), can_splice: each(true, false) }
   expect begin_again(edit pump) == (0, 0)
   pump
 }
