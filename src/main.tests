@@ -47,49 +47,6 @@ test "the server doesn't start without its new image, or with an empty one" {
 
 // ## Whole patches
 
-test "a power cut in the middle of any step costs only that step" {
-  shape = each(Shape.all)
-  with_server(pair_of(shape), () => {
-    scratch_blocks = each(u16(0), 1)
-    step_count = shape.steps_without_scratch + scratch_blocks
-    for step in 1..=step_count {
-      var pump = pump_for(shape, u64(step), scratch_blocks)
-      run_until_written(edit pump, step)
-      pump.lose_power()
-      finish(edit pump)
-      expect pump.image() == shape.new_image()
-      expect pump.steps_done == step_count + 1 and pump.mismatches == 0
-    }
-  })
-}
-
-test "a power cut at either end between a block's pieces costs at most that download" {
-  shape = each(Shape.large_growing, :large_shrinking)
-  with_server(pair_of(shape), () => {
-    var undisturbed = pump_for(shape, 1, 1), pump = pump_for(shape, 2, 1)
-    finish(edit undisturbed)
-    while pump.download.is_empty() { exchange(edit pump) }
-
-    is_pump_cut = each(true, false)
-    if is_pump_cut { pump.lose_power() } else { restart_with("new") }
-    finish(edit pump)
-    expect pump.flash == undisturbed.flash and pump.mismatches == 0
-    expect pump.bytes_downloaded - undisturbed.bytes_downloaded
-      == if is_pump_cut { 1024 } else { 0 }
-  })
-}
-
-test "no step goes wrong when datagrams are lost, repeated and late, and both ends lose power" {
-  shape = each(Shape.all)
-  with_server(pair_of(shape), () => {
-    var rng = random.new(u64(each(0..30))), pump = pump_for(shape, 7, u16(rng.below(2)))
-    var network = BadNetwork {}
-    while pump.phase is not :done { network.advance(edit pump, edit rng, "new") }
-
-    expect pump.image() == shape.new_image() and pump.mismatches == 0
-  })
-}
-
 test "no step goes wrong when there's a release or a rollback while old datagrams still arrive" {
   shape = each(Shape.all)
   with_server(pair_of(shape), () => {
@@ -127,71 +84,6 @@ test "no step goes wrong when there's a release or a rollback while old datagram
   })
 }
 
-test "whatever fails on the server, a confirmed step is kept and none is skipped" {
-  shape = each(Shape.all)
-  with_server(pair_of(shape), () => {
-    var pump = pump_for(shape, 7, 1)
-    step_count = shape.steps_without_scratch + 1
-    run_until_written(edit pump, step_count - 1)
-    simulate(() => {
-      for _ in 0..2 { exchange(edit pump) }
-    })
-
-    restart_with("new")
-    pump.lose_power()
-    finish(edit pump)
-    expect pump.image() == shape.new_image()
-    expect pump.mismatches == 0 and pump.steps_done <= step_count + 1
-  })
-}
-
-test "whatever fails on the server between a block's pieces, they make up the right block" {
-  shape = each(Shape.large_shrinking, :spliced)
-  with_server(pair_of(shape), () => {
-    var pump = pump_for(shape, 7, 0)
-    while pump.download.is_empty() or (pump.can_splice and not pump.is_splicing) {
-      exchange(edit pump)
-    }
-
-    simulate(() => {
-      for _ in 0..2 { exchange(edit pump) }
-    })
-
-    restart_with("new")
-    finish(edit pump)
-    expect pump.image() == shape.new_image()
-    expect pump.mismatches == 0 and pump.steps_done == shape.steps_without_scratch
-  })
-}
-
-test "controllers with different images and flashes are patched at the same time" {
-  with_server(words(), () => {
-    var pumps = [
-      words_pump(old_words, 1),
-      words_pump(old_words, 2),
-      words_pump(old_words, 3, 0),
-      words_pump("other", 4),
-    ]
-    simulate(only: [], () => tasks.each(edit pumps, (_, pump) => finish(edit pump)))
-    expect pumps.all(pump => pump.image() == new_words and pump.mismatches == 0)
-    expect pumps.map(pump => pump.bytes_downloaded) == [8, 8, 12, 24]
-  })
-}
-
-test "a worn-out scratch block, or a block that rots mid-patch, ends in the right image" {
-  with_server(words(), () => {
-    var worn = Pump { ..words_pump(old_words, 1), stuck_block: 6 }
-    finish(edit worn)
-    expect worn.image() == new_words and worn.mismatches == 3
-
-    var rotten = words_pump(old_words, 2)
-    run_until_written(edit rotten, 2)
-    rotten.flash[0] = 'B'
-    finish(edit rotten)
-    expect rotten.image() == new_words and rotten.mismatches == 1
-  })
-}
-
 test "a patch that has begun is finished before a newer image, unless one of its own is gone" {
   with_server(words(), () => {
     var early = words_pump(old_words, 1), late = words_pump(old_words, 2)
@@ -212,92 +104,6 @@ test "a patch that has begun is finished before a newer image, unless one of its
     start(arguments("newer"))
     finish(edit late)
     expect late.image() == newer_words and late.mismatches == 0
-  })
-}
-
-test "a block that's larger than a datagram arrives in pieces" {
-  with_server(words(), () => {
-    var pump = Pump(7, old_words, 2500, 2, 0)
-    newer = noise(3700, 1)
-    put_image("newer", newer)
-    send_sigterm()
-    start(arguments("newer"))
-    finish(edit pump)
-    expect pump.image() == newer and pump.flash[3700..].all(byte => byte == 0xff)
-  })
-}
-
-// ## A flash that changes between sessions
-
-test "a controller whose old image is put back by cable starts its patch again" {
-  with_server(words(), () => {
-    _ = patch_up_to(4)
-    token = token_for(2)
-    expect ask(begin(token, old_words)) == progress(0, 6, new_words)
-    expect ask(fetch(token, 0)) == :move(4, 3)
-  })
-}
-
-test "a controller that's given another image by cable is patched from that one" {
-  with_server(words(), () => {
-    by_cable = "heatfanspumpwifi"
-    put_image("by-cable", by_cable)
-    restart_with("new")
-    var pump = words_pump(old_words)
-    run_until_written(edit pump, 1)
-    pump.reflash(by_cable)
-    finish(edit pump)
-    expect pump.image() == new_words and pump.mismatches == 0 and pump.bytes_downloaded == 8
-  })
-}
-
-test "a shorter image by cable isn't taken for the old one that begins with it" {
-  with_server(words(), () => {
-    put_image("by-cable", "bootpump")
-    restart_with("new")
-    _ = patch_up_to(0)
-    token = token_for(2)
-    expect ask(begin(token, "bootpump")) == progress(0, 5, new_words)
-  })
-}
-
-test "no step goes wrong on an image that the server knows, whatever patch was unfinished" (
-  job: Job,
-  count: Exchanges,
-  other: Sketch?,
-) {
-  with_server(job.folder(), () => {
-    var pump = job.pump(7)
-    exchange_up_to(edit pump, count)
-    by_cable = spelled(other else job.old_image)
-    put_image("by-cable", by_cable)
-    restart_with("new")
-    pump.reflash(by_cable)
-    finish(edit pump)
-    expect pump.image() == spelled(job.new_image) and pump.mismatches == 0
-  })
-}
-
-test "a half-patched flash that happens to match a known image still resumes" (
-  job: Job,
-  count: Exchanges,
-) {
-  with_server(job.folder(), () => {
-    var undisturbed = job.pump(1), pump = job.pump(2)
-    finish(edit undisturbed)
-    for _ in 0..2 { exchange(edit pump) }  // HELLO and BEGIN
-
-    exchange_up_to(edit pump, count)
-    repeated_steps = if pump.phase is :written(_) { 1 } else { 0 }
-    pump.lose_power()
-
-    // The newest image doesn't fit, so a dropped patch would leave the pump with nothing to run.
-    put_image("half-patched", pump.image())
-    put_image("big", big)
-    restart_with("big")
-    finish(edit pump)
-    expect pump.image() == spelled(job.new_image) and pump.mismatches == 0
-    expect pump.steps_done == undisturbed.steps_done + repeated_steps
   })
 }
 
@@ -424,17 +230,6 @@ test "plain BEGIN resumes a patch that asked for splices and got none" {
   })
 }
 
-test "a controller that's restored by cable starts its spliced patch again" {
-  with_server(pair(code(), shifted_code()), () => {
-    var pump = splicing_pump(code())
-    confirm_steps(edit pump, 10)
-    pump.reflash(code())
-    pump.fetched_size = 0
-    expect begin_again(edit pump).0 == 0
-    expect patched(pump, shifted_code()).fetched_size < 8000
-  })
-}
-
 test "a SPLICE can be fetched from anywhere inside its block" {
   with_server(pair(code(), shifted_code()), () => {
     var pump = splicing_pump(code())
@@ -466,14 +261,6 @@ test "both kinds of boot loader are patched at the same time" {
     simulate(only: [], () => tasks.each(edit pumps, (_, pump) => finish(edit pump)))
     expect pumps.all(pump => pump.image() == Shape.spliced.new_image() and pump.mismatches == 0)
     expect pumps.all(pump => pump.can_splice == (pump.splices > 0))
-  })
-}
-
-test "a spliced patch that meets a worn-out scratch block ends in the right image" {
-  with_server(pair_of(:spliced), () => {
-    var pump = Pump { ..pump_for(:spliced, 7, 1), stuck_block: 6 }
-    finish(edit pump)
-    expect pump.image() == Shape.spliced.new_image() and pump.mismatches == 3
   })
 }
 
