@@ -1,5 +1,5 @@
-// These tests run the real main on a simulated network, disk and clock. They build and read
-// datagrams as PROTOCOL.md says, with none of the server's code.
+// How the real main starts and stops, on a simulated network, disk and clock. The tests of what it
+// does in between are in scenes/.
 import server/scenarios { checkpoint, kill, send_sigterm, start }
 import ./scenes/images {
   big, code, cut, lettered, new_words, newer_words, old_words, shifted_code, swap, v1, v2, v3,
@@ -23,6 +23,8 @@ test "the server stops when it's told to" {
   })
 }
 
+// ## Images that it won't start with
+
 test "the server doesn't start without its new image, or with an empty one" {
   with_files([("old", concat([old_words]))], () => {
     missing = run_to_exit(arguments("new"))
@@ -32,8 +34,6 @@ test "the server doesn't start without its new image, or with an empty one" {
     expect empty.exit_code == 2 and empty.stderr.contains("is empty")
   })
 }
-
-// ## Recalls
 
 test "the server doesn't start if a recalled image is missing, or has the newest one's bytes" {
   with_files(releases().files, () => {
