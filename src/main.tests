@@ -1,5 +1,6 @@
 // How the real main starts and stops, on a simulated network, disk and clock. The tests of what it
 // does in between are in scenes/.
+import file_details
 import server/scenarios { checkpoint, kill, send_sigterm, start }
 import ./scenes/images {
   big, code, cut, lettered, new_words, newer_words, old_words, shifted_code, swap, v1, v2, v3,
@@ -23,6 +24,15 @@ test "the server stops when it's told to" {
   })
 }
 
+test "a second server on the same data exits with code 3, and the first one's sessions go on" {
+  with_server(releases(), () => {
+    var pump = releases_pump()
+    confirm_steps(edit pump, 1)
+    expect run_to_exit(arguments("v2", port: 8091)).exit_code == 3
+    expect patched(pump, v2).sessions == 1
+  })
+}
+
 // ## Images that it won't start with
 
 test "the server doesn't start without its new image, or with an empty one" {
@@ -32,6 +42,14 @@ test "the server doesn't start without its new image, or with an empty one" {
     put_image("new", "")
     empty = run_to_exit(arguments("new"))
     expect empty.exit_code == 2 and empty.stderr.contains("is empty")
+  })
+}
+
+test "the server doesn't start if an image is a symbolic link" {
+  with_files(releases().files, () => {
+    scenarios.main_host().run_function(() => file_details.make_symlink("v1", "images/link"))
+    refused = run_to_exit(arguments("v2"))
+    expect refused.exit_code == 1 and refused.stderr.contains("images/link")
   })
 }
 

@@ -1,6 +1,7 @@
 // What an operator does: fills the folder of images, and starts the real main on it. The network,
 // the disk and the clock are simulated.
 import codec
+import net
 import sha256 { sha256 }
 import server/scenarios { checkpoint, power_loss, start }
 import ../main
@@ -44,8 +45,12 @@ pub fn put_image(name: Str, image: [u8]) { scenarios.write_file("images/{name}",
 
 pub fn remove_image(name: Str) { scenarios.remove_file("images/{name}") }
 
-pub fn arguments(newest: Str, recalled: [Text] = []) -> List<Text> {
-  options: List<Text> = ["--listen", "127.0.0.1:{scenarios.port}", "--images", "images"]
+pub fn arguments(
+  newest: Str,
+  recalled: [Text] = [],
+  port: net.Port = scenarios.port,
+) -> List<Text> {
+  options: List<Text> = ["--listen", "127.0.0.1:{port}", "--images", "images"]
   options + ["--new", newest] + recalled.flat_map(name => ["--recall", name].list())
 }
 

@@ -5,10 +5,11 @@ import server/scenarios { checkpoint, kill, start }
 import ../noise { with_inserted }
 import ./bad_network { BadNetwork }
 import ./datagrams { Reply, begin, confirm, fetch, progress, read_reply, verify, write }
-import ./images { Shape, code, lettered, new_words, old_words, shifted_code, v1, v2, v3 }
+import ./images { Shape, code, cut, lettered, new_words, old_words, shifted_code, v1, v2, v3 }
 import ./jobs { Exchanges, Job, Sketch, exchange_up_to, spelled }
 import ./operator {
-  arguments, pair, pair_of, put_image, releases, restart_with, with_server, words,
+  Folder, arguments, image_line, images_logged_by, pair, pair_of, put_image, releases, restart_with,
+  with_server, words,
 }
 import ./playing {
   ask, begin_again, confirm_steps, exchange, finish, lost_reply_to, patch_up_to, patched, pump_for,
@@ -160,6 +161,24 @@ test "a controller that has done none of a recalled patch keeps its image, if th
   })
 }
 
+test "a recalled patch that outlasts refusals for lack of room is resumed if the recall is lifted" {
+  with_server(releases(), () => {
+    var pump = waiting_pump()
+    restart_with("big", ["v2"])
+    for _ in 0..2 {
+      pump.lose_power()
+      exchange(edit pump)
+      since = checkpoint()
+      expect lost_reply_to(edit pump) == :refused(5)
+      expect since.was_logged("controller 7: refused with reason 5")
+    }
+
+    expect images_logged_by("big").has(image_line("v2", v2, "other", 1))
+    expect begin_again(edit pump) == (0, 3)
+    _ = patched(pump, v2)
+  })
+}
+
 // ## A session that waits through the recall, between BEGIN and its first step
 
 fn waiting_pump(serial: u64 = 7) -> Pump {
@@ -224,6 +243,23 @@ test "a first step that was written before the recall is confirmed, and a torn o
       expect pump.image() == v2 and reply_to(edit pump) == :refused(2)
       _ = patched(pump, v3)
     }
+  })
+}
+
+test "a session dates from its HELLO, so a BEGIN after the recall doesn't get it a first step" {
+  with_server(releases(), () => {
+    var pump = waiting_pump()
+    run_until_written(edit pump, 1)
+    pump.lose_power()
+    exchange(edit pump)
+    recall()
+    expect reply_to(edit pump) == progress(0, 3, v2) and pump.targets == [1]
+    expect reply_to(edit pump) == :refused(2)
+
+    expect begin_again(edit pump) == (0, 3)
+    run_until_verify(edit pump)
+    expect pump.image() == v2 and reply_to(edit pump) == :refused(2)
+    expect patched(pump, v3).steps_done == 1 + 3 + 3
   })
 }
 
@@ -362,6 +398,18 @@ test "a controller whose INSTALLED was lost just before the recall isn't sent it
     since = checkpoint()
     expect reply_to(edit pump) == :refused(2) and since.was_logged("recalled")
     expect patched(pump, v3).steps_done == 6
+  })
+}
+
+test "a recalled image that only cuts off the old one's end is refused INSTALLED" {
+  with_server(Folder { ..releases(), newest: "cut" }, () => {
+    var pump = releases_pump()
+    exchange(edit pump)
+    expect reply_to(edit pump) == :progress(0, 0, 12_288)
+    expect images_logged_by("v3", ["cut"]).has(image_line("cut", cut, "recalled", 1))
+    expect pump.image() == cut and reply_to(edit pump) == :refused(2)
+    expect begin_again(edit pump) == (0, 1)
+    _ = patched(pump, v3)
   })
 }
 

@@ -1,12 +1,12 @@
 // A technician gives a controller an image by cable, in the middle of its patch.
 import server/scenarios
 import ./datagrams { begin, fetch, progress }
-import ./images { big, code, new_words, old_words, shifted_code }
+import ./images { big, code, new_words, old_words, shifted_code, swap, v1 }
 import ./jobs { Exchanges, Job, Sketch, exchange_up_to, spelled }
-import ./operator { pair, put_image, restart_with, with_server, words }
+import ./operator { Folder, pair, put_image, releases, restart_with, with_server, words }
 import ./playing {
-  ask, begin_again, confirm_steps, exchange, finish, patch_up_to, patched, run_until_written,
-  splicing_pump, token_for, words_pump,
+  ask, begin_again, confirm_steps, exchange, finish, lost_reply_to, patch_up_to, patched,
+  releases_pump, reply_to, run_until_written, splicing_pump, token_for, words_pump,
 }
 
 with scenarios
@@ -51,6 +51,27 @@ test "a shorter image by cable isn't taken for the old one that begins with it" 
     _ = patch_up_to(0)
     token = token_for(2)
     expect ask(begin(token, "bootpump")) == progress(0, 5, new_words)
+  })
+}
+
+test "a controller that's restored with its scratch erased fails three times, and is then mended" {
+  with_server(Folder { ..releases(), newest: "swap" }, () => {
+    var pump = releases_pump()
+    expect begin_again(edit pump) == (0, 3)
+    expect lost_reply_to(edit pump) == :move(4, 0)
+    confirm_steps(edit pump, 1)
+    pump.reflash(v1)
+    pump.flash[v1.size..].fill(0xff)
+    for next_step in [u32(1), 2, 2] {
+      expect begin_again(edit pump) == (next_step, 3)
+      confirm_steps(edit pump, 2)
+      exchange(edit pump)  // It fetches step 2, and copies the erased block.
+      expect reply_to(edit pump) == :refused(6)
+    }
+
+    expect begin_again(edit pump) == (0, 4)
+    finish(edit pump)
+    expect pump.image() == swap and pump.mismatches == 3
   })
 }
 

@@ -8,8 +8,8 @@ import ./operator {
   with_server, words,
 }
 import ./playing {
-  begin_again, exchange, finish, lost_reply_to, patched, pump_for, releases_pump, run_until_written,
-  words_pump,
+  begin_again, confirm_steps, exchange, finish, lost_reply_to, patched, pump_for, releases_pump,
+  reply_to, run_until_written, words_pump,
 }
 import ./pump { Pump }
 
@@ -37,6 +37,19 @@ test "a patch that has begun is finished before a newer image, unless one of its
     start(arguments("newer"))
     finish(edit late)
     expect late.image() == newer_words and late.mismatches == 0
+  })
+}
+
+test "a patch whose new image has left the folder ends its session, and the newest is sent whole" {
+  with_server(releases(), () => {
+    var pump = releases_pump()
+    confirm_steps(edit pump, 1)
+    remove_image("v2")
+    lines = images_logged_by("v3")
+    expect lines.size == 5 and lines.all(line => line.ends_with("unfinished patches: 0"))
+    expect pump.phase is :fetch and reply_to(edit pump) == :refused(2)
+    expect begin_again(edit pump) == (0, 4)
+    _ = patched(pump, v3)
   })
 }
 
