@@ -8,9 +8,7 @@ import lru { Lru }
 import sha256 { sha256, sha256_of }
 import server/config
 import ./blocks { Image, Layout }
-import ./flash { holds_image }
 import ./plan { Digest, Plan }
-import ./resuming { is_ready_for }
 import ./spans { span_cost }
 
 // The cache has room for at least this much, and for more if the fleet needs it.
@@ -48,7 +46,7 @@ pub type PlannedPatch { pub readonly patch: Patch, pub readonly plan: Plan }
   claim @patch.route.may_splice or not @plan.has_splice()
 
 pub type Library {
-  images: Map<Digest, Frozen<Image>>,
+  pub readonly images: Map<Digest, Frozen<Image>>,
   files: Map<Text, Digest>,  // in order of name
   pub readonly newest: Digest,
   pub readonly recalled: Set<Digest>,
@@ -179,7 +177,7 @@ pub fn Library.size_cache(self, unfinished: PatchCounts) {
   Plans.make_room(plans, weight)
 }
 
-fn Library.has_image_for(self, digest: Digest, layout: Layout) -> Bool {
+pub fn Library.has_image_for(self, digest: Digest, layout: Layout) -> Bool {
   claim result
     == (@images.get(digest) is some(image)
       and image.size <= layout.image_blocks * layout.block_size)
@@ -187,13 +185,7 @@ fn Library.has_image_for(self, digest: Digest, layout: Layout) -> Bool {
   @images.get(digest) is some(image) and layout.has_room_for(image)
 }
 
-// The route to the newest image, for a controller that has `installed`.
-fn Library.route_from(self, installed: Digest?, layout: Layout) -> Route {
-  is_usable = installed is some(digest) and @has_image_for(digest, layout)
-  Route { from: if is_usable { installed } else { none }, to: @newest, layout }
-}
-
-fn Library.plan(self, route: Route) -> Frozen<PlannedPatch>? {
+pub fn Library.plan(self, route: Route) -> Frozen<PlannedPatch>? {
   // **The cache gives no other route's plan,** and none whose images aren't here or don't fit.
   claim if result is some(planned) { planned.patch.route == route }
   claim (result is not none)
@@ -246,141 +238,4 @@ pub fn Library.plan_of(self, patch: Patch) -> Frozen<PlannedPatch>? {
 
   found = try @plan(patch.route)
   if found.patch == patch { found } else { none }
-}
-
-// Whether `installed` is a known image that the patch's first `done` steps can't have left, as when
-// a technician has restored the controller by cable. The other steps would wreck it.
-pub fn Library.is_reflashed(self, begun: Patch, done: u32, installed: Digest) -> Bool {
-  require done <= begun.step_count
-
-  // **A patch isn't dropped for a flash that's as it left it.**
-  claim if result {
-    any Library.plan_of(_, patch) returned some(planned) {
-      patch == begun
-        and @images.get(installed) is some(image)
-        and not could_have_left(planned.plan, done, image)
-    }
-  }
-
-  found = @images.get(installed) else return false
-  planned = @plan_of(begun) else return false
-
-  // A controller's image keeps its old size until the last step is confirmed.
-  is_resized = done == begun.step_count and found.size == begun.image_size
-  is_cut_short = found.size < planned.plan.old_image.size and not is_resized
-  is_cut_short or not planned.plan.could_hold(found, done)
-}
-
-// What a controller that follows PROTOCOL.md could report as its image, after `done` steps.
-spec fn could_have_left(plan: Plan, done: Int, image: [u8]) -> Bool {
-  has_its_size = plan.old_image.size == 0
-    or image.size == plan.old_image.size
-    or (done == plan.steps.size and image.size == plan.new_image.size)
-
-  has_its_size and any start: [[u8]], now: [[u8]] {
-    is_ready_for(now, plan, start, done) and holds_image(now, plan.layout, image)
-  }
-}
-
-// An unfinished patch is resumed if it can be, even if there's a newer image by now, because the
-// flash holds a mix that only its plan knows. `is_at_start` means that none of its steps is
-// confirmed.
-pub fn Library.choose_patch(
-  self,
-  unfinished: Patch?,
-  installed: Digest?,
-  layout: Layout,
-  can_splice: Bool = false,
-  is_at_start: Bool = false,
-) -> Patch? {
-  // A recall drops a patch that has done nothing yet. One that starts from nothing has no old image
-  // to compare with, and the next starts from nothing too, since the flash may have been damaged.
-  spec is_called_off = unfinished is some(begun)
-    and @recalled.has(begun.route.to)
-    and is_at_start
-    and (begun.route.from == installed or begun.route.from is none)
-  spec is_distrusted = is_called_off and unfinished?.route.from is none and installed != @newest
-
-  // A check that found nothing to do gives way to the newest image, if that fits.
-  spec is_overtaken = unfinished is some(begun)
-    and begun.route.from == begun.route.to
-    and @has_image_for(@newest, layout)
-
-  // **The right patch.** It's the unfinished one, or else it leads to the newest image: from the
-  // installed one if that's here, and from nothing if it isn't.
-  claim if unfinished is some(begun)
-      and installed != @newest
-      and not is_called_off
-      and not is_overtaken
-      and begun.route.layout == layout
-      and (can_splice or not begun.route.may_splice) {
-    any Library.plan_of(_, patch) returned found {
-      patch == begun and (found is none or result == begun)
-    }
-  }
-
-  claim match result {
-    none => not @has_image_for(@newest, layout)
-    some(chosen) => {
-      is_known = installed is some(digest) and @has_image_for(digest, layout)
-      is_resumed =
-        chosen == unfinished and installed != @newest and not is_called_off and not is_overtaken
-      is_new = chosen.route.to == @newest
-        and chosen.route.from == if is_known and not is_distrusted { installed } else { none }
-      chosen.route.layout == layout and (is_resumed or is_new)
-    }
-  }
-
-  claim if result is some(chosen) {
-    any Library.plan returned found { found?.patch == chosen }
-  }
-
-  // **Nobody is started on a recalled image.** A patch to one is only ever resumed, and not by a
-  // controller that has confirmed nothing and still has its old image.
-  claim if result is some(chosen) and @recalled.has(chosen.route.to) {
-    chosen == unfinished and not (is_at_start and chosen.route.from == installed)
-  }
-
-  // **No release is hidden.** A controller is only left with the image that it started from if
-  // that's the newest, or the newest doesn't fit.
-  claim if result is some(chosen) and chosen.route.from == chosen.route.to {
-    chosen.route.to == @newest or not @has_image_for(@newest, layout)
-  }
-
-  // **Splices only go to those who ask,** and who have an image to splice from.
-  claim if result is some(chosen) and chosen.route.may_splice {
-    can_splice and (chosen == unfinished or chosen.route.from is not none)
-  }
-
-  // **They never make a download larger.** A new patch is the plain one, unless it has a SPLICE and
-  // is smaller.
-  claim if result is some(chosen) and chosen.route.may_splice and chosen != unfinished {
-    any Library.plan returned some(spliced) {
-      spliced.patch == chosen
-        and spliced.plan.has_splice()
-        and any Library.plan returned some(plain) {
-          plain.patch.route == Route { ..chosen.route, may_splice: false }
-            and spliced.plan.download < plain.plan.download
-        }
-    }
-  }
-
-  var from = installed
-  if unfinished is some(begun) and installed != @newest {
-    is_untouched = is_at_start and (begun.route.from is none or begun.route.from == installed)
-    can_follow = begun.route.layout == layout and (can_splice or not begun.route.may_splice)
-    gives_way = begun.route.is_to_itself() and @has_image_for(@newest, layout)
-    if is_untouched and @recalled.has(begun.route.to) {
-      from = begun.route.from
-    } else if can_follow and not gives_way and @plan_of(begun) is not none {
-      return begun
-    }
-  }
-
-  route = @route_from(from, layout)
-  plain = try @plan(route)
-  if not can_splice or route.from is none or route.is_to_itself() { return plain.patch }
-  spliced = try @plan(Route { ..route, may_splice: true })
-  is_better = spliced.plan.has_splice() and spliced.plan.download < plain.plan.download
-  if is_better { spliced.patch } else { plain.patch }
 }

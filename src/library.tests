@@ -1,5 +1,6 @@
 import system { FakeDisk }
-import ./noise { noise, with_inserted }
+import ./choosing { Device, first_patch }
+import ./noise { noise }
 
 fn disk_with_images() -> FakeDisk {
   var disk = FakeDisk.new()
@@ -28,20 +29,16 @@ test "each image that's named is recalled, by its bytes" {
     == [sha256("bootpumpfans"), sha256("boot")]
 }
 
-test "a route starts from nothing unless the controller's image is known and fits its flash" {
-  library = load("images", "v2")
-  v1 = sha256("bootpumpfans")
-  expect library.route_from(v1, roomy).from == v1
-  expect library.route_from(sha256("other"), roomy).from is none
-  expect library.route_from(v1, Layout { ..roomy, image_blocks: 2 }).from is none
+fn route_from(library: Library, from: Digest?, layout: Layout) -> Route {
+  Route { from, to: library.newest, layout }
 }
 
 test "each route has its own plan, whether or not that's cached" {
   library = load("images", "v2")
   for _ in 0..2 {
-    expect library.plan(library.route_from(sha256("bootpumpfans"), roomy))?.plan.steps.size == 1
-    expect library.plan(library.route_from(none, roomy))?.plan.steps.size == 2
-    expect library.plan(library.route_from(none, Layout {
+    expect library.plan(route_from(library, sha256("bootpumpfans"), roomy))?.plan.steps.size == 1
+    expect library.plan(route_from(library, none, roomy))?.plan.steps.size == 2
+    expect library.plan(route_from(library, none, Layout {
       ..roomy,
       block_size: 3,
     }))?.plan.steps.size == 3
@@ -52,61 +49,7 @@ test "there's no plan for an image that's missing or too large" {
   library = load("images", "v2")
   expect library.plan(Route { from: sha256("gone"), to: library.newest, layout: roomy }) is none
   expect library.plan(Route { from: none, to: sha256("gone"), layout: roomy }) is none
-  expect library.plan(library.route_from(none, Layout { ..roomy, image_blocks: 1 })) is none
-}
-
-test "a patch is only resumed if its plan and the flash's layout are still the same" {
-  library = load("images", "v2")
-  begun = library.choose_patch(none, sha256("bootpumpfans"), roomy) else panic("it fits")
-  torn = sha256("bootfa??fans")
-  expect library.choose_patch(begun, torn, roomy) == begun
-
-  whole = library.choose_patch(none, none, roomy)
-  expect whole != begun
-  expect library.choose_patch(Patch { ..begun, fingerprint: [0; 32] }, torn, roomy) == whole
-  expect library.choose_patch(Patch { ..begun, step_count: 2 }, torn, roomy) == whole
-
-  no_scratch = Layout { ..roomy, scratch_blocks: 0 }
-  expect library.choose_patch(begun, torn, no_scratch)
-    == library.choose_patch(none, none, no_scratch)
-}
-
-const large_blocks = Layout { block_size: 200, image_blocks: 4, scratch_blocks: 1 }
-
-fn library_of(old_image: [u8], new_image: [u8]) -> Library {
-  Fs.files["pair/old"] = copy old_image
-  Fs.files["pair/new"] = copy new_image
-  load("pair", "new")
-}
-
-test "a controller that asks for splices gets the plain patch, unless one with a SPLICE is smaller" {
-  image = noise(600, 1)
-  shifted = with_inserted(image, 0, "ten bytes!")
-  unrelated = noise(600, 2)
-  swapped = concat([image[200..400], image[..200], image[400..]])
-
-  // A MOVE gives this block in one byte less than a SPLICE.
-  erased = List.filled(200, u8(0xff))
-  pairs = [
-    (image, shifted),
-    (image, unrelated),
-    (image, swapped),
-    (image + erased, erased),
-    (image, image),
-  ]
-  for (old_image, new_image) in pairs {
-    library = library_of(old_image, new_image)
-    plain = library.choose_patch(none, sha256(old_image), large_blocks)
-    asked = library.choose_patch(none, sha256(old_image), large_blocks, can_splice: true)
-    expect (asked != plain) == (new_image == shifted)
-  }
-}
-
-test "an image that's unknown or given up on is sent whole, even where it's erased" {
-  library = library_of("boot", List.filled(600, u8(0xff)))
-  installed = each<Digest?>(none, sha256("other"))
-  expect library.choose_patch(none, installed, large_blocks, can_splice: true)
-    == library.choose_patch(none, none, large_blocks)
+  expect library.plan(route_from(library, none, Layout { ..roomy, image_blocks: 1 })) is none
 }
 
 // The library of a server that starts with these patches in its data.
@@ -126,13 +69,13 @@ fn lost_plans(library: Library, layouts: [Layout]) -> Int {
   for digest in library.images.keys() {
     for layout in layouts {
       for can_splice in [false, true] {
-        patch = library.choose_patch(none, digest, layout, can_splice) else panic("it fits")
+        patch = first_patch(library, Device { installed: digest, layout, can_splice })
         routes.push(patch.route)
       }
 
       // Even a spliced plan that wasn't chosen is needed, to compare with at the next BEGIN.
       if digest != library.newest {
-        routes.push(Route { ..library.route_from(digest, layout), may_splice: true })
+        routes.push(Route { ..route_from(library, digest, layout), may_splice: true })
       }
     }
   }
@@ -214,9 +157,7 @@ test "there's room for the patches in progress too, whatever has been released s
       for digest in library.images.keys() {
         for layout in layouts {
           for can_splice in [false, true] {
-            unfinished.push(
-              library.choose_patch(none, digest, layout, can_splice) else panic("it fits")
-            )
+            unfinished.push(first_patch(library, Device { installed: digest, layout, can_splice }))
           }
         }
       }

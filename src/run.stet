@@ -205,7 +205,7 @@ pub fn Run.begin_arrives(
 ) {
   proved require @begins.has(sent)
 
-  // This is what `Library.choose_patch` claims, if a SHA-256 names only one image and one plan.
+  // This is what `choosing.choose` claims, if a SHA-256 names only one image and one plan.
   proved require (chosen.patch == @row.progress?.patch and not is_reflashed)
     or holds_image(sent.flash, chosen.plan.layout, chosen.plan.old_image)
   proved require sent.can_splice or not chosen.patch.route.may_splice

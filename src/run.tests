@@ -3,6 +3,7 @@
 import sha256 { sha256 }
 import system { FakeDisk }
 import ./blocks { Layout }
+import ./choosing { Device }
 import ./library { Library }
 import ./noise { noise, with_inserted }
 
@@ -27,14 +28,13 @@ fn session(token: Size, greeting: u64) -> Session {
 }
 
 fn Run.deliver_begin(edit self, images: Library, sent: Begin, is_heard: Bool) {
-  installed = sha256(image_in(sent.flash))
-  patch = images.choose_patch(@row.progress?.patch, installed, layout, sent.can_splice)
-    else panic("it fits")
+  device = Device { installed: sha256(image_in(sent.flash)), layout, can_splice: sent.can_splice }
+  choice = choosing.choose(images, @row, device) else panic("it fits")
   @begin_arrives(
     sent,
     address,
-    images.plan_of(patch) else panic("it's planned"),
-    is_reflashed: false,
+    images.plan_of(choice.patch) else panic("it's planned"),
+    is_reflashed: choice.dropped == :reflashed,
     is_heard: is_heard,
   )
 }

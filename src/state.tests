@@ -3,6 +3,7 @@ import sha256 { sha256 }
 import system { FakeDisk }
 import tasks
 import ./blocks { Layout }
+import ./choosing { Device }
 import ./controller { Caller }
 import ./library { Patch, Route }
 
@@ -54,8 +55,9 @@ with Fs, Disk, FileInfo, FileControl = disk_with_images()
 fn patch_from(installed: Str) -> Frozen<library.PlannedPatch> {
   images = library.load("images", "xy")
   layout = Layout { block_size: 1, image_blocks: 2, scratch_blocks: 0 }
-  patch = images.choose_patch(none, sha256(installed), layout) else panic("it fits")
-  images.plan_of(patch) else panic("it was just planned")
+  choice = choosing.choose(images, opened(), Device { installed: sha256(installed), layout })
+    else panic("it fits")
+  images.plan_of(choice.patch) else panic("it was just planned")
 }
 
 fn session(greeting: u64) -> Session { Session { caller, greeting, opened_at: Moment.epoch() } }

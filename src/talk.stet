@@ -4,7 +4,7 @@ import error
 import net
 import tasks
 import server/rules
-import ./blocks { Layout }
+import ./choosing { Device }
 import ./controller { Caller, Controller, Progress, Session }
 import ./library { Library, PlannedPatch }
 import ./plan { Digest }
@@ -94,8 +94,8 @@ fn answer(library: Library, old_tokens: Set<u64>, request: Request, address: Str
   }
 
   // What's begun or confirmed is what this request says.
-  claim before begin(_, _, caller, layout, installed, can_splice) {
-    request.command == :begin(caller.token, layout, installed, can_splice)
+  claim before begin(_, _, caller, device) {
+    request.command == :begin(caller.token, device.layout, device.installed, device.can_splice)
       and caller.address == address
   }
 
@@ -123,7 +123,7 @@ fn answer(library: Library, old_tokens: Set<u64>, request: Request, address: Str
     :hello => hello(id, request.id, address)
     :begin(token, stated, installed, can_splice) => {
       layout = stated else fail Refusal.bad_layout
-      begin(library, id, Caller { token, address }, layout, installed, can_splice)
+      begin(library, id, Caller { token, address }, Device { installed, layout, can_splice })
     }
     :fetch(token, step, offset) =>
       fetch(library, old_tokens, id, Caller { token, address }, step, offset)
@@ -141,59 +141,31 @@ fn hello(id: ControllerId, greeting: u64, address: Str) -> Reply {
   })
 }
 
-fn begin(
-  library: Library,
-  id: ControllerId,
-  caller: Caller,
-  layout: Layout,
-  installed: Digest,
-  can_splice: Bool,
-) -> Reply {
-  // The patch is chosen for this flash and this row. A flash that's been given up on isn't trusted.
-  claim before Library.choose_patch(_, unfinished, trusted, flash, wants_splices, is_at_start) {
-    flash == layout
-      and wants_splices == can_splice
-      and any State.controller returned saved {
-        (unfinished == saved.progress?.patch
-            or (unfinished is none and Library.is_reflashed returned true))
-          and is_at_start == (saved.progress?.next_step == 0)
-          and trusted == if saved.is_damaged { none } else { some(installed) }
-      }
+fn begin(library: Library, id: ControllerId, caller: Caller, device: Device) -> Reply {
+  // The patch is chosen for this device and this row.
+  claim before choosing.choose(_, saved, stated) {
+    stated == device and State.controller returned saved
   }
 
-  claim before Library.is_reflashed(_, begun, done, digest) {
-    digest == installed
-      and any State.controller returned saved {
-        begun == saved.progress?.patch and done == saved.progress?.next_step
-      }
-  }
-
-  // The saved step is dropped only if the controller was reflashed, and then its patch is too.
+  // That's the one that's begun, and it's only started again if the controller was reflashed.
   claim before Controller.begin(_, by, patch, is_reflashed) {
-    by == caller
-      and (not is_reflashed or Library.is_reflashed returned true)
-      and any Library.choose_patch(_, unfinished, _, _, _, _) returned chosen {
-        chosen == patch and (unfinished is none or not is_reflashed)
-      }
+    by == caller and any choosing.choose returned some(choice) {
+      patch == choice.patch and is_reflashed == (choice.dropped == :reflashed)
+    }
   }
 
   // **Plain BEGIN never starts or resumes a patch that may splice.**
-  claim before Controller.begin(_, _, patch, _) { can_splice or not patch.route.may_splice }
+  claim before Controller.begin(_, _, patch, _) { device.can_splice or not patch.route.may_splice }
 
   // Planning is costly, so it isn't done for a stranger.
   saved = database.state().controller(id)
   saved.check_caller(caller)
-  trusted = if saved.is_damaged { none } else { installed }
-  is_reflashed =
-    saved.progress is some(begun) and library.is_reflashed(begun.patch, begun.next_step, installed)
-  unfinished = if is_reflashed { none } else { saved.progress?.patch }
-  is_at_start = saved.progress?.next_step == 0
-  patch = library.choose_patch(unfinished, trusted, layout, can_splice, is_at_start) else {
+  choice = choosing.choose(library, saved, device) else {
     Log.line("controller {id}: refused with reason 5, since the newest image doesn't fit")
     fail Refusal.no_room
   }
 
-  report(change(id, known => known.begin(caller, patch, is_reflashed)))
+  report(change(id, known => known.begin(caller, choice.patch, choice.dropped == :reflashed)))
 }
 
 fn fetch(
