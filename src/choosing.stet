@@ -3,7 +3,8 @@
 import ./blocks { Layout }
 import ./controller { Controller, Progress }
 import ./flash { holds_image }
-import ./library { Library, Patch, Route }
+import ./library { Library }
+import ./patch { Patch, Route }
 import ./plan { Digest, Plan }
 import ./resuming { is_ready_for }
 

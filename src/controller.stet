@@ -4,7 +4,7 @@ must not panic
 import crc
 import server/store
 import ./blocks
-import ./library { Patch, PlannedPatch }
+import ./patch { Patch, PlannedPatch }
 import ./plan { Digest }
 import ./splice
 import ./wire { Refusal, Reply }

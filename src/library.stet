@@ -1,13 +1,11 @@
 // The firmware images that the server was given, and the plans between them.
-//
-// Plans aren't saved. The same route always gives the same plan, so it's worked out again when it's
-// needed.
 import codec
 import io
 import lru { Lru }
 import sha256 { sha256, sha256_of }
 import server/config
 import ./blocks { Image, Layout }
+import ./patch { Patch, PatchCounts, PlannedPatch, Route }
 import ./plan { Digest, Plan }
 import ./spans { span_cost }
 
@@ -18,32 +16,6 @@ const min_cached_steps = 2_000_000
 // The fleet that it's sized for. Each layout has both kinds of boot loader.
 const expected_layouts = 4
 const smallest_expected_block = 256
-
-// Names images by their SHA-256. With no `from`, nothing in the flash is trusted. A patch whose
-// route may splice is only begun if it has a SPLICE in it.
-pub data Route { from: Digest?, to: Digest, layout: Layout, may_splice: Bool = false }
-
-// An up-to-date controller is given such a route. Its patch has no steps, and doesn't count as
-// begun.
-pub fn Route.is_to_itself(self) -> Bool { @from == @to }
-
-// Everything that has to be saved about a plan, to know it again.
-pub data Patch { route: Route, fingerprint: Digest, step_count: u32, image_size: u32 }
-
-// How many patches lead to each image that has any.
-pub type PatchCounts = Map<Digest, Int>
-
-// A patch, with the plan that it stands for.
-pub type PlannedPatch { pub readonly patch: Patch, pub readonly plan: Plan }
-  // **The right images.** A patch with no `from` assumes nothing about what the flash holds.
-  claim match @patch.route.from {
-    some(digest) => sha256_of(@plan.old_image) == digest[..]
-    none => @plan.old_image.size == 0
-  }
-  claim sha256_of(@plan.new_image) == @patch.route.to[..]
-  claim @plan.layout == @patch.route.layout and @plan.fingerprint == @patch.fingerprint
-  claim @plan.steps.size == @patch.step_count and @plan.new_image.size == @patch.image_size
-  claim @patch.route.may_splice or not @plan.has_splice()
 
 pub type Library {
   pub readonly images: Map<Digest, Frozen<Image>>,
@@ -205,28 +177,9 @@ pub fn Library.plan(self, route: Route) -> Frozen<PlannedPatch>? {
 
   // Planning doesn't wait, so a crowd of controllers that need the same plan only makes it once.
   if Plans.get(route) is some(cached) { return cached }
-  made = make_plan(old_image, new_image, route)
-  patch = Patch {
-    route,
-    fingerprint: made.fingerprint,
-    step_count: u32(made.steps.size),
-    image_size: u32(new_image.size),
-  }
-
-  planned = Frozen.of(PlannedPatch { patch, plan: made })
+  planned = Frozen.of(PlannedPatch(route, old_image, new_image))
   Plans.put(planned)
   planned
-}
-
-fn make_plan(old_image: Frozen<Image>, new_image: Frozen<Image>, route: Route) -> Plan {
-  require route.layout.has_room_for(old_image) and route.layout.has_room_for(new_image)
-
-  if route.may_splice {
-    if Plan.spliced(old_image, new_image, route.layout) is some(spliced) { return spliced }
-    Log.line("a spliced plan failed its check, so the plain one is used")
-  }
-
-  Plan(old_image, new_image, route.layout)
 }
 
 // Returns none if the patch's images are gone, or if they now give another plan.

@@ -13,7 +13,7 @@ must only panic explicitly
 import crc
 import ./controller { Caller, Controller, Progress, Session }
 import ./flash { holds_image }
-import ./library { PlannedPatch }
+import ./patch { PlannedPatch }
 import ./plan { Digest, Plan }
 import ./resuming { is_ready_for }
 import ./splice { Part }

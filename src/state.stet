@@ -2,7 +2,7 @@
 import server/saved_state
 import server/store
 import ./controller { Controller, Session }
-import ./library { PatchCounts }
+import ./patch { PatchCounts }
 import ./row_rules
 import ./wire { ControllerId, Refusal }
 

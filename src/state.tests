@@ -5,7 +5,8 @@ import tasks
 import ./blocks { Layout }
 import ./choosing { Device }
 import ./controller { Caller }
-import ./library { Patch, Route }
+import ./library
+import ./patch { Patch, PlannedPatch, Route }
 
 const caller = Caller { token: 1, address: "pump" }
 
@@ -52,7 +53,7 @@ fn disk_with_images() -> FakeDisk {
 with Fs, Disk, FileInfo, FileControl = disk_with_images()
 
 // A patch of two steps, which write x and then y.
-fn patch_from(installed: Str) -> Frozen<library.PlannedPatch> {
+fn patch_from(installed: Str) -> Frozen<PlannedPatch> {
   images = library.load("images", "xy")
   layout = Layout { block_size: 1, image_blocks: 2, scratch_blocks: 0 }
   choice = choosing.choose(images, opened(), Device { installed: sha256(installed), layout })

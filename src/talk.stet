@@ -6,7 +6,8 @@ import tasks
 import server/rules
 import ./choosing { Device }
 import ./controller { Caller, Controller, Progress, Session }
-import ./library { Library, PlannedPatch }
+import ./library { Library }
+import ./patch { PlannedPatch }
 import ./plan { Digest }
 import ./state { State, database }
 import ./wire { ControllerId, Refusal, Reply, Request }
