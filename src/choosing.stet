@@ -6,6 +6,7 @@ import ./flash { holds_image }
 import ./library { Library }
 import ./patch { Patch, Route }
 import ./plan { Digest, Plan }
+import ./plan_cache { plan_for_patch, plan_for_route }
 import ./resuming { is_ready_for }
 
 // What a controller says of itself in its BEGIN.
@@ -89,7 +90,7 @@ fn reason_to_drop(library: Library, begun: Progress, device: Device) -> DropReas
 
   // **A patch that's still wanted is resumed,** so long as it has a plan, and no other patch is.
   claim if result != :reflashed and is_still_wanted(library, begun, device) {
-    any Library.plan_of(_, patch) returned found {
+    any plan_for_patch(_, patch) returned found {
       patch == begun.patch and (found is none) == (result is not none)
     }
   } else {
@@ -114,7 +115,7 @@ fn reason_to_drop(library: Library, begun: Progress, device: Device) -> DropReas
     return :overtaken
   }
 
-  if library.plan_of(begun.patch) is none { return :plan_is_gone }
+  if plan_for_patch(library, begun.patch) is none { return :plan_is_gone }
   none
 }
 
@@ -129,7 +130,7 @@ fn has_done_nothing(begun: Progress, installed: Digest) -> Bool {
 fn is_reflashed(library: Library, begun: Progress, installed: Digest) -> Bool {
   // **A patch isn't dropped for a flash that's as it left it.**
   claim if result {
-    any Library.plan_of(_, patch) returned some(planned) {
+    any plan_for_patch(_, patch) returned some(planned) {
       patch == begun.patch
         and library.images.get(installed) is some(image)
         and not could_have_left(planned.plan, begun.next_step, image)
@@ -137,7 +138,7 @@ fn is_reflashed(library: Library, begun: Progress, installed: Digest) -> Bool {
   }
 
   found = library.images.get(installed) else return false
-  planned = library.plan_of(begun.patch) else return false
+  planned = plan_for_patch(library, begun.patch) else return false
 
   // A controller's image keeps its old size until the last step is confirmed.
   is_resized = begun.next_step == begun.patch.step_count and found.size == begun.patch.image_size
@@ -178,28 +179,26 @@ fn new_patch(library: Library, from: Digest?, device: Device) -> Patch? {
     chosen.route.from == from
       and chosen.route.to == library.newest
       and chosen.route.layout == device.layout
-      and any Library.plan returned found { found?.patch == chosen }
+      and any plan_for_route returned found { found?.patch == chosen }
   }
 
   // **Splices never make a download larger.** They only go to those who ask, and who have an image
   // to splice from. The patch is the plain one, unless it has a SPLICE and is smaller.
   claim if result is some(chosen) and chosen.route.may_splice {
-    device.can_splice
-      and from is not none
-      and any Library.plan returned some(spliced) {
-        spliced.patch == chosen
-          and spliced.plan.has_splice()
-          and any Library.plan returned some(plain) {
-            plain.patch.route == Route { ..chosen.route, may_splice: false }
-              and spliced.plan.download < plain.plan.download
-          }
-      }
+    device.can_splice and from is not none and any plan_for_route returned some(spliced) {
+      spliced.patch == chosen
+        and spliced.plan.has_splice()
+        and any plan_for_route returned some(plain) {
+          plain.patch.route == Route { ..chosen.route, may_splice: false }
+            and spliced.plan.download < plain.plan.download
+        }
+    }
   }
 
   route = Route { from, to: library.newest, layout: device.layout }
-  plain = try library.plan(route)
+  plain = try plan_for_route(library, route)
   if not device.can_splice or from is none or route.is_to_itself() { return plain.patch }
-  spliced = try library.plan(Route { ..route, may_splice: true })
+  spliced = try plan_for_route(library, Route { ..route, may_splice: true })
   is_better = spliced.plan.has_splice() and spliced.plan.download < plain.plan.download
   if is_better { spliced.patch } else { plain.patch }
 }

@@ -9,6 +9,7 @@ import server/config
 import server/saved_state
 import ./library { Library }
 import ./plan { Digest }
+import ./plan_cache
 import ./state { database }
 import ./talk
 
@@ -37,7 +38,7 @@ fn parse_digest(hex: Str) -> Digest? {
 fn run_server(address: net.Address, images: Library) {
   unfinished = database.state().unfinished_patches()
   images.log_images(unfinished)
-  images.size_cache(unfinished)
+  plan_cache.size_for(images, unfinished)
   socket = net.listen_udp(address.host, address.port)
   Console.line("listening on {address}")
   was_told_to_stop = tasks.cancel_when(

@@ -6,6 +6,7 @@ import ./blocks { Layout }
 import ./choosing { Device }
 import ./library { Library }
 import ./noise { noise, with_inserted }
+import ./plan_cache { plan_for_patch }
 
 // Each block takes two datagrams.
 const layout = Layout { block_size: 1025, image_blocks: 3, scratch_blocks: 1 }
@@ -33,7 +34,7 @@ fn Run.deliver_begin(edit self, images: Library, sent: Begin, is_heard: Bool) {
   @begin_arrives(
     sent,
     address,
-    images.plan_of(choice.patch) else panic("it's planned"),
+    plan_for_patch(images, choice.patch) else panic("it's planned"),
     is_reflashed: choice.dropped == :reflashed,
     is_heard: is_heard,
   )

@@ -7,6 +7,7 @@ import ./choosing { Device }
 import ./controller { Caller }
 import ./library
 import ./patch { Patch, PlannedPatch, Route }
+import ./plan_cache { plan_for_patch }
 
 const caller = Caller { token: 1, address: "pump" }
 
@@ -58,7 +59,7 @@ fn patch_from(installed: Str) -> Frozen<PlannedPatch> {
   layout = Layout { block_size: 1, image_blocks: 2, scratch_blocks: 0 }
   choice = choosing.choose(images, opened(), Device { installed: sha256(installed), layout })
     else panic("it fits")
-  images.plan_of(choice.patch) else panic("it was just planned")
+  plan_for_patch(images, choice.patch) else panic("it was just planned")
 }
 
 fn session(greeting: u64) -> Session { Session { caller, greeting, opened_at: Moment.epoch() } }

@@ -9,6 +9,7 @@ import ./controller { Caller, Controller, Progress, Session }
 import ./library { Library }
 import ./patch { PlannedPatch }
 import ./plan { Digest }
+import ./plan_cache { plan_for_patch }
 import ./state { State, database }
 import ./wire { ControllerId, Refusal, Reply, Request }
 
@@ -188,12 +189,12 @@ fn fetch(
     fail Refusal.no_session
   }
 
-  saved.fetch(caller, plan_for(library, saved, caller), number, offset)
+  saved.fetch(caller, session_plan(library, saved, caller), number, offset)
 }
 
 fn confirm(library: Library, id: ControllerId, caller: Caller, step: u32, checksum: u32) -> Reply {
   // A session has only one patch, so this is still the right plan when the change runs.
-  planned = plan_for(library, database.state().controller(id), caller)
+  planned = session_plan(library, database.state().controller(id), caller)
   progress = change(id, known => known.confirm(caller, planned, step, checksum)) else {
     Log.line("controller {id}: step {step} has the wrong checksum")
     fail Refusal.mismatch
@@ -229,8 +230,8 @@ fn verify(library: Library, id: ControllerId, caller: Caller, digest: Digest) ->
 }
 
 // If the server has restarted without this plan, the next session's BEGIN chooses another.
-fn plan_for(library: Library, saved: Controller, caller: Caller) -> Frozen<PlannedPatch> {
-  library.plan_of(saved.progress_for(caller).patch) else fail Refusal.no_session
+fn session_plan(library: Library, saved: Controller, caller: Caller) -> Frozen<PlannedPatch> {
+  plan_for_patch(library, saved.progress_for(caller).patch) else fail Refusal.no_session
 }
 
 spec fn reports(reply: Reply, saved: Progress) -> Bool {
