@@ -1,15 +1,16 @@
-// The firmware images that the server was given.
+// Reads the folder of firmware images, and checks it against the options.
 import codec
 import io
 import sha256 { sha256, sha256_of }
 import server/config
 import ./blocks { Image, Layout }
-import ./patch { PatchCounts }
 import ./plan { Digest }
 
 pub type Library {
   pub readonly images: Map<Digest, Frozen<Image>>,
-  files: Map<Text, Digest>,  // in order of name
+
+  // In order of name, since `image_names` gives that order and a Map keeps it.
+  pub readonly files: Map<Text, Digest>,
   pub readonly newest: Digest,
   pub readonly recalled: Set<Digest>,
 }
@@ -19,7 +20,14 @@ pub type Library {
   // **The newest image is never a recalled one,** or controllers would be patched to it forever.
   claim not @recalled.has(@newest)
 
-// Reads every file that's directly in the folder, apart from hidden ones.
+pub fn Library.has_image_for(self, digest: Digest, layout: Layout) -> Bool {
+  claim result
+    == (@images.get(digest) is some(image)
+      and image.size <= layout.image_blocks * layout.block_size)
+
+  @images.get(digest) is some(image) and layout.has_room_for(image)
+}
+
 pub fn load(
   path: Path,
   newest_name: Str,
@@ -30,31 +38,53 @@ pub fn load(
   claim if succeeds and expected is some(digest) { result.newest == digest }
 
   folder = io.Folder.open_to_read(path)
-  var images = Map<Digest, Frozen<Image>>(), digests = Map<Text, Digest>()
-  for entry in folder.list() {
-    invariant if expected is some(wanted) and digests.get(newest_name) is some(found) {
+  var images = Map<Digest, Frozen<Image>>(), files = Map<Text, Digest>()
+  for name in image_names(folder) {
+    invariant if expected is some(wanted) and files.get(newest_name) is some(found) {
       found == wanted
     }
 
-    if entry.name.starts_with(".") or entry.stat.kind is :folder { continue }
-    image: Image = folder.read(entry.name, blocks.max_image_size)
+    // Each file is checked as it's read, so the first bad one by name is the one that's reported.
+    image: Image = folder.read(name, blocks.max_image_size)
     digest = sha256(image)
-    if entry.name == newest_name and expected is some(wanted) and digest != wanted {
-      fail config.exit_error(
-        2,
-        "the image {entry.name} has SHA-256 {codec.hex(digest)}, not {codec.hex(wanted)}",
-      )
-    }
-
-    if image.is_empty() { fail config.exit_error(2, "the image {entry.name} is empty") }
-    digests[entry.name] = digest
+    check_file(name, image, digest, expected: if name == newest_name { expected } else { none })
+    files[name] = digest
     images[digest] = Frozen.of(image)
   }
 
-  newest = digest_named(digests, newest_name)
+  newest = digest_named(files, newest_name)
+  Library { images, files, newest, recalled: recalled_digests(files, recalled_names, newest) }
+}
+
+// Every file that's directly in the folder, apart from hidden ones. `Folder.list` sorts them by
+// name.
+fn image_names(folder: io.Folder) -> List<Text> {
+  folder.list()
+    .filter(entry => not entry.name.starts_with(".") and entry.stat.kind is not :folder)
+    .map(entry => entry.name)
+}
+
+// The SHA-256 is checked first, since a copy that has only just begun is still empty. The message
+// with both digests is the one that tells an operator that the file isn't the release yet.
+fn check_file(name: Str, image: Image, digest: Digest, expected: Digest?) {
+  claim if succeeds and expected is some(wanted) { digest == wanted }
+
+  if expected is some(wanted) and digest != wanted {
+    fail config.exit_error(
+      2,
+      "the image {name} has SHA-256 {codec.hex(digest)}, not {codec.hex(wanted)}",
+    )
+  }
+
+  if image.is_empty() { fail config.exit_error(2, "the image {name} is empty") }
+}
+
+fn recalled_digests(files: Map<Text, Digest>, names: [Text], newest: Digest) -> Set<Digest> {
+  claim if succeeds { not result.has(newest) }
+
   var recalled = Set<Digest>()
-  for name in recalled_names {
-    digest = digest_named(digests, name)
+  for name in names {
+    digest = digest_named(files, name)
     if digest == newest {
       fail config.exit_error(2, "can't recall {name}, which has the same bytes as the new image")
     }
@@ -62,35 +92,9 @@ pub fn load(
     recalled.add(digest)
   }
 
-  Library { images, files: digests, newest, recalled }
+  recalled
 }
 
-fn digest_named(digests: Map<Text, Digest>, name: Str) -> Digest {
-  digests.get(name) else fail config.exit_error(2, "--images has no image named {name}")
-}
-
-// A recall goes by bytes, so this is how an operator sees whether it has caught the right ones.
-pub fn Library.log_images(self, unfinished: PatchCounts) {
-  for name, digest in @files {
-    image = @images.get(digest) else never
-    standing = if digest == @newest {
-      "newest"
-    } else if @recalled.has(digest) {
-      "recalled"
-    } else {
-      "other"
-    }
-
-    contents: LogLine = "{image.size} bytes, SHA-256 {codec.hex(digest)}"
-    patches = unfinished.get(digest) else 0
-    Log.line("image {name}: {contents}, {standing}, unfinished patches: {patches}")
-  }
-}
-
-pub fn Library.has_image_for(self, digest: Digest, layout: Layout) -> Bool {
-  claim result
-    == (@images.get(digest) is some(image)
-      and image.size <= layout.image_blocks * layout.block_size)
-
-  @images.get(digest) is some(image) and layout.has_room_for(image)
+fn digest_named(files: Map<Text, Digest>, name: Str) -> Digest {
+  files.get(name) else fail config.exit_error(2, "--images has no image named {name}")
 }

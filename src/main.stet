@@ -7,6 +7,7 @@ import system
 import tasks
 import server/config
 import server/saved_state
+import ./image_log { log_images }
 import ./library { Library }
 import ./plan { Digest }
 import ./plan_cache
@@ -37,7 +38,7 @@ fn parse_digest(hex: Str) -> Digest? {
 
 fn run_server(address: net.Address, images: Library) {
   unfinished = database.state().unfinished_patches()
-  images.log_images(unfinished)
+  log_images(images, unfinished)
   plan_cache.size_for(images, unfinished)
   socket = net.listen_udp(address.host, address.port)
   Console.line("listening on {address}")

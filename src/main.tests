@@ -104,6 +104,10 @@ test "a half-copied image isn't released, and the same command works once it's w
   })
 }
 
+test "an empty copy of the new image is refused for its SHA-256, and not just for being empty" {
+  with_files([("latest", [])], () => expect_refused([], new_words))
+}
+
 test "the server doesn't start with a SHA-256 that isn't 64 hex digits" {
   with_files([("latest", concat([new_words]))], () => {
     right = hex_digest(new_words)
