@@ -2,9 +2,9 @@
 // whether it has caught the right ones.
 import codec
 import ./library { Library }
-import ./patch { PatchCounts }
+import ./patch { UnfinishedCounts }
 
-pub fn log_images(library: Library, unfinished: PatchCounts) {
+pub fn log_images(library: Library, unfinished: UnfinishedCounts) {
   for name, digest in library.files {
     image = library.images.get(digest) else never
     standing = if digest == library.newest {

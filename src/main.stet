@@ -15,7 +15,7 @@ import ./state { database }
 import ./talk
 
 // Every reply goes through the one function whose claims say what may be sent.
-claim never uses Udp.reply except [talk.handle_datagram]
+claim never uses Udp.reply except [talk.Server.handle_datagram]
 claim never uses Udp.send
 
 // Patches firmware in place, over UDP.
@@ -37,7 +37,7 @@ fn parse_digest(hex: Str) -> Digest? {
 }
 
 fn run_server(address: net.Address, images: Library) {
-  unfinished = database.state().unfinished_patches()
+  unfinished = database.state().unfinished_counts()
   log_images(images, unfinished)
   plan_cache.size_for(images, unfinished)
   socket = net.listen_udp(address.host, address.port)

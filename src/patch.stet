@@ -17,8 +17,9 @@ pub fn Route.is_to_itself(self) -> Bool { @from == @to }
 // Everything that has to be saved about a plan, to know it again.
 pub data Patch { route: Route, fingerprint: Digest, step_count: u32, image_size: u32 }
 
-// How many patches lead to each image that has any.
-pub type PatchCounts = Map<Digest, Int>
+// How many unfinished patches lead to each image that has any. One from an image to itself isn't
+// among them.
+pub type UnfinishedCounts = Map<Digest, Int>
 
 // A patch, with the plan that it stands for.
 pub type PlannedPatch { pub readonly patch: Patch, pub readonly plan: Plan }

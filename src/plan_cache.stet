@@ -2,7 +2,7 @@
 import lru { Lru }
 import ./blocks { Image }
 import ./library { Library }
-import ./patch { Patch, PatchCounts, PlannedPatch, Route }
+import ./patch { Patch, UnfinishedCounts, PlannedPatch, Route }
 import ./plan { Plan }
 import ./spans { span_cost }
 
@@ -50,7 +50,7 @@ fn weight_of(plan: Plan) -> Int {
 // Every FETCH and CONFIRM needs its plan, so plans that pushed each other out of the cache would be
 // made again for each request. A patch leads to the newest image, unless it was `unfinished` at the
 // start.
-pub fn size_for(library: Library, unfinished: PatchCounts) {
+pub fn size_for(library: Library, unfinished: UnfinishedCounts) {
   // to each image. One more starts from nothing.
   routes = (library.images.size + 1) * expected_layouts
   var plans = 0, weight = 0

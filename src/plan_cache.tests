@@ -48,7 +48,7 @@ test "there's no plan for an image that's missing or too large" {
 // The library of a server that starts with these patches in its data.
 fn started(folder: Path, newest: Str, unfinished: [Patch] = []) -> Library {
   library = load(folder, newest)
-  var counts: PatchCounts = Map()
+  var counts: UnfinishedCounts = Map()
   for patch in unfinished { counts.increment(patch.route.to) }
 
   size_for(library, counts)

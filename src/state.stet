@@ -2,14 +2,18 @@
 import server/saved_state
 import server/store
 import ./controller { Controller, Session }
-import ./patch { PatchCounts }
+import ./patch { UnfinishedCounts }
 import ./row_rules
 import ./wire { ControllerId, Refusal }
 
-// No unfinished patch is forgotten until there are this many.
+// No controller with a saved patch is forgotten until this many have one.
 const patch_capacity = 100_000
 
-// The first two order the controllers with no unfinished patch, and those with one, by their
+// The store only promises that `count_by` is exact up to here, so a claim can't say more. No server
+// comes near it.
+const max_index_count = 1 << 50
+
+// The first two order the controllers with no saved patch, and those with one, by their
 // sessions.
 data Indexes {
   idle: store.Index<Moment>,
@@ -59,7 +63,7 @@ pub State is saved_state.Stored {
     proved require kept_damage_lasts
 
     rows_last = rows.all_changes(earlier, (_, was, now) => {
-      now is not none or was?.progress is none or before.patch_count() >= patch_capacity
+      now is not none or was?.progress is none or before.rows_with_patch() >= patch_capacity
     })
 
     kept_rows_last =
@@ -68,11 +72,13 @@ pub State is saved_state.Stored {
   }
 }
 
-fn State.patch_count(self) -> Int {
+// Unlike `unfinished_counts`, this includes a patch from an image to itself, which takes up a row
+// like any other.
+fn State.rows_with_patch(self) -> Int {
   spec counted = @controllers.rows_with(it => it.has_patch, true)
 
   // `greet` and the rule both use this, so only these claims would notice a mistake in the index.
-  claim result == min(counted.size(), 1 << 50)
+  claim result == min(counted.size(), max_index_count)
   claim every id: ControllerId {
     counted.has(id) == (@controllers.row(id)?.progress is not none)
   }
@@ -96,7 +102,7 @@ pub fn State.greet(
   // Forgetting a controller is safe, since its next BEGIN is planned from what its flash then
   // holds.
   if not @controllers.has(id) and @controllers.size() >= max_rows {
-    oldest = if @patch_count() >= capacity {
+    oldest = if @rows_with_patch() >= capacity {
       @controllers.all_by(it => it.patching).limit(1).keys()
     } else {
       @controllers.all_by(it => it.idle).limit(1).keys()
@@ -125,8 +131,8 @@ pub fn State.tokens(self) -> Set<u64> {
   tokens
 }
 
-pub fn State.unfinished_patches(self) -> PatchCounts {
-  var counts: PatchCounts = Map()
+pub fn State.unfinished_counts(self) -> UnfinishedCounts {
+  var counts: UnfinishedCounts = Map()
   for row in @controllers.all() {
     route = row.value().progress?.patch.route else continue
     if not route.is_to_itself() { counts.increment(route.to) }

@@ -15,14 +15,21 @@ import ./wire { ControllerId, Refusal, Reply, Request }
 
 data Datagram { sender: net.Peer, bytes: List<u8> }
 
+// What stays the same from the server's start to its end.
+type Server {
+  library: read Library,
+
+  // These tell which sessions were opened before this start, even if the clock has been set back.
+  tokens_at_start: Set<u64>,
+}
+
 // Gives each datagram a task of its own, until it's canceled or the socket fails.
 pub fn serve(socket: net.Socket, library: Library) {
-  // These tell which sessions are from before this start, even if the clock has been set back.
-  old_tokens = database.state().tokens()
+  server = Server { library, tokens_at_start: database.state().tokens() }
   tasks.workers<Datagram>(
     limits: tasks.request_limits,
     () => next_datagram(socket),
-    datagram => handle_datagram(socket, library, old_tokens, datagram),
+    datagram => server.handle_datagram(socket, datagram),
   )
 }
 
@@ -35,7 +42,7 @@ fn next_datagram(socket: net.Socket) -> tasks.Next<Datagram> {
   }
 }
 
-fn handle_datagram(socket: net.Socket, library: Library, old_tokens: Set<u64>, datagram: Datagram) {
+fn Server.handle_datagram(self, socket: net.Socket, datagram: Datagram) {
   // What's sent is a refusal or the answer to this request, and it goes to whoever asked.
   claim before Udp.reply(_, peer, bytes) {
     peer == datagram.sender and any wire.encode returned encoded { encoded == bytes }
@@ -45,14 +52,14 @@ fn handle_datagram(socket: net.Socket, library: Library, old_tokens: Set<u64>, d
     any wire.decode(bytes) returned request {
       bytes == datagram.bytes
         and id == request.id
-        and (reply is :refused(_) or answer(library, old_tokens, request, _) returned reply)
+        and (reply is :refused(_) or Server.answer(self, request, _) returned reply)
     }
   }
 
   // Anything but a request goes unanswered, or two servers could answer each other forever.
   request = wire.decode(datagram.bytes) catch _ { return }
   endpoint = datagram.sender.endpoint() else return
-  reply = answer(library, old_tokens, request, "{endpoint}") catch e {
+  reply = @answer(request, "{endpoint}") catch e {
     match e {
       Refusal(refusal) => :refused(refusal)
       error.Error(failure) => {
@@ -66,7 +73,7 @@ fn handle_datagram(socket: net.Socket, library: Library, old_tokens: Set<u64>, d
   _ = Udp.reply(socket, datagram.sender, wire.encode(request.id, reply))
 }
 
-fn answer(library: Library, old_tokens: Set<u64>, request: Request, address: Str) -> Reply {
+fn Server.answer(self, request: Request, address: Str) -> Reply {
   // A request is answered from the row of the controller that it names.
   claim before State.controller(_, row) { row == request.controller }
   claim before State.greet(_, row, offered, _) {
@@ -89,14 +96,14 @@ fn answer(library: Library, old_tokens: Set<u64>, request: Request, address: Str
   claim if succeeds and result is :move(_, _) | :write(_, _) | :splice(_, _) {
     any Controller.fetch(_, caller, planned, number, _) returned reply {
       reply == result
-        and not (old_tokens.has(caller.token)
-          and library.recalled.has(planned.patch.route.to)
+        and not (@tokens_at_start.has(caller.token)
+          and @library.recalled.has(planned.patch.route.to)
           and number == 0)
     }
   }
 
   // What's begun or confirmed is what this request says.
-  claim before begin(_, _, caller, device) {
+  claim before Server.begin(_, _, caller, device) {
     request.command == :begin(caller.token, device.layout, device.installed, device.can_splice)
       and caller.address == address
   }
@@ -116,7 +123,7 @@ fn answer(library: Library, old_tokens: Set<u64>, request: Request, address: Str
     any Controller.verify(_, caller, digest) returned true {
       request.command == :verify(caller.token, digest)
         and caller.address == address
-        and not library.recalled.has(digest)
+        and not @library.recalled.has(digest)
     }
   }
 
@@ -125,13 +132,11 @@ fn answer(library: Library, old_tokens: Set<u64>, request: Request, address: Str
     :hello => hello(id, request.id, address)
     :begin(token, stated, installed, can_splice) => {
       layout = stated else fail Refusal.bad_layout
-      begin(library, id, Caller { token, address }, Device { installed, layout, can_splice })
+      @begin(id, Caller { token, address }, Device { installed, layout, can_splice })
     }
-    :fetch(token, step, offset) =>
-      fetch(library, old_tokens, id, Caller { token, address }, step, offset)
-    :confirm(token, step, checksum) =>
-      confirm(library, id, Caller { token, address }, step, checksum)
-    :verify(token, digest) => verify(library, id, Caller { token, address }, digest)
+    :fetch(token, step, offset) => @fetch(id, Caller { token, address }, step, offset)
+    :confirm(token, step, checksum) => @confirm(id, Caller { token, address }, step, checksum)
+    :verify(token, digest) => @verify(id, Caller { token, address }, digest)
   }
 }
 
@@ -143,7 +148,7 @@ fn hello(id: ControllerId, greeting: u64, address: Str) -> Reply {
   })
 }
 
-fn begin(library: Library, id: ControllerId, caller: Caller, device: Device) -> Reply {
+fn Server.begin(self, id: ControllerId, caller: Caller, device: Device) -> Reply {
   // The patch is chosen for this device and this row.
   claim before choosing.choose(_, saved, stated) {
     stated == device and State.controller returned saved
@@ -162,7 +167,7 @@ fn begin(library: Library, id: ControllerId, caller: Caller, device: Device) -> 
   // Planning is costly, so it isn't done for a stranger.
   saved = database.state().controller(id)
   saved.check_caller(caller)
-  choice = choosing.choose(library, saved, device) else {
+  choice = choosing.choose(@library, saved, device) else {
     Log.line("controller {id}: refused with reason 5, since the newest image doesn't fit")
     fail Refusal.no_room
   }
@@ -170,31 +175,24 @@ fn begin(library: Library, id: ControllerId, caller: Caller, device: Device) -> 
   report(change(id, known => known.begin(caller, choice.patch, choice.dropped == :reflashed)))
 }
 
-fn fetch(
-  library: Library,
-  old_tokens: Set<u64>,
-  id: ControllerId,
-  caller: Caller,
-  number: u32,
-  offset: u32,
-) -> Reply {
+fn Server.fetch(self, id: ControllerId, caller: Caller, number: u32, offset: u32) -> Reply {
   saved = database.state().controller(id)
 
   // This session's BEGIN may have come before the recall. Only a new one can show whether the
   // controller still has its old image, and can do without the patch.
-  if old_tokens.has(caller.token)
+  if @tokens_at_start.has(caller.token)
       and saved.progress is some(begun)
       and begun.next_step == 0
-      and library.recalled.has(begun.patch.route.to) {
+      and @library.recalled.has(begun.patch.route.to) {
     fail Refusal.no_session
   }
 
-  saved.fetch(caller, session_plan(library, saved, caller), number, offset)
+  saved.fetch(caller, @session_plan(saved, caller), number, offset)
 }
 
-fn confirm(library: Library, id: ControllerId, caller: Caller, step: u32, checksum: u32) -> Reply {
+fn Server.confirm(self, id: ControllerId, caller: Caller, step: u32, checksum: u32) -> Reply {
   // A session has only one patch, so this is still the right plan when the change runs.
-  planned = session_plan(library, database.state().controller(id), caller)
+  planned = @session_plan(database.state().controller(id), caller)
   progress = change(id, known => known.confirm(caller, planned, step, checksum)) else {
     Log.line("controller {id}: step {step} has the wrong checksum")
     fail Refusal.mismatch
@@ -203,10 +201,10 @@ fn confirm(library: Library, id: ControllerId, caller: Caller, step: u32, checks
   report(progress)
 }
 
-fn verify(library: Library, id: ControllerId, caller: Caller, digest: Digest) -> Reply {
+fn Server.verify(self, id: ControllerId, caller: Caller, digest: Digest) -> Reply {
   // **Only a recall keeps INSTALLED from a verified image,** and its refusal has reason 2.
   claim if change<Bool> returned true {
-    if library.recalled.has(digest) {
+    if @library.recalled.has(digest) {
       fails Refusal.no_session
     } else {
       succeeds and result is :installed
@@ -220,7 +218,7 @@ fn verify(library: Library, id: ControllerId, caller: Caller, digest: Digest) ->
 
   // The patch is over, so the next one starts from this image. Without INSTALLED, the controller
   // keeps its "half patched" flag, and asks for that patch at once.
-  if library.recalled.has(digest) {
+  if @library.recalled.has(digest) {
     Log.line("controller {id}: {codec.hex(digest)} is recalled, so it's told to start again")
     fail Refusal.no_session
   }
@@ -230,8 +228,8 @@ fn verify(library: Library, id: ControllerId, caller: Caller, digest: Digest) ->
 }
 
 // If the server has restarted without this plan, the next session's BEGIN chooses another.
-fn session_plan(library: Library, saved: Controller, caller: Caller) -> Frozen<PlannedPatch> {
-  plan_for_patch(library, saved.progress_for(caller).patch) else fail Refusal.no_session
+fn Server.session_plan(self, saved: Controller, caller: Caller) -> Frozen<PlannedPatch> {
+  plan_for_patch(@library, saved.progress_for(caller).patch) else fail Refusal.no_session
 }
 
 spec fn reports(reply: Reply, saved: Progress) -> Bool {
