@@ -5,7 +5,7 @@ must not panic
 import ./blocks { BlockSize, Layout, block_bytes, block_of, unfilled_block }
 import ./flash { after_steps, bytes_written, holds_image, is_well_formed, reads_intact_blocks }
 import ./schedule { Content, Step }
-import ./splice { Span }
+import ./spans { Span }
 
 pub fn is_exact(steps: [Step], old_image: [u8], new_image: [u8], layout: Layout) -> Bool {
   require layout.has_room_for(old_image) and layout.has_room_for(new_image)
@@ -17,7 +17,7 @@ pub fn is_exact(steps: [Step], old_image: [u8], new_image: [u8], layout: Layout)
     invariant every earlier in steps[..number] { is_well_formed(earlier, layout, new_image) }
     invariant leads_to(steps[..number], written, old_image, new_image, layout)
 
-    if not can_follow(step, written, old_image, new_image, layout) { return false }
+    if not is_exact_step(step, written, old_image, new_image, layout) { return false }
     written[step.target] = step.content
   }
 
@@ -105,7 +105,7 @@ fn is_finished(written: [Content?], old_image: [u8], new_image: [u8], layout: La
   true
 }
 
-fn can_follow(
+fn is_exact_step(
   step: Step,
   written: [Content?],
   old_image: [u8],

@@ -1,5 +1,5 @@
 import ./schedule { Source }
-import ./splice { Offset }
+import ./spans { Offset }
 
 // "bootpu" becomes "xbootpu". Block 2 is scratch.
 const layout = Layout { block_size: 4, image_blocks: 2, scratch_blocks: 1 }

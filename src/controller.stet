@@ -4,9 +4,9 @@ must not panic
 import crc
 import server/store
 import ./blocks
+import ./parts { gives_next_bytes, parts_from }
 import ./patch { Patch, PlannedPatch }
 import ./plan { Digest }
-import ./splice
 import ./wire { Refusal, Reply }
 
 // How many wrong checksums in a row it takes to give up on a patch.
@@ -158,7 +158,7 @@ pub fn Controller.fetch(
         and piece == planned.plan.block_for(due)[offset..min(offset + 1024, block_size)]
       :splice(spans) => result is :splice(target, parts)
         and target == due.target
-        and splice.gives_next_bytes(parts, spans, planned.plan.block_for(due), offset)
+        and gives_next_bytes(parts, spans, planned.plan.block_for(due), offset)
     }
   }
 
@@ -171,12 +171,12 @@ pub fn Controller.fetch(
   match step.source {
     :local(source) => :move(u32(step.target), u32(source))
     :fresh => {
-      end = min(Int(offset) + splice.max_piece_size, size)
+      end = min(Int(offset) + wire.max_piece_size, size)
       piece = blocks.part_of_block(planned.plan.new_image, size, step.content, offset, end)
       :write(u32(step.target), piece)
     }
     :splice(spans) => {
-      parts = splice.parts_from(spans, planned.plan.new_image, size, step.content, offset)
+      parts = parts_from(spans, planned.plan.new_image, size, step.content, offset)
       :splice(u32(step.target), parts)
     }
   }

@@ -2,8 +2,9 @@
 must not panic
 
 import ./blocks { BlockSize }
+import ./parts { parts_from }
 import ./schedule { Step }
-import ./splice { max_piece_size }
+import ./wire { max_piece_size }
 
 // Each reply has a header, the target and a checksum.
 const frame_size = 21
@@ -24,7 +25,7 @@ pub fn of_step(step: Step, image: [u8], size: BlockSize) -> StepDownload {
       while offset < size {
         invariant 0 <= offset <= size and 0 <= total <= offset * (frame_size + max_piece_size)
 
-        parts = splice.parts_from(spans, image, size, step.content, offset)
+        parts = parts_from(spans, image, size, step.content, offset)
         total += frame_size + parts.sum(part => part.size())
         offset += parts.sum(part => part.length())
       }

@@ -1,4 +1,4 @@
-import ./splice { Span }
+import ./spans { Span }
 import ./wire
 
 fn download_of(source: schedule.Source, size: BlockSize) -> Int {

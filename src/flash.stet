@@ -1,7 +1,7 @@
 // A model of the controller's flash, as a list of blocks, and of what steps do to it. It's only for
 // claims.
 import ./blocks { Layout, block_bytes }
-import ./schedule { Content, Step, can_follow, held_after, is_sound }
+import ./schedule { Content, Step, held_after, is_sound, is_sound_step }
 
 // The flash has this layout, and begins with the image. The rest of it may hold anything.
 pub spec fn holds_image(flash: [[u8]], layout: Layout, image: [u8]) -> Bool {
@@ -43,7 +43,7 @@ pub spec fn is_well_formed(step: Step, layout: Layout, new_image: [u8]) -> Bool 
 
 // The bytes that the controller writes for a step, which it reads from its flash or downloads.
 // A splice is taken to be spoiled if any of its spans is. Otherwise its parts give the block, as
-// `splice.parts_from` claims.
+// `parts.parts_from` claims.
 pub spec fn bytes_written(flash: [[u8]], step: Step, new_image: [u8], size: Int) -> [u8] {
   match step.source {
     :local(from) => if from < flash.size { flash[from] } else { [] }
@@ -100,12 +100,12 @@ pub spec fn agrees(flash: [[u8]], held: [Content?], new_image: [u8], size: Int) 
   }
 }
 
-pub proof fn every_step_can_follow(held: [Content?], steps: [Step]) {
+pub proof fn every_step_is_sound(held: [Content?], steps: [Step]) {
   require is_sound(held, steps)
 
-  claim every number, step in steps { can_follow(held_after(held, steps[..number]), step) }
+  claim every number, step in steps { is_sound_step(held_after(held, steps[..number]), step) }
 
-  if steps.size > 0 { every_step_can_follow(held, steps[..steps.size - 1]) }
+  if steps.size > 0 { every_step_is_sound(held, steps[..steps.size - 1]) }
 }
 
 pub proof fn stays_in_agreement(

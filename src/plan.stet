@@ -168,7 +168,7 @@ fn steps_between(old_image: [u8], new_image: [u8], layout: Layout) -> List<Step>
   if old_image == new_image { return [] }
   contents = blocks.compare(old_image, new_image, layout)
   steps = schedule.order(contents.held, contents.wanted, layout.image_blocks)
-  proof flash.every_step_can_follow(contents.held, steps)
+  proof flash.every_step_is_sound(contents.held, steps)
   prove every start: [[u8]] {
     if holds_image(start, layout, old_image) {
       reads_intact_blocks(start, steps, new_image, size)

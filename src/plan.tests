@@ -1,6 +1,6 @@
 import codec
 import ./blocks { BlockSize }
-import ./splice { Span }
+import ./spans { Span }
 
 fn layout_for(old_image: [u8], new_image: [u8], size: BlockSize, scratch_blocks: u16) -> Layout {
   image_blocks = max(max(old_image.size, new_image.size), 1).ceil_div(size)

@@ -13,10 +13,10 @@ must only panic explicitly
 import crc
 import ./controller { Caller, Controller, Progress, Session }
 import ./flash { holds_image }
+import ./parts { Part, spliced }
 import ./patch { PlannedPatch }
 import ./plan { Digest, Plan }
 import ./resuming { is_ready_for }
-import ./splice { Part }
 
 pub type Flash = List<List<u8>>
 
@@ -247,7 +247,7 @@ fn phase_with(take bytes: List<u8>, step: u32, target: u32, block_size: Size) ->
 }
 
 fn spliced_from(now: Flash, parts: [Part]) -> List<u8> {
-  claim result == splice.spliced(parts, now)
+  claim result == spliced(parts, now)
 
   parts.flat_map(part => match part {
     :fresh(bytes) => copy bytes

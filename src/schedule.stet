@@ -4,7 +4,7 @@
 // module never sees their bytes. It only knows which contents are the same.
 must not panic
 
-import ./splice { Span }
+import ./spans { Span }
 
 // Names what a block holds, by the first block of the new image that has those bytes.
 pub type Content = Size
@@ -23,7 +23,7 @@ pub spec fn held_after(held: [Content?], steps: [Step]) -> [Content?] {
 }
 
 // A step stays within the flash, and reads another block that holds what it's meant to write.
-pub spec fn can_follow(held: [Content?], step: Step) -> Bool {
+pub spec fn is_sound_step(held: [Content?], step: Step) -> Bool {
   step.target < held.size and match step.source {
     :local(from) => from < held.size and from != step.target and held[from] == step.content
     :fresh => true
@@ -34,7 +34,7 @@ pub spec fn can_follow(held: [Content?], step: Step) -> Bool {
 pub spec fn is_sound(held: [Content?], steps: [Step]) -> Bool {
   last = steps.last() else return true
   earlier = steps[..steps.size - 1]
-  is_sound(held, earlier) and can_follow(held_after(held, earlier), last)
+  is_sound(held, earlier) and is_sound_step(held_after(held, earlier), last)
 }
 
 // Follows the controller's flash as steps are added. A content's home is the one block that steps

@@ -1,9 +1,32 @@
-// Finds the spans that each block of the new image could be spliced from.
+// Spans, and finding those that each block of the new image could be spliced from.
 must not panic
 
 import ./blocks { BlockSize, Image, erased }
 import ./matching
-import ./splice { Span }
+
+pub type Offset = Int where 0 <= it <= blocks.max_block_size
+
+pub type Origin = copied(source: u32, offset: Offset) | erased
+
+// A stretch of a block that needn't be sent. A block's spans are in order, and the bytes between
+// them are sent fresh.
+pub data Span { start: Offset, end: Offset, origin: Origin } where start < end
+
+pub fn Span.length(self) -> Size { @end - @start }
+
+pub fn Span.source(self) -> Size? {
+  if @origin is :copied(source, _) { source } else { none }
+}
+
+// The span has the same bytes in this flash as it should have in `block`.
+pub spec fn Span.is_intact(self, flash: [[u8]], block: [u8]) -> Bool {
+  @end <= block.size and match @origin {
+    :copied(source, offset) => source < flash.size
+      and offset + @end - @start <= flash[source].size
+      and flash[source][offset..offset + @end - @start] == block[@start..@end]
+    :erased => every at in @start..@end { block[at] == 0xff }
+  }
+}
 
 // A copied part and the fresh one after it take up this much, so a span has to be longer.
 pub const span_cost = 16
@@ -21,7 +44,7 @@ pub fn copied_spans(old_image: Image, new_image: Image, size: BlockSize) -> List
       from = run.from + done
       length = min(run.length - done, size - max(to % size, from % size))
       if length > span_cost and not is_erased(new_image[to..to + length]) {
-        origin: splice.Origin = :copied(u32(from / size), from % size)
+        origin: Origin = :copied(u32(from / size), from % size)
         spans[to / size].push(Span { start: to % size, end: to % size + length, origin })
       }
 

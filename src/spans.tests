@@ -1,5 +1,4 @@
 import ./noise { noise, with_inserted }
-import ./splice { Offset }
 
 fn copied(start: Offset, end: Offset, source: u32, offset: Offset) -> Span {
   Span { start, end, origin: :copied(source, offset) }

@@ -10,8 +10,7 @@ import ./download
 import ./ordering { Link, Worth }
 import ./ranking { Ranking }
 import ./schedule { Step }
-import ./spans { copied_spans, is_erased, span_cost, with_erased_spans }
-import ./splice { Span }
+import ./spans { Span, copied_spans, is_erased, span_cost, with_erased_spans }
 
 pub fn propose(old_image: Image, new_image: Image, layout: Layout) -> List<Step> {
   require layout.has_room_for(old_image) and layout.has_room_for(new_image)

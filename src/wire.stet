@@ -4,12 +4,16 @@ must not panic
 import crc
 import cursor { Cursor }
 import ./blocks { BlockSize, ImageBlocks, Layout }
+import ./parts { Part }
 import ./plan { Digest }
-import ./splice { Part }
 
 const magic = "HPP1"
 const checksum_size = 4
 pub const max_request_size = 128
+
+// The most that a WRITE's bytes or a SPLICE's parts take up. This keeps a reply within the smallest
+// packet of IPv6.
+pub const max_piece_size = 1024
 
 pub type ControllerId = u64
 

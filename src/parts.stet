@@ -1,23 +1,14 @@
-// Describes a block that's spliced together, and cuts it into the parts that replies carry.
+// Cuts a spliced block into the parts that replies carry.
 must not panic
 
 import ./blocks { BlockSize, block_bytes }
-
-// This keeps a reply within the smallest packet of IPv6.
-pub const max_piece_size = 1024
+import ./spans { Span }
+import ./wire { max_piece_size }
 
 // The bytes that a part takes up, apart from any fresh ones.
 const fresh_header_size = 3
 const copied_size = 13
 const erased_size = 5
-
-pub type Offset = Int where 0 <= it <= blocks.max_block_size
-
-pub type Origin = copied(source: u32, offset: Offset) | erased
-
-// A stretch of a block that needn't be sent. A block's spans are in order, and the bytes between
-// them are sent fresh.
-pub data Span { start: Offset, end: Offset, origin: Origin } where start < end
 
 pub type Piece = List<u8> where it.size <= max_piece_size
 
@@ -25,22 +16,6 @@ pub type Part =
   | fresh(bytes: Piece)
   | copied(source: u32, start: u32, length: u32)
   | erased(length: u32)
-
-pub fn Span.length(self) -> Size { @end - @start }
-
-pub fn Span.source(self) -> Size? {
-  if @origin is :copied(source, _) { source } else { none }
-}
-
-// The span has the same bytes in this flash as it should have in `block`.
-pub spec fn Span.is_intact(self, flash: [[u8]], block: [u8]) -> Bool {
-  @end <= block.size and match @origin {
-    :copied(source, offset) => source < flash.size
-      and offset + @end - @start <= flash[source].size
-      and flash[source][offset..offset + @end - @start] == block[@start..@end]
-    :erased => every at in @start..@end { block[at] == 0xff }
-  }
-}
 
 // The bytes that a part gives, from the table in PROTOCOL.md.
 pub spec fn Part.bytes_in(self, flash: [[u8]]) -> [u8] {
@@ -146,23 +121,23 @@ fn part_at(
 
   var end = min(size, at + room - fresh_header_size)
   if spans.get(next) is some(span) {
-    if span.start <= at < span.end <= size { return span.part_from(at) }
+    if span.start <= at < span.end <= size { return rest_of(span, at) }
     if at < span.start { end = min(end, span.start) }
   }
 
   :fresh(blocks.part_of_block(image, size, number, at, end))
 }
 
-fn Span.part_from(self, at: Size) -> Part {
-  require @start <= at < @end
+fn rest_of(span: Span, at: Size) -> Part {
+  require span.start <= at < span.end
 
-  claim result is not :fresh(_) and result.length() == @end - at
+  claim result is not :fresh(_) and result.length() == span.end - at
   claim every flash: [[u8]], block: [u8] {
-    if @is_intact(flash, block) { result.bytes_in(flash) == block[at..@end] }
+    if span.is_intact(flash, block) { result.bytes_in(flash) == block[at..span.end] }
   }
 
-  match @origin {
-    :copied(source, offset) => :copied(source, u32(offset + at - @start), u32(@end - at))
-    :erased => :erased(u32(@end - at))
+  match span.origin {
+    :copied(source, offset) => :copied(source, u32(offset + at - span.start), u32(span.end - at))
+    :erased => :erased(u32(span.end - at))
   }
 }

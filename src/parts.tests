@@ -1,4 +1,4 @@
-const spans = [
+const two_spans = [
   Span { start: 2, end: 5, origin: :copied(7, 100) },
   Span { start: 6, end: 8, origin: :erased },
 ]
@@ -6,12 +6,12 @@ const spans = [
 fn fresh(bytes: Str) -> Part { :fresh(copy bytes.bytes) }
 
 test "the parts give a block from any offset on" {
-  expect parts_from(spans, "bootpump", 8, 0, 0)
+  expect parts_from(two_spans, "bootpump", 8, 0, 0)
     == [fresh("bo"), :copied(7, 100, 3), fresh("u"), :erased(2)]
-  expect parts_from(spans, "bootpump", 8, 0, 1)
+  expect parts_from(two_spans, "bootpump", 8, 0, 1)
     == [fresh("o"), :copied(7, 100, 3), fresh("u"), :erased(2)]
-  expect parts_from(spans, "bootpump", 8, 0, 4) == [:copied(7, 102, 1), fresh("u"), :erased(2)]
-  expect parts_from(spans, "bootpump", 8, 0, 7) == [:erased(1)]
+  expect parts_from(two_spans, "bootpump", 8, 0, 4) == [:copied(7, 102, 1), fresh("u"), :erased(2)]
+  expect parts_from(two_spans, "bootpump", 8, 0, 7) == [:erased(1)]
 }
 
 test "the last block is filled up as if it were erased" {
