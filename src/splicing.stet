@@ -5,7 +5,7 @@
 // every step writes a block of the new image, as in a plain patch.
 must not panic
 
-import ./blocks { BlockSize, Image, Layout }
+import ./blocks { BlockSize, Contents, Image, Layout }
 import ./download
 import ./ordering { Link, Worth }
 import ./ranking { Ranking }
@@ -16,55 +16,22 @@ pub fn propose(old_image: Image, new_image: Image, layout: Layout) -> List<Step>
   require layout.has_room_for(old_image) and layout.has_room_for(new_image)
 
   size = layout.block_size
-  blocks.Contents { held, wanted } = blocks.compare(old_image, new_image, layout)
-
-  // Only the first block with each content is put together. The others are copied from it at the
-  // end, so until then their old bytes are as safe as those of a block that doesn't change.
-  is_built = List.filled_by(wanted.size, block => wanted[block] == block and held[block] != block)
-  copies = copies_for(is_built, schedule.first_homes(held, wanted), old_image, new_image, size)
-  sources = List.filled_by(wanted.size, block => links_of(block, copies[block], is_built))
-  by_size = steps_in(ordering.order(sources), copies, sources, is_built, new_image, layout)
-  near_first = ordering.order(ordering.favoring_near(sources))
-  by_distance = steps_in(near_first, copies, sources, is_built, new_image, layout)
+  contents = blocks.compare(old_image, new_image, layout)
+  job = Job(old_image, new_image, layout, contents)
+  links = job.links()
+  by_size = job.steps_in(ordering.order(links))
+  by_distance = job.steps_in(ordering.order(ordering.favoring_near(links)))
 
   // Each order is several times smaller for some patches, so both are tried.
   is_smaller = download_of(by_distance, new_image, size) < download_of(by_size, new_image, size)
   var steps = if is_smaller { by_distance } else { by_size }
-  for block, content in wanted {
-    if content != block and held[block] != content {
+  for block, content in contents.wanted {
+    if content != block and contents.held[block] != content {
       steps.push(Step { target: block, source: :local(content), content })
     }
   }
 
   steps
-}
-
-// The spans that each block could copy. A block that the old image has whole is simply moved.
-fn copies_for(
-  is_built: [Bool],
-  homes: [Size?],
-  old_image: Image,
-  new_image: Image,
-  size: BlockSize,
-) -> List<List<Span>> {
-  require is_built.size == new_image.size.ceil_div(size) and homes.size == is_built.size
-  proved require every home in homes {
-    if home is some(from) { from <= u32.max_value() }
-  }
-
-  claim result.size == is_built.size
-
-  var copies = copied_spans(old_image, new_image, size)
-  for block, home in homes {
-    if not is_built[block] {
-      copies[block] = []
-    } else if home is some(from) and size > span_cost {
-      if is_erased(blocks.unfilled_block(new_image, size, block)) { continue }
-      copies[block] = [Span { start: 0, end: size, origin: :copied(u32(from), 0) }]
-    }
-  }
-
-  copies
 }
 
 fn download_of(steps: [Step], image: [u8], size: BlockSize) -> Worth {
@@ -73,43 +40,70 @@ fn download_of(steps: [Step], image: [u8], size: BlockSize) -> Worth {
   steps.sum(step => F64(download.of_step(step, image, size)))
 }
 
-fn steps_in(
-  order: [Size],
-  copies: [List<Span>],
-  sources: [List<Link>],
-  is_built: [Bool],
-  new_image: Image,
-  layout: Layout,
-) -> List<Step> {
-  require copies.size == is_built.size and sources.size == is_built.size
-  require is_built.size == new_image.size.ceil_div(layout.block_size)
-  proved require ordering.are_within(sources) and every block in order { block < sources.size }
+// How a block of the new image is put together.
+data Recipe {
+  copies: List<Span>,  // what it could copy from the old image
+  links: List<Link>,   // what those read from other blocks that are about to be overwritten
+}
 
-  claim every step in result { step.content < is_built.size }
-
-  var builder = Builder(layout, sources)
-  for block in order {
-    if not is_built[block] { continue }
-    own = copies[block].filter(span => span.source() == block).sum(worth_of)
-    target = builder.choose_target(block, own)
-    intact = copies[block].filter(span => builder.can_read(span, target))
-    builder.add(cheapest_step(target, block, intact, new_image, layout.block_size), sources[block])
+// There's a recipe for each block of the new image that `is_built`.
+type Job { new_image: read Image, layout: Layout, recipes: List<Recipe?> }
+  claim @recipes.size == @new_image.size.ceil_div(@layout.block_size)
+  claim every entry in @recipes {
+    if entry is some(recipe) {
+      every link in recipe.links { link.block < @recipes.size }
+    }
   }
 
-  builder.steps
+fn Job.new(old_image: Image, new_image: Image, layout: Layout, contents: Contents) -> Job {
+  proved require blocks.describes(contents, old_image, new_image, layout)
+
+  claim result.new_image == new_image and result.layout == layout
+
+  size = layout.block_size
+  homes = schedule.first_homes(contents.held, contents.wanted)
+  var recipes: List<Recipe?> = List.filled(homes.size, none)
+  for block, shared in take copied_spans(old_image, new_image, size) {
+    if not is_built(contents, block) { continue }
+    copies =
+      whole_copy(homes[block], blocks.unfilled_block(new_image, size, block), size) else shared
+    links = links_of(block, copies, contents)
+    recipes[block] = Recipe { copies, links }
+  }
+
+  Job { new_image, layout, recipes }
+}
+
+// Only the first block with each content is put together, and only if it changes. The others are
+// copied from it at the end, so until then their old bytes are as safe as those of a block that
+// doesn't change.
+fn is_built(contents: Contents, block: Size) -> Bool {
+  require contents.wanted.size <= contents.held.size
+
+  block < contents.wanted.size and contents.wanted[block] == block and contents.held[block] != block
+}
+
+// A block that the old image has whole, at `home`, is simply moved.
+fn whole_copy(home: Size?, bytes: [u8], size: BlockSize) -> List<Span>? {
+  proved require if home is some(from) { from <= u32.max_value() }
+
+  from = try home
+  if size <= span_cost or is_erased(bytes) { return none }
+  [Span { start: 0, end: size, origin: :copied(u32(from), 0) }]
 }
 
 // The download that a span saves.
 fn worth_of(span: Span) -> Worth { F64(span.length() - span_cost) }
 
-// What a block reads from the others that are about to be overwritten.
-fn links_of(block: Size, copies: [Span], is_built: [Bool]) -> List<Link> {
-  claim every link in result { link.block < is_built.size }
+fn links_of(block: Size, copies: [Span], contents: Contents) -> List<Link> {
+  require contents.wanted.size <= contents.held.size
+
+  claim every link in result { link.block < contents.wanted.size }
 
   var links = List<Link>()
   for span in copies {
     source = span.source() else continue
-    if source == block or is_built.get(source) != true { continue }
+    if source == block or not is_built(contents, source) { continue }
     if edit links.last() is some(link) and link.block == source {
       link.worth += worth_of(span)
     } else {
@@ -118,6 +112,30 @@ fn links_of(block: Size, copies: [Span], is_built: [Bool]) -> List<Link> {
   }
 
   links
+}
+
+// Each block's links, which are all that ordering.stet needs to know.
+fn Job.links(self) -> List<List<Link>> {
+  claim result.size == @recipes.size and ordering.are_within(result)
+
+  @recipes.map(recipe => recipe?.links else [])
+}
+
+fn Job.steps_in(self, order: [Size]) -> List<Step> {
+  proved require every block in order { block < @recipes.size }
+
+  claim every step in result { step.content < @recipes.size }
+
+  var builder = Builder(self)
+  for block in order {
+    recipe = @recipes[block] else continue
+    own = recipe.copies.filter(span => span.source() == block).sum(worth_of)
+    target = builder.choose_target(block, own)
+    intact = recipe.copies.filter(span => builder.can_read(span, target))
+    builder.add(cheapest_step(target, block, intact, @new_image, @layout.block_size), recipe.links)
+  }
+
+  builder.steps
 }
 
 fn cheapest_step(
@@ -157,21 +175,21 @@ type Builder {
   claim every step in @steps { step.content < @places.size }
   claim every method { @places.size == old @places.size }
 
-fn Builder.new(layout: Layout, sources: [List<Link>]) -> Builder {
-  require sources.size <= blocks.max_image_size
-  proved require ordering.are_within(sources)
+fn Builder.new(job: Job) -> Builder {
+  claim result.places.size == job.recipes.size
 
-  claim result.places.size == sources.size
-
-  var needs = List.filled(sources.size, 0.0), free_scratch = Deque<Size>()
-  for links in sources {
-    for link in links { needs[link.block] += link.worth }
+  count = job.recipes.size
+  var needs = List.filled(count, 0.0), free_scratch = Deque<Size>()
+  for entry in job.recipes {
+    recipe = entry else continue
+    for link in recipe.links { needs[link.block] += link.worth }
   }
 
-  for scratch in layout.image_blocks..layout.total_blocks() { free_scratch.push_back(scratch) }
+  for scratch in job.layout.image_blocks..job.layout.total_blocks() {
+    free_scratch.push_back(scratch)
+  }
 
-  places = List.filled(sources.size, Place.nowhere)
-  Builder { places, needs, staged: Ranking(sources.size), free_scratch }
+  Builder { places: List.filled(count, Place.nowhere), needs, staged: Ranking(count), free_scratch }
 }
 
 // A scratch block if that's worth the extra MOVE, or else the block itself. `own` is what it reads
@@ -198,22 +216,24 @@ fn Builder.can_read(self, span: Span, target: Size) -> Bool {
 }
 
 // Adds the step that puts a block together, and then moves those that were only waiting for it.
-fn Builder.add(edit self, take step: Step, sources: [Link]) {
+fn Builder.add(edit self, take step: Step, links: [Link]) {
   require step.content < @places.size
-  proved require every source in sources { source.block < @places.size }
+  proved require every link in links { link.block < @places.size }
 
   block = step.content
   @places[block] = if step.target == block { :in_place } else { :staged(step.target) }
   @steps.push(step)
-  for source in sources {
-    @needs[source.block] -= source.worth
-    @review(source.block)
+  for link in links {
+    @needs[link.block] -= link.worth
+    @rank_or_release(link.block)
   }
 
-  @review(block)
+  @rank_or_release(block)
 }
 
-fn Builder.review(edit self, block: Size) {
+// A staged block is ranked by what's still needed of its old bytes. Once that's nothing, it's moved
+// into place, which releases its scratch block.
+fn Builder.rank_or_release(edit self, block: Size) {
   require block < @places.size
 
   if @places[block] is not :staged(_) { return }
