@@ -175,6 +175,9 @@ fn starting_image(
 
 // The patch to the newest image, which splices if the controller can and that's worth it.
 fn new_patch(library: Library, from: Digest?, device: Device) -> Patch? {
+  proved require if from is some(digest) { library.has_image_for(digest, device.layout) }
+
+  claim (result is not none) == library.has_image_for(library.newest, device.layout)
   claim if result is some(chosen) {
     chosen.route.from == from
       and chosen.route.to == library.newest
