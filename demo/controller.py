@@ -14,6 +14,7 @@ import struct
 import sys
 import time
 import zlib
+from collections import namedtuple
 
 MAGIC = b"HPP1"
 HELLO, BEGIN, FETCH, CONFIRM, VERIFY, BEGIN_SPLICING = 1, 2, 3, 4, 5, 6
@@ -24,6 +25,8 @@ TRY_LATER, BAD_LAYOUT, NO_ROOM = 1, 4, 5
 MAX_TRIES = 20
 MAX_SESSIONS = 10
 POWER_CUT_EXIT_CODE = 9
+
+Layout = namedtuple("Layout", "block_size image_blocks scratch_blocks")
 
 
 class StartAgain(Exception):
@@ -72,12 +75,11 @@ class Link:
 
 
 class Flash:
-    def __init__(self, options):
-        self.block_size = options.block_size
-        self.image_blocks = options.image_blocks
-        self.scratch_blocks = options.scratch_blocks
-        self.image = os.open(options.image, os.O_RDWR)
-        self.scratch = os.open(options.image + ".scratch", os.O_RDWR | os.O_CREAT, 0o666)
+    def __init__(self, path, layout):
+        self.layout = layout
+        self.block_size, self.image_blocks, self.scratch_blocks = layout
+        self.image = os.open(path, os.O_RDWR)
+        self.scratch = os.open(f"{path}.scratch", os.O_RDWR | os.O_CREAT, 0o666)
 
     def locate(self, block):
         if block < self.image_blocks:
@@ -119,6 +121,13 @@ def spliced(flash, parts):
     return data
 
 
+def begin(link, token, layout, digest, can_splice):
+    """Returns the next step, the number of steps and the new image's size."""
+    fields = token + struct.pack(">IIH", *layout) + digest
+    _, progress = link.ask(BEGIN_SPLICING if can_splice else BEGIN, fields)
+    return struct.unpack(">III", progress)
+
+
 def fetch_block(link, flash, token, step):
     """Returns the step's kind, its target, the block to write there and the size of the replies."""
     block, download = bytearray(), 0
@@ -135,9 +144,7 @@ def fetch_block(link, flash, token, step):
 
 def run_session(link, flash, cut_at, can_splice):
     _, token = link.ask(HELLO)
-    layout = struct.pack(">IIH", flash.block_size, flash.image_blocks, flash.scratch_blocks)
-    _, progress = link.ask(BEGIN_SPLICING if can_splice else BEGIN, token + layout + flash.digest())
-    step, step_count, image_size = struct.unpack(">III", progress)
+    step, step_count, image_size = begin(link, token, flash.layout, flash.digest(), can_splice)
     print(f"{step} of {step_count} steps are done")
     counts, download = {MOVE: 0, WRITE: 0, SPLICE: 0}, 0
     while step < step_count:
@@ -171,7 +178,8 @@ def main():
     parser.add_argument("--cut-at", type=int, metavar="STEP", help="lose power while writing this step")
     parser.add_argument("--splice", action="store_true", help="ask for splices, as a newer boot loader does")
     options = parser.parse_args()
-    link, flash = Link(options.server, options.serial), Flash(options)
+    layout = Layout(options.block_size, options.image_blocks, options.scratch_blocks)
+    link, flash = Link(options.server, options.serial), Flash(options.image, layout)
     for _ in range(MAX_SESSIONS):
         try:
             return run_session(link, flash, options.cut_at, options.splice)

@@ -1,57 +1,33 @@
 #!/usr/bin/env python3
 """Times ten of the largest spliced patches, before and after a much smaller image is released."""
-import os
 import random
 import statistics
 import struct
-import subprocess
-import sys
 import time
 import zlib
-from argparse import Namespace
-from contextlib import contextmanager
-from pathlib import Path
 
-sys.path.insert(0, str(Path(__file__).resolve().parent.parent / "demo"))
-sys.dont_write_bytecode = True
-from controller import BEGIN_SPLICING, CONFIRM, HELLO, Flash, Link, fetch_block
+from harness import demo, flash_of, open_session, put_image, server
 
-ADDRESS = f"127.0.0.1:{os.environ['PORT']}"
+LAYOUT = demo.Layout(block_size=256, image_blocks=65536, scratch_blocks=1)
 rng = random.Random(1)
-
-
-@contextmanager
-def server(*options):
-    """Runs the server, and kills it afterward."""
-    command = [os.environ["PROGRAM"], "--listen", ADDRESS, "--images", "images", *options]
-    process = subprocess.Popen(command, stdout=subprocess.PIPE)
-    try:
-        assert process.stdout.readline().startswith(b"listening")
-        yield
-    finally:
-        process.kill()
-        process.wait()
 
 
 class Controller:
     def __init__(self, serial, image):
-        path = f"flash-{serial}"
-        Path(path).write_bytes(image)
-        self.flash = Flash(Namespace(image=path, block_size=256, image_blocks=65536, scratch_blocks=1))
-        self.link = Link(ADDRESS, serial)
-        self.link.socket.settimeout(30)
+        flash_of(serial).write_bytes(image)
+        self.flash = demo.Flash(flash_of(serial), LAYOUT)
+        self.serial = serial
         self.step = 0
 
     def resume(self):
-        _, self.token = self.link.ask(HELLO)
-        layout = struct.pack(">IIH", 256, 65536, 1)
-        _, progress = self.link.ask(BEGIN_SPLICING, self.token + layout + self.flash.digest())
-        assert int.from_bytes(progress[:4], "big") == self.step, progress
+        self.link, self.token = open_session(self.serial)
+        step, _, _ = demo.begin(self.link, self.token, LAYOUT, self.flash.digest(), can_splice=True)
+        assert step == self.step, step
 
     def do_step(self):
-        _, target, block, _ = fetch_block(self.link, self.flash, self.token, self.step)
+        _, target, block, _ = demo.fetch_block(self.link, self.flash, self.token, self.step)
         self.flash.write(target, block)
-        self.link.ask(CONFIRM, self.token + struct.pack(">II", self.step, zlib.crc32(block)))
+        self.link.ask(demo.CONFIRM, self.token + struct.pack(">II", self.step, zlib.crc32(block)))
         self.step += 1
 
 
@@ -75,12 +51,12 @@ def steps_a_second(controllers, *options):
 
 def patches_keep_their_speed():
     bad = rng.randbytes(16 << 20)
-    Path("images/bad").write_bytes(bad)
-    Path("images/rescue").write_bytes(rng.randbytes(256 << 10))
+    put_image("bad", bad)
+    put_image("rescue", rng.randbytes(256 << 10))
     controllers = []
     for serial in range(10):
         old = bad[:5000] + bad[5010 + serial :]
-        Path(f"images/old-{serial}").write_bytes(old)
+        put_image(f"old-{serial}", old)
         controllers.append(Controller(serial, old))
 
     # Planning again for each request is hundreds of times slower. The margin is for a busy machine.
@@ -89,5 +65,4 @@ def patches_keep_their_speed():
         assert steps_a_second(controllers, "--new", "rescue", *recall) > earlier / 20
 
 
-os.mkdir("images")
 patches_keep_their_speed()
