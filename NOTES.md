@@ -41,7 +41,7 @@ The first six hold for plain and spliced patches alike.
 - A controller keeps a lasting "half patched" flag, from just before its first write until INSTALLED. While that's clear, it may run without reaching the server.
 - While a patch's image is recalled and no step is confirmed, any FETCH in a session from before the server's latest start is refused with reason 2. A session dates from its HELLO, even if its BEGIN came after the start. A CONFIRM in such a session still counts, and its FETCHes are then answered.
 - A VERIFY that would be answered INSTALLED for a recalled image is refused with reason 2, and logged as recalled. So is a copy of one that was answered before the recall.
-- Either kind of BEGIN is answered within 5 seconds on the largest images, however repetitive, if it's the only request. Other requests wait while a plan is made.
+- Either kind of BEGIN is answered within 5 seconds on the largest images, however repetitive, if it's the only request.
 
 ### Plans
 - Each changed block of the new image is written once, and no other block of the image area is written. New contents are sent once, and copied to any other block that needs them.
@@ -58,4 +58,3 @@ The first six hold for plain and spliced patches alike.
 - The count in an image file's line in the log is of the saved patches that lead to its bytes, until they're verified, given up or replaced. It includes one that the next BEGIN would drop, and leaves out a patch from an image to itself. Patches to bytes that no file has aren't logged.
 - The fleet has four layouts at most, each with both kinds of boot loader. The cache has room for all of their plans, if blocks have 256 bytes or more: from every image, to the newest and to each one that an unfinished patch led to at the start. So a patch keeps its speed, whatever is released meanwhile.
 - The cache always has room for 4,096 plans with 2,000,000 steps between them, where each copied or erased part of a SPLICE counts as one more step. If the patches in progress need more room than it has, the server makes plans again as it goes. That's right but up to 200 times slower, or about a second for each request on the hardest spliced plans.
-- Images are read once, at the start. Hidden files and subfolders are ignored. The server doesn't start if an image is empty, too large, unreadable or a symbolic link.
